@@ -41,12 +41,24 @@ pub fn Reading.explains(self, row: [Stitch], fabric: [Stitch]) -> Bool {
   @fits(row) and @knit(row) == fabric
 }
 
+pub spec fn has_every_single(readings: [Reading], row: [Stitch], fabric: [Stitch]) -> Bool {
+  every first in slips_in(row) {
+    if Reading { first }.explains(row, fabric) { readings.has(Reading { first }) }
+  }
+}
+
+pub spec fn has_every_pair(readings: [Reading], row: [Stitch], fabric: [Stitch]) -> Bool {
+  every first in slips_in(row) {
+    every second in slips_in(row) {
+      if Reading { first, second }.explains(row, fabric) { readings.has(Reading { first, second }) }
+    }
+  }
+}
+
 // Every single slip that turns `row` into `fabric`.
 pub fn single_readings(row: [Stitch], fabric: [Stitch]) -> List<Reading> {
   claim every reading in result { reading.second is none and reading.explains(row, fabric) }
-  claim every first in slips_in(row) {
-    if Reading { first }.explains(row, fabric) { result.has(Reading { first }) }
-  }
+  claim has_every_single(result, row, fabric)
 
   slips_in(row).map(first => Reading { first }).filter(reading => reading.explains(row, fabric))
 }
@@ -54,11 +66,7 @@ pub fn single_readings(row: [Stitch], fabric: [Stitch]) -> List<Reading> {
 // Every pair of slips that turns `row` into `fabric`.
 pub fn paired_readings(row: [Stitch], fabric: [Stitch]) -> List<Reading> {
   claim every reading in result { reading.second is not none and reading.explains(row, fabric) }
-  claim every first in slips_in(row) {
-    every second in slips_in(row) {
-      if Reading { first, second }.explains(row, fabric) { result.has(Reading { first, second }) }
-    }
-  }
+  claim has_every_pair(result, row, fabric)
 
   slips = slips_in(row)
   var readings = List<Reading>()

@@ -1,0 +1,68 @@
+import ./puzzle { Answer }
+import ./stitch { made, used }
+
+fn first_difference(puzzle: Puzzle) -> Int {
+  for at, stitch in puzzle.fabric {
+    if puzzle.charted.get(at) != some(stitch) { return at }
+  }
+
+  panic("the row has no slip in it")
+}
+
+// These hold whatever the rules say about each kind of slip.
+fn expect_fair(puzzle: Puzzle) {
+  departs = first_difference(puzzle)
+  places = puzzle.places_after([])
+  expect places.has(departs)
+
+  // Only a slip that touches two stitches can be tapped after the first, and only at its second.
+  expect places.all(place => place <= departs + 1)
+
+  // A stitch before the departure is accepted only beside it, or in a run of like stitches.
+  for place in places {
+    expect every at in place + 1..departs { puzzle.fabric[at] == puzzle.fabric[departs - 1] }
+  }
+
+  for part in puzzle.parts() { expect used(puzzle.fabric[part.from..part.to]) > 0 }
+
+  expect puzzle.marked_sections().sum(section => section.count) == made(puzzle.fabric)
+}
+
+test "every single slip that can be planted is accepted where the row first departs" {
+  set_time_limit(120s)
+  chart = Pattern.all[each(0..Pattern.all.size)].chart()
+  for at in rows_below..chart.rows.size {
+    for slip in fair_slips(chart.rows[at]) {
+      puzzle = Puzzle(chart, at, :every_repeat, Reading { first: slip })
+      expect_fair(puzzle)
+      expect puzzle.accepts([Answer { place: first_difference(puzzle), cause: slip.cause }])
+    }
+  }
+}
+
+test "every pattern has a place for every slip, at every stage" {
+  set_time_limit(120s)
+  pattern = Pattern.all[each(0..Pattern.all.size)]
+  for cause in Cause.all {
+    for stage in Stage.all {
+      puzzle = deal(Order { pattern, cause, stage, seed: 1 })
+      expect puzzle.stage == stage and puzzle.planted.slips().any(slip => slip.cause == cause)
+    }
+  }
+}
+
+test "any order gives a fair puzzle" (order: Order) {
+  set_time_limit(120s)
+  expect_fair(deal(order))
+}
+
+test "a pair's counts cancel, and its planted slips are accepted" (order: Order) {
+  set_time_limit(120s)
+  puzzle = deal(Order { ..order, stage: :pair })
+  expect made(puzzle.fabric) == made(puzzle.charted)
+
+  planted = puzzle.planted
+  answers =
+    [0, 1].map(nth => Answer { place: planted.places(nth)[0], cause: planted.slips()[nth].cause })
+  expect puzzle.accepts(answers)
+}

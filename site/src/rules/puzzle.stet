@@ -1,0 +1,130 @@
+// A row with a slip or two planted in it, and the answers that it accepts.
+import ./cause { Cause }
+import ./chart { Chart, ChartRow, every_row_fits }
+import ./reading { Reading, has_every_pair, has_every_single, paired_readings, single_readings }
+import ./slip { slips_in }
+import ./stage { Stage }
+import ./stitch { Stitch, made, used }
+
+// `charted` is what row `at` of the chart asks for, and `fabric` is what was knitted onto `below`.
+pub type Puzzle {
+  pub readonly chart: Chart,
+  pub readonly at: Size,
+  pub readonly stage: Stage,
+  pub readonly planted: Reading,
+  pub readonly below: List<Stitch>,
+  pub readonly charted: List<Stitch>,
+  pub readonly fabric: List<Stitch>,
+  readings: List<Reading>,
+}
+  claim 1 <= @at < @chart.rows.size and @charted == @chart.rows[@at].stitches()
+  claim @below == @chart.rows[@at - 1].stitches()
+  claim @planted.explains(@charted, @fabric)
+
+  // The spoiled row uses every stitch below it, and its count is off by just what was planted.
+  claim used(@fabric) == made(@below)
+  claim made(@fabric) == made(@charted) + @planted.count_change()
+
+  // Two slips come only at the last stage, and then their counts cancel.
+  claim (@planted.second is not none) == (@stage == :pair)
+  claim if @stage == :pair { made(@fabric) == made(@charted) }
+
+  // The readings are just those that would have made this same fabric.
+  claim every reading in @readings { reading.explains(@charted, @fabric) }
+  claim if @stage == :pair {
+    has_every_pair(@readings, @charted, @fabric)
+  } else {
+    has_every_single(@readings, @charted, @fabric)
+  }
+
+pub fn Puzzle.new(chart: Chart, at: Size, stage: Stage, planted: Reading) -> Puzzle {
+  require 1 <= at < chart.rows.size and planted.fits(chart.rows[at].stitches())
+  require (planted.second is not none) == (stage == :pair)
+  require if stage == :pair { planted.count_change() == 0 }
+
+  proof every_row_fits(chart, at)
+  below = chart.rows[at - 1].stitches()
+  charted = chart.rows[at].stitches()
+  fabric = planted.knit(charted)
+  readings = readings_of(charted, fabric, stage)
+  Puzzle { chart, at, stage, planted, below, charted, fabric, readings }
+}
+
+fn readings_of(charted: [Stitch], fabric: [Stitch], stage: Stage) -> List<Reading> {
+  if stage == :pair { paired_readings(charted, fabric) } else { single_readings(charted, fabric) }
+}
+
+pub fn Puzzle.row(self) -> read ChartRow { @chart.rows[@at] }
+
+pub fn Puzzle.slip_count(self) -> Int {
+  if @stage == :pair { 2 } else { 1 }
+}
+
+// A position in the fabric that the knitter taps, and the cause that she names.
+pub data Answer { place: Int, cause: Cause }
+
+// Whether these answers point at the reading's slips and name them, in the order they were knitted.
+fn agrees(reading: Reading, answers: [Answer]) -> Bool {
+  answers.size <= reading.slips().size and every nth in 0..answers.size {
+    reading.slips()[nth].cause == answers[nth].cause and reading.places(nth).has(answers[nth].place)
+  }
+}
+
+// The readings that are still possible after these answers.
+pub fn Puzzle.readings_after(self, answers: [Answer]) -> List<Reading> {
+  @readings.filter(reading => agrees(reading, answers))
+}
+
+// What was planted plays no part in this, since the knitter can only go by the fabric.
+pub fn Puzzle.accepts(self, answers: [Answer]) -> Bool {
+  @readings.any(reading => agrees(reading, answers))
+}
+
+// Any slip, or at the last stage any pair, that would have made the same fabric is accepted.
+pub proof fn same_fabric_is_accepted(puzzle: Puzzle, reading: Reading, answers: [Answer]) {
+  require reading.slips().size == puzzle.slip_count()
+  require every slip in reading.slips() { slips_in(puzzle.charted).has(slip) }
+  require reading.explains(puzzle.charted, puzzle.fabric) and agrees(reading, answers)
+  claim puzzle.accepts(answers)
+}
+
+// Nothing is accepted unless it would have made this fabric.
+pub proof fn only_same_fabric_is_accepted(puzzle: Puzzle, answers: [Answer]) {
+  require puzzle.accepts(answers)
+  claim any reading in puzzle.readings {
+    agrees(reading, answers)
+      and if reading.explains(puzzle.charted, puzzle.fabric) returns is_same { is_same }
+  }
+}
+
+// The positions in the fabric at which the next slip can be tapped, from right to left.
+pub fn Puzzle.places_after(self, answers: [Answer]) -> List<Int> {
+  require answers.size < @slip_count()
+
+  places = @readings_after(answers).flat_map(reading => reading.places(answers.size))
+  List.filled_by(@fabric.size, place => place).filter(place => places.has(place))
+}
+
+// A stretch of the fabric, from position `from` up to `to`, and how many stitches it has.
+pub data Section { from: Int, to: Int, count: Int, chart_count: Int }
+
+// The stretches between the markers on the needle.
+pub fn Puzzle.marked_sections(self) -> List<Section> { @sections(@stage.markers(@row())) }
+
+// The right edge, each repeat and the left edge, whether or not they're marked.
+pub fn Puzzle.parts(self) -> List<Section> { @sections(@row().boundaries()) }
+
+fn Puzzle.sections(self, boundaries: [Int]) -> List<Section> {
+  cuts = [0] + boundaries + [@charted.size]
+  List.filled_by(cuts.size - 1, nth => {
+    (from, to) = (@in_fabric(cuts[nth]), @in_fabric(cuts[nth + 1]))
+    chart_count = made(@charted[cuts[nth]..cuts[nth + 1]])
+    Section { from, to, count: made(@fabric[from..to]), chart_count }
+  })
+}
+
+// Where a position in the chart's row ends up, once the slips before it have moved it along.
+fn Puzzle.in_fabric(self, position: Int) -> Int {
+  earlier = @planted.slips().filter(slip => slip.at < position)
+  position + earlier.sum(slip => slip.worked.size - slip.charted.size)
+}

@@ -1,0 +1,34 @@
+// The four stages that a slip goes through, each with less help than the one before.
+import ./chart { ChartRow }
+
+pub table Stage | title: Str            | phrase: Str {
+  every_repeat  | "Every repeat marked" | "with every repeat marked"
+  one_marker    | "One marker"          | "with only one marker"
+  no_markers    | "No markers"          | "with no markers"
+  pair          | "Canceling pair"      | "in a pair whose counts cancel"
+}
+
+pub table Stage.next(self) -> Stage {
+  :every_repeat => :one_marker
+  :one_marker   => :no_markers
+  else          => :pair
+}
+
+// The positions in the chart's row that have a stitch marker just before them.
+pub fn Stage.markers(self, row: ChartRow) -> List<Int> {
+  match self {
+    :every_repeat => row.boundaries()
+    :one_marker => [row.boundaries()[(row.times + 1) / 2]]
+    :no_markers | :pair => []
+  }
+}
+
+// Each stage has fewer markers than the last, even on another chart, until there are none to take
+// away. Only then do the pairs come.
+pub proof fn next_has_fewer_markers(stage: Stage, row: ChartRow, later_row: ChartRow) {
+  require row.times >= 1
+
+  spec markers = stage.markers(row).size
+  claim if markers > 0 { stage.next().markers(later_row).size < markers }
+  claim (stage.next() == :pair) == (markers == 0)
+}
