@@ -1,0 +1,140 @@
+// Works out where each stitch lies. Stitches are joined by springs to their neighbors and to the
+// loops that they were knitted through, so holes open and columns lean as they do in real lace.
+import ../rules/stitch { Stitch, made, used }
+
+pub const stitch_width = 40.0
+pub const row_height = 28.0
+
+// The row that's being read is stretched a little, as a knitter would tug it down to see it.
+const stretch = 9.0
+
+// More rounds than this make no difference to the eye.
+const settling_rounds = 120
+
+// The needle's row is at y = 0, with the fabric below it, and the middle of each row is near x = 0.
+pub data Point { x: F64, y: F64 }
+
+pub fn Point.plus(self, x: F64, y: F64) -> Point { Point { x: @x + x, y: @y + y } }
+
+// The point at which a stitch is drawn through the loops below it.
+pub data Knot { stitch: Stitch, at: Point }
+
+// A loop runs from the knot that made it up to the knot that used it. Where a decrease gathers
+// several, only one lies in front, and that's what gives it its lean.
+pub data Loop { made_by: Stitch, used_by: Stitch, base: Point, head: Point, is_in_front: Bool }
+
+// A row's knots, and the loops of the row below that they use. Both go from right to left.
+pub data Course { knots: List<Knot>, loops: List<Loop> }
+
+// The courses go from the bottom up, and the last is on the needle.
+pub data Mesh { courses: List<Course> }
+
+pub fn Mesh.on_needle(self) -> [Knot] { @courses[@courses.size - 1].knots }
+
+// The x of the gap on the needle that's just before this position, which may be the row's end.
+pub fn Mesh.edge(self, position: Int) -> F64 {
+  knots = @on_needle()
+  if position == 0 { return knots[0].at.x + stitch_width / 2.0 }
+  if position == knots.size { return knots[position - 1].at.x - stitch_width / 2.0 }
+  (knots[position - 1].at.x + knots[position].at.x) / 2.0
+}
+
+// Each charted row has a plain one under it, which was purled on the way back.
+pub fn Mesh.new(charted: [List<Stitch>]) -> Mesh {
+  rows = charted.flat_map(row => [List.filled(used(row), Stitch.knit), row])
+  var points = List.filled_by(rows.size, level => spread(rows[level].size, rows.size - 1 - level))
+  joins = List.filled_by(rows.size, level => {
+    if level == 0 { List<Join>() } else { joins_between(rows[level - 1], rows[level]) }
+  })
+
+  for _ in 0..settling_rounds { settle(edit points, rows, joins) }
+
+  Mesh { courses: List.filled_by(rows.size, level => course(level, rows, joins[level], points)) }
+}
+
+// An evenly spaced row, which is where the springs start from.
+fn spread(count: Size, depth: Int) -> List<Point> {
+  List.filled_by(count, at => Point {
+    x: (F64(count - 1) / 2.0 - F64(at)) * stitch_width,
+    y: if depth == 0 { 0.0 } else { F64(depth) * row_height + stretch },
+  })
+}
+
+// Stitch `upper` uses the loop of stitch `lower` in the row below, as the `nth` that it gathers.
+data Join { lower: Size, upper: Size, nth: Int }
+
+fn joins_between(below: [Stitch], row: [Stitch]) -> List<Join> {
+  require used(row) == made(below) and made(below) == below.size
+
+  var joins = List<Join>()
+  for upper, stitch in row {
+    for nth in 0..stitch.uses { joins.push(Join { lower: joins.size, upper, nth }) }
+  }
+
+  joins
+}
+
+// Which of its loops a stitch has in front, counting from the right.
+table front_loop(stitch: Stitch) -> Int {
+  :k2tog or :cdd => 1
+  :k3tog         => 2
+  else           => 0
+}
+
+// How far to the right of its base a loop's head is at rest, in stitches.
+table slant(stitch: Stitch, nth: Int) -> F64 {
+  :k2tog                  | 0 => -0.25
+  :k2tog                  | _ => 0.7
+  :ssk                    | 0 => -0.7
+  :ssk                    | _ => 0.25
+  :k3tog or :sk2p or :cdd | 0 => -0.8
+  :k3tog or :sk2p or :cdd | 2 => 0.8
+  _                       | _ => 0.0
+}
+
+fn settle(edit points: List<List<Point>>, rows: [List<Stitch>], joins: [List<Join>]) {
+  for level, row in rows {
+    for at in 1..row.size {
+      gap = points[level][at - 1].x - points[level][at].x
+      pull = (gap - spacing(row[at - 1], row[at])) * 0.4
+      points[level][at - 1].x -= pull
+      points[level][at].x += pull
+    }
+
+    for join in joins[level] {
+      stitch = row[join.upper]
+      gap = points[level][join.upper].x - points[level - 1][join.lower].x
+      strain = gap - slant(stitch, join.nth) * stitch_width
+
+      // The needle's grip keeps its own stitches more evenly spaced.
+      points[level][join.upper].x -= strain * (if level == rows.size - 1 { 0.06 } else { 0.12 })
+
+      // A lean has to be plain to see, so the plain row below gives way to it.
+      shows_lean = stitch.is_decrease() and join.nth == front_loop(stitch)
+      points[level - 1][join.lower].x += strain * (if shows_lean { 0.6 } else { 0.12 })
+    }
+  }
+}
+
+fn spacing(right: Stitch, left: Stitch) -> F64 { stitch_width * (width(right) + width(left)) / 2.0 }
+
+// A hole and a bulky decrease both take more room than a plain stitch.
+table width(stitch: Stitch) -> F64 {
+  :knit or :dropped            => 1.0
+  :yarn_over or :k2tog or :ssk => 1.15
+  else                         => 1.35
+}
+
+fn course(level: Size, rows: [List<Stitch>], joins: [Join], points: [List<Point>]) -> Course {
+  row = rows[level]
+  knots = List.filled_by(row.size, at => Knot { stitch: row[at], at: points[level][at] })
+  loops = joins.map(join => Loop {
+    made_by: rows[level - 1][join.lower],
+    used_by: row[join.upper],
+    base: points[level - 1][join.lower],
+    head: points[level][join.upper],
+    is_in_front: join.nth == front_loop(row[join.upper]),
+  })
+
+  Course { knots, loops }
+}
