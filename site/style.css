@@ -6,6 +6,31 @@
   --font-heading: "Iowan Old Style", "Palatino Linotype", Palatino, Georgia, "Liberation Serif", serif;
   --cloth: #1b2038;
   --yarn: #f3e3c4;
+
+  /* These three are for marks on the cloth, which is dark in both color schemes. */
+  --alarm: #ff9d8a;
+  --found: #8fe3a8;
+  --pin: #ffd95e;
 }
 
-.cloth { background: var(--cloth); color: #f4efe6; border-radius: 16px; overflow: hidden }
+body { background: light-dark(#f7f2ea, #141217) }
+
+.page { display: grid; gap: 1rem; max-width: 78rem; margin-inline: auto; padding: 1rem 1.25rem 3rem }
+.page > * { min-width: 0 }
+
+.card h3 { margin: 0; font-size: 1.2rem }
+.card h3 small { display: block; font: 0.85rem var(--font-sans); color: var(--muted-foreground) }
+
+.cloth { background: var(--cloth); color: #f4efe6; border-radius: 14px; overflow: hidden }
+
+/* Each pattern is knitted in its own yarn. */
+.yarn-cats_paw { --yarn: #f4c3c8 }
+.yarn-horseshoe { --yarn: #c9dfc0 }
+.yarn-diamonds { --yarn: #c3d9f2 }
+.yarn-zigzag { --yarn: #f0d391 }
+.yarn-windows { --yarn: #dccbf2 }
+.yarn-shawl_wing { --yarn: #f6c9a8 }
+
+@media (max-width: 600px) {
+  .page { padding-inline: 0.6rem; gap: 0.75rem }
+}

@@ -1,12 +1,11 @@
-import ./rules/deal { Order, deal }
-import ./views/fabric { Fabric }
+import ./rules/deal { Order }
+import ./views/workbench { Workbench }
 
 view Page() {
-  live puzzle =
-    deal(Order { pattern: :chevron, cause: :extra_yarn_over, stage: :every_repeat, seed: 1 })
-
-  <main class="flow">
+  <main class="page">
     <h1>"Reading Back a Lace Row"</h1>
-    <div class="cloth"><Fabric puzzle={@puzzle}/></div>
+    <Workbench
+      order={Order { pattern: :chevron, cause: :extra_yarn_over, stage: :every_repeat, seed: 1 }}
+    />
   </main>
 }

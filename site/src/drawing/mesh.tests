@@ -1,6 +1,7 @@
 import ../rules/chart { from_symbols }
-import ../rules/deal { fair_slips, rows_below }
+import ../rules/deal { fair_slips }
 import ../rules/patterns { Pattern }
+import ../rules/puzzle { rows_below }
 import ../rules/reading { Reading }
 
 test "a plain row lies under each charted row, and each loop is used once" {

@@ -3,14 +3,11 @@ import random { Rng }
 import ./cause { Cause }
 import ./chart { ChartRow }
 import ./patterns { Pattern }
-import ./puzzle { Puzzle }
+import ./puzzle { Puzzle, rows_below }
 import ./reading { Reading, single_readings }
 import ./slip { Slip, slips_in }
 import ./stage { Stage }
 import ./stitch { Stitch }
-
-// The row on the needle is drawn with this many charted rows under it.
-pub const rows_below = 3
 
 // The slips of a pair have at least this many sound stitches between them.
 const pair_gap = 3

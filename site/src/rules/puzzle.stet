@@ -6,6 +6,9 @@ import ./slip { slips_in }
 import ./stage { Stage }
 import ./stitch { Stitch, made, used }
 
+// The row on the needle is drawn with this many charted rows under it.
+pub const rows_below = 3
+
 // `charted` is what row `at` of the chart asks for, and `fabric` is what was knitted onto `below`.
 pub type Puzzle {
   pub readonly chart: Chart,
@@ -55,6 +58,9 @@ fn readings_of(charted: [Stitch], fabric: [Stitch], stage: Stage) -> List<Readin
 }
 
 pub fn Puzzle.row(self) -> read ChartRow { @chart.rows[@at] }
+
+// The rows that are drawn, from the bottom up to the one on the needle.
+pub fn Puzzle.shown_rows(self) -> [ChartRow] { @chart.rows[max(@at - rows_below, 0)..@at + 1] }
 
 pub fn Puzzle.slip_count(self) -> Int {
   if @stage == :pair { 2 } else { 1 }

@@ -1,8 +1,8 @@
 // The knitting that's being read, on a dark cloth that shows its holes.
 import ../drawing/mesh { Mesh }
-import ../rules/deal { rows_below }
 import ../rules/puzzle { Puzzle }
 import ./knitting { Knitting }
+import ./markers { Markers }
 
 // The picture's top and height, in the units of the mesh.
 const top = -112.0
@@ -12,8 +12,8 @@ const height = 330.0
 const least_scale = 0.66
 
 pub view Fabric(puzzle: Puzzle) {
-  live below = puzzle.chart.rows[puzzle.at - rows_below..puzzle.at].map(row => row.stitches())
-  live mesh = Mesh(@below + [puzzle.fabric])
+  live rows = puzzle.shown_rows().map(row => row.stitches())
+  live mesh = Mesh(@rows[..@rows.size - 1] + [puzzle.fabric])
   live left = @mesh.edge(puzzle.fabric.size) - 76.0
   live width = @mesh.edge(0) + 50.0 - @left
 
@@ -25,6 +25,7 @@ pub view Fabric(puzzle: Puzzle) {
       aria-label="Your knitting"
     >
       <Knitting mesh={@mesh}/>
+      <Markers mesh={@mesh} sections={puzzle.marked_sections()}/>
     </svg>
   </div>
 }

@@ -1,0 +1,52 @@
+// The chart as it would be printed, with its repeat in a box, and the same row in words.
+import ../rules/chart { ChartRow }
+import ../rules/stitch { Stitch }
+import ./symbol { Square, Symbol }
+
+const square = 24.0
+
+// The rows go from the bottom up, and the last is the one that was just knitted.
+pub view ChartCard(title: Str, rows: [ChartRow]) {
+  live current = rows[rows.size - 1]
+  live in_key = Stitch.all.filter(stitch => rows.any(row => row.stitches().has(stitch)))
+
+  <section class="chart card" aria-label="The chart">
+    <h3>{title} <small>"Read from right to left. The rows between are purled."</small></h3>
+    <Grid rows={rows}/>
+    <p class="instructions"><b>"Row {@current.number}: "</b> {@current.instructions()}</p>
+    <ul class="key">
+      for stitch in @in_key {
+        <li><Symbol stitch={stitch}/> <span><b>{stitch.short}</b> " {stitch.label}"</span></li>
+      }
+    </ul>
+  </section>
+}
+
+// The repeat's right side is at x = 0, so that edges which grow stay lined up with it.
+view Grid(rows: [ChartRow]) {
+  live current = rows[rows.size - 1]
+  live repeat_width = F64(@current.repeat.size) * square
+  live right = F64(@current.right_edge.size) * square
+  live left = -@repeat_width - F64(@current.left_edge.size) * square
+  live height = F64(rows.size) * square
+  live width = @right - @left + 30.0
+
+  <svg
+    viewBox="{@left - 3.0} -3 {@width} {@height + 22.0}"
+    style.max-width="{@width * 1.25}px"
+    role="img"
+    aria-label="Rows {rows[0].number} to {@current.number} of the chart"
+  >
+    for level, row in rows key row.number {
+      y = @height - F64(level + 1) * square
+      <g class="chart-row" class.current={level == rows.size - 1}>
+        for at, stitch in row.right_edge + row.repeat + row.left_edge key at {
+          <Square stitch={stitch} x={F64(row.right_edge.size - at - 1) * square} y={y}/>
+        }
+        <text x={@right + 14.0} y={y + 16.0}>"{row.number}"</text>
+      </g>
+    }
+    <rect class="repeat" x={-@repeat_width} y="0" width={@repeat_width} height={@height}/>
+    <text class="times" x={-@repeat_width / 2.0} y={@height + 15.0}>"{@current.times} times"</text>
+  </svg>
+}

@@ -1,0 +1,20 @@
+.workbench { display: grid; gap: 1rem; grid-template-columns: minmax(0, 5fr) minmax(0, 7fr) }
+.cloth { grid-column: 1 / -1 }
+
+header {
+  display: flex;
+  flex-wrap: wrap;
+  justify-content: space-between;
+  align-items: baseline;
+  gap: 0.2rem 1.5rem;
+  padding: 1rem 1.4rem 0.2rem;
+}
+
+h2 { margin: 0; font-size: 1.4rem; font-weight: 500; color: inherit }
+.setting { margin: 0; color: #b9bfde; font-size: 0.9rem }
+
+@media (max-width: 860px) {
+  .workbench { grid-template-columns: minmax(0, 1fr); gap: 0.75rem }
+  header { padding: 0.8rem 1rem 0 }
+  h2 { font-size: 1.15rem }
+}
