@@ -77,7 +77,7 @@ fn agrees(reading: Reading, answers: [Answer]) -> Bool {
 }
 
 // The readings that are still possible after these answers.
-pub fn Puzzle.readings_after(self, answers: [Answer]) -> List<Reading> {
+fn Puzzle.readings_after(self, answers: [Answer]) -> List<Reading> {
   @readings.filter(reading => agrees(reading, answers))
 }
 
@@ -109,6 +109,19 @@ pub fn Puzzle.places_after(self, answers: [Answer]) -> List<Int> {
 
   places = @readings_after(answers).flat_map(reading => reading.places(answers.size))
   List.filled_by(@fabric.size, place => place).filter(place => places.has(place))
+}
+
+// One reading that's still possible after these accepted answers. It's the planted one if it can
+// be.
+pub fn Puzzle.reading_after(self, answers: [Answer]) -> Reading {
+  if agrees(@planted, answers) { @planted } else { @readings_after(answers)[0] }
+}
+
+// An answer for the next slip.
+pub fn Puzzle.solution(self, answers: [Answer]) -> Answer {
+  reading = @reading_after(answers)
+  place = max(reading.places(answers.size)[0], 0)
+  Answer { place, cause: reading.slips()[answers.size].cause }
 }
 
 // A stretch of the fabric, from position `from` up to `to`, and how many stitches it has.
