@@ -11,3 +11,30 @@ test "the headline and the markers' counts agree with the needle" with test_tabs
   expect tab.count(css(".marker")) == 4
   expect tab.texts(css(".off .count")) == ["9, not 8"]
 }
+
+// From the right, the third repeat of this row reads yo, ssk, k3, k2tog, yo, yo, k1.
+test "wrong answers steer her to the slip, and the right one frames it" with test_tabs {
+  tab = open_tab("/")
+  tab.click("Extra yarn over")
+  expect tab.is_visible("First tap a stitch on the needle, to show where it happened.")
+  tab.click("4: yarn over")
+  tab.click("Extra yarn over")
+  expect tab.is_visible("The row still follows the chart there. Read on, to the left.")
+  tab.click("29: plain knit")
+  tab.click("Extra yarn over")
+  expect tab.is_visible("There’s a slip before that stitch. Go back, to the right.")
+  tab.click("26: yarn over")
+  tab.click("Missed yarn over")
+  expect tab.is_visible(
+    "That’s the place. But that would leave you one short, and you’re one over."
+  )
+  tab.click("Extra yarn over")
+  expect tab.texts(css(".frame")) == ["Extra yarn over"]
+}
+
+test "the left arrow moves the pin along the row" with test_tabs {
+  tab = open_tab("/")
+  tab.click("3: plain knit")
+  tab.press("left")
+  expect tab.is_focused("4: yarn over") and tab.attribute("4: yarn over", "aria-checked") == "true"
+}

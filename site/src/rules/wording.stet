@@ -1,4 +1,6 @@
 // What the page says about a row.
+import ./attempt { Attempt }
+import ./cause { Cause }
 import ./puzzle { Puzzle }
 import ./stitch { made }
 
@@ -17,4 +19,69 @@ pub fn headline(puzzle: Puzzle) -> Text {
   }
 
   "All {count} stitches are there, but something is wrong."
+}
+
+pub table count_effect(change: Int) -> Str {
+  1    => "Adds a stitch"
+  -1   => "Loses a stitch"
+  else => "Keeps the count"
+}
+
+// What she should do next.
+pub fn task(attempt: Attempt, has_pin: Bool) -> Str {
+  if has_pin { return "What went wrong there?" }
+  if attempt.finds.is_empty() { return "Tap the stitch where the row first leaves the chart" }
+  "Now tap the second slip"
+}
+
+// What her last answer tells her, or where to begin if she hasn't given one.
+pub fn feedback(puzzle: Puzzle, attempt: Attempt) -> Text {
+  miss = attempt.misses.last() else return opening(puzzle, attempt)
+  match miss {
+    :too_early if attempt.finds.is_empty() =>
+      "The row still follows the chart there. Read on, to the left."
+    :too_early => "The second slip is further on. Read on, to the left."
+    :too_far => "There’s a slip before that stitch. Go back, to the right."
+    :second_first => "That’s the second slip. The row leaves the chart earlier, to the right."
+    :wrong_cause(cause) => "That’s the place. {why_not(puzzle, cause)}"
+  }
+}
+
+fn opening(puzzle: Puzzle, attempt: Attempt) -> Text {
+  if attempt.finds.first() is some(find) {
+    cause = find.answer.cause
+    other = count_effect(-cause.count_change).lower_ascii()
+    return "The first slip: {cause.title.lower_ascii()}. The total is right, so the second {other}."
+  }
+
+  if puzzle.stage == :pair {
+    return "Their counts cancel, so the total can’t help. Find the first."
+  }
+
+  if puzzle.planted.count_change() == 0 {
+    return "Counting won’t find this one. Start at the right, and check each hole and each lean."
+  }
+
+  if puzzle.stage == :no_markers {
+    return "With no markers, start at the right and check one repeat at a time."
+  }
+
+  "Go to the stretch whose count is off, and read it from the right."
+}
+
+// In a pair, the total says nothing about either slip by itself.
+fn why_not(puzzle: Puzzle, cause: Cause) -> Text {
+  change = puzzle.planted.count_change()
+  if puzzle.stage == :pair {
+    return "But something else happened there. Look at it again."
+  }
+
+  if cause.count_change == change { return "That cause fits the count, but not these stitches." }
+  "But that would leave you {count_left(cause.count_change)}, and you’re {count_left(change)}."
+}
+
+table count_left(change: Int) -> Str {
+  1    => "one over"
+  -1   => "one short"
+  else => "on count"
 }

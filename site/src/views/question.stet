@@ -1,0 +1,41 @@
+// Asks for the cause, and says how the last answer fared.
+import ../rules/attempt { Attempt, Miss }
+import ../rules/cause { Cause }
+import ../rules/puzzle { Puzzle }
+import ../rules/wording
+
+pub view Question(puzzle: Puzzle, attempt: Attempt, has_pin: Bool, on.name: Cause) {
+  var named_without_pin = false
+
+  fn name(cause: Cause) {
+    @named_without_pin = not has_pin
+    if has_pin { on.name(cause) }
+  }
+
+  <section class="question card" aria-label="Your answer">
+    <h3>{wording.task(attempt, has_pin)}</h3>
+    <div class="causes" class.waiting={not has_pin}>
+      for change in [1, -1, 0] {
+        <div role="group" aria-label={wording.count_effect(change)}>
+          <h4>{wording.count_effect(change)}</h4>
+          for cause in Cause.all {
+            if cause.count_change != change { continue }
+            <button
+              class.tried={attempt.misses.has(Miss.wrong_cause(cause))}
+              on.click={name(cause)}
+            >
+              {cause.title}
+            </button>
+          }
+        </div>
+      }
+    </div>
+    <p role="status" class.missed={not attempt.misses.is_empty()}>
+      if @named_without_pin and not has_pin {
+        "First tap a stitch on the needle, to show where it happened."
+      } else {
+        {wording.feedback(puzzle, attempt)}
+      }
+    </p>
+  </section>
+}
