@@ -13,7 +13,7 @@
   --pin: #ffd95e;
 }
 
-body { background: light-dark(#f7f2ea, #141217) }
+html, body { background: light-dark(#f7f2ea, #141217) }
 
 .page { display: grid; gap: 1rem; max-width: 78rem; margin-inline: auto; padding: 1rem 1.25rem 3rem }
 .page > * { min-width: 0 }

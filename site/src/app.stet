@@ -11,6 +11,7 @@ view Page() {
       order={Order { pattern: :chevron, cause: :extra_yarn_over, stage: :every_repeat, seed: 1 }}
       moves={@moves}
       on.move={@moves.push(value)}
+      on.next={@moves = []}
     />
   </main>
 }

@@ -38,3 +38,18 @@ test "the left arrow moves the pin along the row" with test_tabs {
   tab.press("left")
   expect tab.is_focused("4: yarn over") and tab.attribute("4: yarn over", "aria-checked") == "true"
 }
+
+test "the hints narrow it down and spell it out, and Show me traces the count" with test_tabs {
+  tab = open_tab("/")
+  tab.click("Narrow it down")
+  expect tab.count(css(".shade")) == 1 and tab.count(css(".spelled .square")) == 0
+  tab.click("Spell it out")
+  expect tab.count(css(".spelled .square")) == 6 and tab.is_disabled("Spell it out")
+  tab.click("Show me")
+  expect tab.is_focused(css("h3", text: "Here’s what happened"))
+  expect tab.texts(css(".sums")) == ["uses 0, makes 0", "uses 0, makes 1"]
+  expect tab.texts(css(".ledger"))
+    == ["The row used 29 of the 29 stitches below, and made 29 + 1 = 30."]
+  tab.click("Show it mended")
+  expect tab.count(css(".live")) == 29
+}

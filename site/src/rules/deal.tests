@@ -23,7 +23,14 @@ fn expect_fair(puzzle: Puzzle) {
     expect every at in place + 1..departs { puzzle.fabric[at] == puzzle.fabric[departs - 1] }
   }
 
-  for part in puzzle.parts() { expect used(puzzle.fabric[part.from..part.to]) > 0 }
+  // Whatever the slip, the markers stay over the loops that they were put between.
+  for nth, marker in puzzle.stage.markers(puzzle.row()) {
+    section = puzzle.marked_sections()[nth]
+    expect used(puzzle.fabric[..section.to]) == used(puzzle.charted[..marker])
+  }
+
+  (from, to) = puzzle.hint_span([])
+  expect places.all(place => from <= place < to) and to - from <= 12
 
   expect puzzle.marked_sections().sum(section => section.count) == made(puzzle.fabric)
 }

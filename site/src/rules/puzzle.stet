@@ -124,17 +124,22 @@ pub fn Puzzle.solution(self, answers: [Answer]) -> Answer {
   Answer { place, cause: reading.slips()[answers.size].cause }
 }
 
+pub fn Puzzle.is_ambiguous(self) -> Bool { @readings.size > 1 }
+
+// The start and end of a few stitches around the next slip. They start at a multiple of four, so
+// that the slip isn't always the one in the middle.
+pub fn Puzzle.hint_span(self, answers: [Answer]) -> (Size, Size) {
+  places = @places_after(answers)
+  from = places[0] - places[0] % 4
+  (from, min(max(from + 6, places[places.size - 1] + 1), @fabric.size))
+}
+
 // A stretch of the fabric, from position `from` up to `to`, and how many stitches it has.
 pub data Section { from: Int, to: Int, count: Int, chart_count: Int }
 
 // The stretches between the markers on the needle.
-pub fn Puzzle.marked_sections(self) -> List<Section> { @sections(@stage.markers(@row())) }
-
-// The right edge, each repeat and the left edge, whether or not they're marked.
-pub fn Puzzle.parts(self) -> List<Section> { @sections(@row().boundaries()) }
-
-fn Puzzle.sections(self, boundaries: [Int]) -> List<Section> {
-  cuts = [0] + boundaries + [@charted.size]
+pub fn Puzzle.marked_sections(self) -> List<Section> {
+  cuts = [0] + @stage.markers(@row()) + [@charted.size]
   List.filled_by(cuts.size - 1, nth => {
     (from, to) = (@in_fabric(cuts[nth]), @in_fabric(cuts[nth + 1]))
     chart_count = made(@charted[cuts[nth]..cuts[nth + 1]])

@@ -2,10 +2,15 @@
 import ./attempt { Attempt }
 import ./cause { Cause }
 import ./puzzle { Puzzle }
-import ./stitch { made }
+import ./reading { Reading }
+import ./stitch { made, used }
 
-pub fn headline(puzzle: Puzzle) -> Text {
+pub fn headline(puzzle: Puzzle, is_mended: Bool) -> Text {
   (count, wanted) = (made(puzzle.fabric), made(puzzle.charted))
+  if is_mended {
+    return "Mended: {wanted} stitches, just as the chart has them."
+  }
+
   if count > wanted {
     return "One stitch too many: you have {count}, and the chart makes {wanted}."
   }
@@ -84,4 +89,25 @@ table count_left(change: Int) -> Str {
   1    => "one over"
   -1   => "one short"
   else => "on count"
+}
+
+pub fn outcome(attempt: Attempt) -> Str {
+  is_pair = attempt.finds.size == 2
+  if attempt.finds.any(find => find.was_shown) { return "Here’s what happened" }
+  if attempt.finds.any(find => find.is_late) {
+    return if is_pair { "Both found" } else { "Found it" }
+  }
+
+  if is_pair { "Both found at first try" } else { "Found at first try" }
+}
+
+// Accounts for every stitch that the row used and made.
+pub fn ledger(puzzle: Puzzle, reading: Reading) -> Text {
+  changes = reading.slips().map(slip => signed(slip.cause.count_change)).join(" ")
+  sum = "{made(puzzle.charted)} {changes} = {made(puzzle.fabric)}"
+  "The row used {used(puzzle.fabric)} of the {made(puzzle.below)} stitches below, and made {sum}."
+}
+
+fn signed(change: Int) -> Text {
+  if change < 0 { "− {-change}" } else { "+ {change}" }
 }

@@ -1,23 +1,26 @@
 // The knitting that's being read, on a dark cloth that shows its holes.
 import ../drawing/mesh { Mesh }
-import ../rules/attempt { Attempt }
+import ../rules/attempt { Attempt, most_hints }
 import ../rules/puzzle { Puzzle }
 import ./knitting { Knitting }
 import ./markers { Markers }
 import ./places { Frame, Places }
+import ./spotlight { Spotlight }
 
 // The picture's top and height, in the units of the mesh.
-const top = -112.0
-const height = 330.0
+const top = -108.0
+const height = 300.0
 
 // Any smaller than this, and a stitch is too narrow for a finger, so the fabric scrolls instead.
 const least_scale = 0.66
 
-pub view Fabric(puzzle: Puzzle, attempt: Attempt, pin: Size?, on.pin: Size) {
-  live rows = puzzle.shown_rows().map(row => row.stitches())
-  live mesh = Mesh(@rows[..@rows.size - 1] + [puzzle.fabric])
-  live left = @mesh.edge(puzzle.fabric.size) - 76.0
-  live width = @mesh.edge(0) + 50.0 - @left
+pub view Fabric(puzzle: Puzzle, attempt: Attempt, is_mended: Bool, pin: Size?, on.pin: Size) {
+  live mended = puzzle.shown_rows().map(row => row.stitches())
+  live spoiled = Mesh(@mended[..@mended.size - 1] + [puzzle.fabric])
+
+  // The picture keeps its size when the row is mended, so that only the stitches move.
+  live left = @spoiled.edge(puzzle.fabric.size) - 84.0
+  live width = @spoiled.edge(0) + 50.0 - @left
 
   <div class="fabric">
     <svg
@@ -26,20 +29,49 @@ pub view Fabric(puzzle: Puzzle, attempt: Attempt, pin: Size?, on.pin: Size) {
       role="group"
       aria-label="Your knitting"
     >
-      <Knitting mesh={@mesh}/>
-      <Markers mesh={@mesh} sections={puzzle.marked_sections()}/>
-      for nth, find in attempt.finds key nth {
-        places = puzzle.places_after(attempt.answers()[..nth])
-        <Frame
-          mesh={@mesh}
-          from={places[0]}
-          to={places[places.size - 1] + 1}
-          caption={find.answer.cause.title}
-        />
-      }
-      if not attempt.is_solved(puzzle) {
-        <Places mesh={@mesh} pin={pin} on.pin={on.pin(value)}/>
+      if is_mended {
+        <Knitting mesh={Mesh(@mended)}/>
+      } else {
+        <Knitting mesh={@spoiled}/>
+        <Markers mesh={@spoiled} sections={puzzle.marked_sections()}/>
+        <Findings mesh={@spoiled} puzzle={puzzle} attempt={attempt}/>
+        if not attempt.is_solved(puzzle) {
+          <Places mesh={@spoiled} pin={pin} on.pin={on.pin(value)}/>
+        }
       }
     </svg>
   </div>
+  <p class="swipe">"← The row starts at the right. Swipe to read on."</p>
+}
+
+// The slips that she has found, and any hint about the next. The newest can be scrolled to.
+view Findings(mesh: Mesh, puzzle: Puzzle, attempt: Attempt) {
+  live answers = attempt.answers()
+
+  if attempt.hints > 0 {
+    (from, to) = puzzle.hint_span(@answers)
+    <Spotlight mesh={mesh} from={from} to={to} spells_out={attempt.hints == most_hints}/>
+    <ScrollTarget mesh={mesh} from={from} to={to}/>
+  }
+  for nth, answer in @answers key nth {
+    places = puzzle.places_after(@answers[..nth])
+    (from, to) = (places[0], places[places.size - 1] + 1)
+    <Frame mesh={mesh} from={from} to={to} caption={answer.cause.title}/>
+    if attempt.hints == 0 and nth == @answers.size - 1 {
+      <ScrollTarget mesh={mesh} from={from} to={to}/>
+    }
+  }
+}
+
+view ScrollTarget(mesh: Mesh, from: Int, to: Int) {
+  live left = mesh.edge(to) - 70.0
+
+  <rect
+    id="latest-mark"
+    x={@left}
+    y={top}
+    width={mesh.edge(from) + 70.0 - @left}
+    height={height}
+    fill="none"
+  />
 }

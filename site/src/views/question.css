@@ -4,9 +4,18 @@
 .causes > div { display: grid; gap: 0.4rem; align-content: start }
 h4 { margin: 0; font: 600 0.85rem var(--font-sans); color: var(--muted-foreground) }
 
-.causes button { min-height: 2.5rem; height: auto; white-space: normal; border-color: var(--primary-text) }
-.causes.waiting button { border-color: var(--border); color: var(--muted-foreground) }
-.causes button.tried { text-decoration: line-through; border-color: var(--border) }
+.causes button {
+  --tint: 13%;
+  min-height: 2.5rem;
+  height: auto;
+  white-space: normal;
+  background: color-mix(in srgb, var(--primary-text) var(--tint), var(--card));
+  border: 1px solid color-mix(in srgb, var(--primary-text) calc(var(--tint) * 3), var(--border));
+}
+
+.causes button:hover { --tint: 24% }
+.causes.waiting button, .causes button.tried { --tint: 0%; color: var(--muted-foreground) }
+.causes button.tried { text-decoration: line-through }
 
 [role="status"] {
   margin: 0;
@@ -16,6 +25,8 @@ h4 { margin: 0; font: 600 0.85rem var(--font-sans); color: var(--muted-foregroun
 }
 
 [role="status"].missed { background: light-dark(#fde8e2, #4a2420) }
+
+footer { display: flex; flex-wrap: wrap; gap: 0.3rem; margin-top: auto }
 
 @media (max-width: 600px) {
   .causes { gap: 0.4rem }

@@ -1,10 +1,11 @@
 // Asks for the cause, and says how the last answer fared.
-import ../rules/attempt { Attempt, Miss }
+import icons { Icon }
+import ../rules/attempt { Attempt, Miss, Move, most_hints }
 import ../rules/cause { Cause }
 import ../rules/puzzle { Puzzle }
 import ../rules/wording
 
-pub view Question(puzzle: Puzzle, attempt: Attempt, has_pin: Bool, on.name: Cause) {
+pub view Question(puzzle: Puzzle, attempt: Attempt, has_pin: Bool, on.name: Cause, on.move: Move) {
   var named_without_pin = false
 
   fn name(cause: Cause) {
@@ -37,5 +38,14 @@ pub view Question(puzzle: Puzzle, attempt: Attempt, has_pin: Bool, on.name: Caus
         {wording.feedback(puzzle, attempt)}
       }
     </p>
+    <footer>
+      <button class="ghost small" disabled={attempt.hints == most_hints} on.click={on.move(:hint)}>
+        <Icon name={icons.lightbulb}/>
+        if attempt.hints == 0 { "Narrow it down" } else { "Spell it out" }
+      </button>
+      <button class="ghost small" on.click={on.move(:give_up)}>
+        <Icon name={icons.eye}/>"Show me"
+      </button>
+    </footer>
   </section>
 }

@@ -10,7 +10,7 @@ header {
   padding: 1rem 1.4rem 0.2rem;
 }
 
-h2 { margin: 0; font-size: 1.4rem; font-weight: 500; color: inherit }
+h2 { margin: 0; font-size: 1.4rem; font-weight: 500; color: inherit; outline: none }
 .setting { margin: 0; color: #b9bfde; font-size: 0.9rem }
 
 @media (max-width: 860px) {

@@ -1,4 +1,4 @@
-// One row to read back: the knitting, and the chart that it should have followed.
+// One row to read back: the knitting, the chart that it should have followed, and the question.
 import ../rules/attempt { Attempt, Move }
 import ../rules/cause { Cause }
 import ../rules/deal { Order, deal }
@@ -7,45 +7,63 @@ import ../rules/wording
 import ./chart_card { ChartCard }
 import ./fabric { Fabric }
 import ./question { Question }
+import ./reveal { Reveal }
 
-pub view Workbench(order: Order, moves: [Move], on.move: Move) {
+// A pin belongs to the slip that she was looking for, so it goes once that one has been found.
+data Pin { nth_slip: Size, place: Size }
+
+pub view Workbench(order: Order, moves: [Move], on.move: Move, on.next) {
+  var pin: Pin? = none
+  var shows_mended = false
+
   live puzzle = deal(order)
   live attempt = Attempt(@puzzle, moves)
+  live is_solved = @attempt.is_solved(@puzzle)
+  live place = if @pin?.nth_slip == some(@attempt.finds.size) { @pin?.place } else { none }
 
-  // A pin belongs to the slip that she was looking for, so it goes once that one has been found.
-  var pinned: (Size, Size)? = none
-  live pin: Size? = if @pinned is some((nth, place)) and nth == @attempt.finds.size {
-    place
-  } else {
-    none
+  // The pressed button may go, and on a narrow screen what changed may be out of sight.
+  fn play(move: Move) {
+    solves = Attempt(@puzzle, moves + [move]).is_solved(@puzzle)
+    on.move(move)
+    if move is not :answer(_) { Window.scroll_into_view("latest-mark") }
+    if solves { Window.focus("outcome") }
   }
 
   fn name(cause: Cause) {
-    place = @pin else return
-    on.move(:answer(Answer { place, cause }))
+    if @place is some(place) { play(:answer(Answer { place, cause })) }
   }
 
   <div class="workbench">
     <section class="cloth yarn-{order.pattern.name}">
       <header>
-        <h2>{wording.headline(@puzzle)}</h2>
-        <p class="setting">"Row {@puzzle.row().number} · {order.stage.title}"</p>
+        <h2 id="headline" tabindex="-1">{wording.headline(@puzzle, @shows_mended)}</h2>
+        if @is_solved {
+          <label class="setting">
+            <input type="checkbox" role="switch" checked={edit @shows_mended}/>
+            "Show it mended"
+          </label>
+        } else {
+          <p class="setting">"Row {@puzzle.row().number} · {order.stage.title}"</p>
+        }
       </header>
       <Fabric
         puzzle={@puzzle}
         attempt={@attempt}
-        pin={@pin}
-        on.pin={@pinned = (@attempt.finds.size, value)}
+        is_mended={@shows_mended}
+        pin={@place}
+        on.pin={@pin = Pin { nth_slip: @attempt.finds.size, place: value }}
       />
     </section>
     <ChartCard title={order.pattern.title} rows={@puzzle.shown_rows()}/>
-    if not @attempt.is_solved(@puzzle) {
+    if @is_solved {
+      <Reveal puzzle={@puzzle} attempt={@attempt} on.next={on.next()}/>
+    } else {
       <Question
         puzzle={@puzzle}
         attempt={@attempt}
-        has_pin={@pin is not none}
+        has_pin={@place is not none}
         on.name={name(value)}
-        key={@attempt.finds.size}
+        on.move={play(value)}
       />
     }
   </div>
