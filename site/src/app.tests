@@ -53,3 +53,17 @@ test "the hints narrow it down and spell it out, and Show me traces the count" w
   tab.click("Show it mended")
   expect tab.count(css(".live")) == 29
 }
+
+test "a tap on the slanting body of a decrease pins that decrease" with test_tabs {
+  tab = open_tab("/")
+  cloth = tab.bounding_box(css(".cloth"))
+  body = tab.bounding_box(css(".last .leaning-loop:last-child"))
+  tab.point_at(
+    css(".cloth"),
+    body.x + body.width / 2.0 - cloth.x,
+    body.y + body.height * 0.7 - cloth.y,
+  )
+  tab.pointer_down()
+  tab.pointer_up()
+  expect tab.attribute(css("[aria-checked=true]"), "aria-label") == "25: right-leaning decrease"
+}

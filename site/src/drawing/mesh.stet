@@ -39,6 +39,15 @@ pub fn Mesh.edge(self, position: Int) -> F64 {
   (knots[position - 1].at.x + knots[position].at.x) / 2.0
 }
 
+// The x of that same gap down at the feet of the stitches, where they may have leaned aside.
+pub fn Mesh.foot_edge(self, position: Int) -> F64 {
+  loops = @courses[@courses.size - 1].loops
+  passed = @on_needle()[..position].sum(knot => knot.stitch.uses)
+  if passed == 0 { return loops[0].base.x + stitch_width / 2.0 }
+  if passed == loops.size { return loops[passed - 1].base.x - stitch_width / 2.0 }
+  (loops[passed - 1].base.x + loops[passed].base.x) / 2.0
+}
+
 // Each charted row has a plain one under it, which was purled on the way back.
 pub fn Mesh.new(charted: [List<Stitch>]) -> Mesh {
   rows = charted.flat_map(row => [List.filled(used(row), Stitch.knit), row])

@@ -1,3 +1,5 @@
+path { stroke-linejoin: round }
+
 .place { fill: transparent; stroke-width: 3.5; cursor: pointer; outline: none }
 .place:focus-visible { stroke: white; stroke-dasharray: 7 5 }
 .place[aria-checked="true"] { fill: color-mix(in srgb, var(--pin) 16%, transparent); stroke: var(--pin) }
@@ -7,6 +9,6 @@
 }
 
 .frame { pointer-events: none }
-.frame rect { fill: color-mix(in srgb, var(--found) 14%, transparent); stroke: var(--found); stroke-width: 3.5 }
+.frame path { fill: color-mix(in srgb, var(--found) 14%, transparent); stroke: var(--found); stroke-width: 3.5 }
 .frame .tag { fill: var(--found); stroke: var(--cloth); stroke-width: 2 }
 .frame text { fill: #0d2a17; font-size: 19px; font-weight: 600; text-anchor: middle }

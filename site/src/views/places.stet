@@ -3,7 +3,14 @@ import widgets/list_keys
 import ../drawing/mesh { Mesh }
 
 const top = -56.0
-const height = 110.0
+const bottom = 46.0
+
+// The stitches from `from` up to `to`. It's square over the needle and then follows their lean, so
+// that a tap on a decrease doesn't land on the hole beside it.
+fn outline(mesh: Mesh, from: Int, to: Int) -> Text {
+  (right, left) = (mesh.edge(from), mesh.edge(to))
+  "M{left} {top}H{right}V-6L{mesh.foot_edge(from)} {bottom}H{mesh.foot_edge(to)}L{left} -6Z"
+}
 
 pub view Places(mesh: Mesh, pin: Size?, on.pin: Size) {
   fn press(key: KeyEvent, from: Size) {
@@ -16,15 +23,10 @@ pub view Places(mesh: Mesh, pin: Size?, on.pin: Size) {
 
   <g role="radiogroup" aria-label="The stitches, from right to left">
     for place, knot in mesh.on_needle() key place {
-      left = mesh.edge(place + 1)
-      <rect
+      <path
         id="place-{place}"
         class="place"
-        x={left}
-        y={top}
-        width={mesh.edge(place) - left}
-        height={height}
-        rx="14"
+        d={outline(mesh, place, place + 1)}
         role="radio"
         aria-label="{place + 1}: {knot.stitch.label}"
         aria-checked={pin == some(place)}
@@ -39,12 +41,9 @@ pub view Places(mesh: Mesh, pin: Size?, on.pin: Size) {
 
 // A frame round the stitches from `from` up to `to`, with a word or two beneath it.
 pub view Frame(mesh: Mesh, from: Int, to: Int, caption: Str) {
-  live left = mesh.edge(to)
-  live width = mesh.edge(from) - @left
-
   <g class="frame">
-    <rect x={@left} y={top} width={@width} height={height} rx="14"/>
-    <g transform="translate({@left + @width / 2.0} {top + height + 22.0})">
+    <path d={outline(mesh, from, to)}/>
+    <g transform="translate({(mesh.edge(from) + mesh.edge(to)) / 2.0} {bottom + 24.0})">
       <rect class="tag" x="-96" y="-17" width="192" height="34" rx="17"/>
       <text y="7">{caption}</text>
     </g>
