@@ -1,17 +1,8 @@
-import ./rules/attempt { Move }
-import ./rules/deal { Order }
-import ./views/workbench { Workbench }
-
-var moves: List<Move> = []
+import ./views/drill_screen { DrillScreen }
 
 view Page() {
   <main class="page">
     <h1>"Reading Back a Lace Row"</h1>
-    <Workbench
-      order={Order { pattern: :chevron, cause: :extra_yarn_over, stage: :every_repeat, seed: 1 }}
-      moves={@moves}
-      on.move={@moves.push(value)}
-      on.next={@moves = []}
-    />
+    <DrillScreen/>
   </main>
 }

@@ -67,3 +67,17 @@ test "a tap on the slanting body of a decrease pins that decrease" with test_tab
   tab.pointer_up()
   expect tab.attribute(css("[aria-checked=true]"), "aria-label") == "25: right-leaning decrease"
 }
+
+test "a reload keeps the row, and doesn't forget a wrong answer" with test_tabs {
+  tab = open_tab("/")
+  tab.click("4: yarn over")
+  tab.click("Extra yarn over")
+  tab.reload()
+  tab.click("26: yarn over")
+  tab.click("Extra yarn over")
+  expect tab.texts(css(".outlook"))
+    == ["Extra yarn over: found late, so it returns soon, with only one marker."]
+  tab.click("Next row")
+  expect tab.is_focused(css("h2")) and tab.has_text(css("h2"), "One stitch short")
+  expect tab.count(css("[aria-checked=true]")) == 0
+}

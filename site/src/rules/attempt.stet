@@ -1,8 +1,10 @@
 // How the knitter gets on with one puzzle: what she has found, and whether she found it late.
+import json { Json }
 import ./cause { Cause }
 import ./puzzle { Answer, Puzzle }
 
 pub type Move = answer(Answer) | hint | give_up
+pub Move is Json
 
 // The first hint points out the part of the row, and the second spells out its stitches.
 pub const most_hints = 2

@@ -1,4 +1,5 @@
 // The things that go wrong in a lace row, and what each does to the count at its end.
+import json { Json }
 
 pub table Cause    | count_change: Int | title: Str {
   extra_yarn_over  | 1                 | "Extra yarn over"
@@ -10,5 +11,7 @@ pub table Cause    | count_change: Int | title: Str {
   swapped          | 0                 | "Swapped order"
   miscount         | 0                 | "Miscounted knits"
 }
+
+pub Cause is Json
 
 pub fn Cause.cancels(self, other: Cause) -> Bool { @count_change + other.count_change == 0 }

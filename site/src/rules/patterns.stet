@@ -2,6 +2,7 @@
 //
 //     .  knit        /  k2tog      ^  centered double decrease
 //     o  yarn over   \  ssk        <  sk2p
+import json { Json }
 import ./chart { Chart, from_drawing }
 
 pub table Pattern | title: Str        | times: Size {
@@ -13,6 +14,8 @@ pub table Pattern | title: Str        | times: Size {
   windows         | "Double Eyelets"  | 3
   shawl_wing      | "Arrowhead Shawl" | 3
 }
+
+pub Pattern is Json
 
 pub fn Pattern.chart(self) -> read Chart { charts[Int(self)] }
 

@@ -1,4 +1,5 @@
 // A row with a slip or two planted in it, and the answers that it accepts.
+import json { Json }
 import ./cause { Cause }
 import ./chart { Chart, ChartRow, every_row_fits }
 import ./reading { Reading, has_every_pair, has_every_single, paired_readings, single_readings }
@@ -68,6 +69,7 @@ pub fn Puzzle.slip_count(self) -> Int {
 
 // A position in the fabric that the knitter taps, and the cause that she names.
 pub data Answer { place: Int, cause: Cause }
+pub Answer is Json
 
 // Whether these answers point at the reading's slips and name them, in the order they were knitted.
 fn agrees(reading: Reading, answers: [Answer]) -> Bool {

@@ -1,9 +1,11 @@
 // Decides which slip comes next, and with how much help.
+import json { Json }
 import ./cause { Cause }
 import ./stage { Stage }
 
 // `was_on_time` is about the last time that she met this slip at this stage.
 pub data Card { cause: Cause, stage: Stage = :every_repeat, was_on_time: Bool = false }
+Card is Json
 
 pub fn Card.is_mastered(self) -> Bool { @stage == :pair and @was_on_time }
 
@@ -21,6 +23,8 @@ pub type Schedule { pub readonly cards: List<Card> }
   // No slip is ever lost from the drill, or in it twice.
   claim @cards.size == 8
   claim every cause: Cause { @cards.count(card => card.cause == cause) == 1 }
+
+pub Schedule is Json
 
 // It opens with a stitch too many, and mixes the three kinds of count.
 pub fn Schedule.new() -> Schedule {

@@ -1,4 +1,5 @@
 // The four stages that a slip goes through, each with less help than the one before.
+import json { Json }
 import ./chart { ChartRow }
 
 pub table Stage | title: Str            | phrase: Str {
@@ -7,6 +8,8 @@ pub table Stage | title: Str            | phrase: Str {
   no_markers    | "No markers"          | "with no markers"
   pair          | "Canceling pair"      | "in a pair whose counts cancel"
 }
+
+pub Stage is Json
 
 pub table Stage.next(self) -> Stage {
   :every_repeat => :one_marker

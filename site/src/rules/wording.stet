@@ -1,6 +1,7 @@
 // What the page says about a row.
 import ./attempt { Attempt }
 import ./cause { Cause }
+import ./drill { Result }
 import ./puzzle { Puzzle }
 import ./reading { Reading }
 import ./stitch { made, used }
@@ -110,4 +111,15 @@ pub fn ledger(puzzle: Puzzle, reading: Reading) -> Text {
 
 fn signed(change: Int) -> Text {
   if change < 0 { "− {-change}" } else { "+ {change}" }
+}
+
+// When a slip will be seen again, and how.
+pub fn outlook(result: Result) -> Text {
+  (title, phrase) = (result.card.cause.title, result.card.stage.phrase)
+  if result.is_late { return "{title}: found late, so it returns soon, {phrase}." }
+  if result.card.is_mastered() {
+    return "{title}: mastered. It will still turn up now and then."
+  }
+
+  "{title}: found on time, so it rests, and returns {phrase}."
 }

@@ -8,7 +8,7 @@ import ../rules/stitch { Stitch, made, used }
 import ../rules/wording
 import ./symbol { Symbol }
 
-pub view Reveal(puzzle: Puzzle, attempt: Attempt, on.next) {
+pub view Reveal(puzzle: Puzzle, attempt: Attempt, on.next, children: view()) {
   live reading = puzzle.reading_after(attempt.answers())
 
   <section class="reveal card" aria-label="What happened">
@@ -25,6 +25,7 @@ pub view Reveal(puzzle: Puzzle, attempt: Attempt, on.next) {
     if puzzle.is_ambiguous() {
       <p class="muted">"More than one place would give this same fabric, so any of them counts."</p>
     }
+    children()
   </section>
 }
 

@@ -12,7 +12,8 @@ import ./reveal { Reveal }
 // A pin belongs to the slip that she was looking for, so it goes once that one has been found.
 data Pin { nth_slip: Size, place: Size }
 
-pub view Workbench(order: Order, moves: [Move], on.move: Move, on.next) {
+// Its children are shown once the row is solved.
+pub view Workbench(order: Order, moves: [Move], on.move: Move, on.next, children: view()) {
   var pin: Pin? = none
   var shows_mended = false
 
@@ -31,6 +32,11 @@ pub view Workbench(order: Order, moves: [Move], on.move: Move, on.next) {
 
   fn name(cause: Cause) {
     if @place is some(place) { play(:answer(Answer { place, cause })) }
+  }
+
+  fn next() {
+    Window.focus("headline")
+    on.next()
   }
 
   <div class="workbench">
@@ -56,7 +62,7 @@ pub view Workbench(order: Order, moves: [Move], on.move: Move, on.next) {
     </section>
     <ChartCard title={order.pattern.title} rows={@puzzle.shown_rows()}/>
     if @is_solved {
-      <Reveal puzzle={@puzzle} attempt={@attempt} on.next={on.next()}/>
+      <Reveal puzzle={@puzzle} attempt={@attempt} on.next={next()}>children()</Reveal>
     } else {
       <Question
         puzzle={@puzzle}

@@ -1,0 +1,66 @@
+// All that's kept between visits. The row on the needle is dealt again from its seed, and her moves
+// are played again, so that a reload neither changes the row nor forgets a wrong answer.
+import json { Json }
+import ./attempt { Attempt, Move }
+import ./deal { Order, deal }
+import ./patterns { Pattern }
+import ./schedule { Card, Schedule }
+
+pub data Tally { rows: Size = 0, on_time: Size = 0 }
+
+pub type Drill {
+  schedule: Schedule = Schedule(),
+  tally: Tally = Tally {},
+  pattern: Pattern = :chevron,
+  seed: u32 = 1,
+  pub readonly moves: List<Move> = [],
+}
+
+Tally is Json
+pub Drill is Json
+
+pub fn Drill.new() -> Drill { Drill {} }
+
+pub fn Drill.order(self) -> Order {
+  card = @schedule.cards[0]
+  Order { pattern: @pattern, cause: card.cause, stage: card.stage, seed: @seed }
+}
+
+pub fn Drill.play(edit self, move: Move) { @moves.push(move) }
+
+// How one slip of a solved row went, and its card as it now stands.
+pub data Result { card: Card, is_late: Bool }
+
+// Where she stands. `results` is empty until the row on the needle is solved, and then it counts.
+pub data Standing { schedule: Schedule, tally: Tally, results: List<Result> = [] }
+
+pub fn Drill.standing(self) -> Standing {
+  var standing = Standing { schedule: @schedule, tally: @tally }
+  if @moves.is_empty() { return standing }
+
+  puzzle = deal(@order())
+  attempt = Attempt(puzzle, @moves)
+  if not attempt.is_solved(puzzle) { return standing }
+
+  for nth, slip in puzzle.planted.slips() {
+    is_late = attempt.finds[nth].is_late
+    standing.schedule.record(slip.cause, is_late, @seed)
+    standing.results.push(Result { card: standing.schedule.card(slip.cause), is_late })
+  }
+
+  standing.tally.rows += 1
+  if attempt.finds.all(find => not find.is_late) { standing.tally.on_time += 1 }
+  standing
+}
+
+// Moves on to a row of another pattern. Nothing happens unless this one is solved, so a second
+// press of the button can't skip a row.
+pub fn Drill.advance(edit self, seed: u32) {
+  standing = @standing()
+  if standing.results.is_empty() { return }
+
+  // The schedule uses the seed's remainders by 2 and 3, so the pattern uses the rest of it.
+  others = Pattern.all.filter(pattern => pattern != @pattern)
+  pattern = others[Int(seed / 6) % others.size]
+  self = Drill { schedule: standing.schedule, tally: standing.tally, pattern, seed }
+}
