@@ -81,3 +81,17 @@ test "a reload keeps the row, and doesn't forget a wrong answer" with test_tabs 
   expect tab.is_focused(css("h2")) and tab.has_text(css("h2"), "One stitch short")
   expect tab.count(css("[aria-checked=true]")) == 0
 }
+
+test "progress shows at once, and is forgotten only if she confirms" with test_tabs {
+  tab = open_tab("/")
+  tab.click("Show me")
+  expect tab.texts(css(".stage"))[..2] == ["One marker", "Every repeat marked"]
+  tab.click("Start over")
+  tab.click("Cancel")
+  expect tab.texts(css(".tally")) == ["1 row read, 0 at first try"]
+  tab.click("Show it mended")
+  tab.click("Start over")
+  tab.click("Forget my progress")
+  expect tab.count(css(".tally")) == 0 and tab.count(css(".reached")) == 8
+  expect tab.count(css(".live")) == 30 and tab.count(css(".place")) == 30
+}

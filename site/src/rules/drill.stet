@@ -19,7 +19,7 @@ pub type Drill {
 Tally is Json
 pub Drill is Json
 
-pub fn Drill.new() -> Drill { Drill {} }
+pub fn Drill.new(seed: u32 = 1) -> Drill { Drill { seed } }
 
 pub fn Drill.order(self) -> Order {
   card = @schedule.cards[0]

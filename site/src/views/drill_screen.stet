@@ -1,17 +1,36 @@
 // The drill itself, which is saved in the browser after every move.
 import storage
+import widgets/dialog
 import ../rules/attempt { Move }
 import ../rules/drill { Drill }
 import ../rules/wording
+import ./progress { Progress }
 import ./workbench { Workbench }
 
 live saved = storage.slot("lace-drill", Drill())
 
+fn new_seed() -> u32 { u32(Random.below(1 << 32)) }
+
 fn play(move: Move) { @saved.change(drill => drill.play(move)) }
 
 fn advance() {
-  seed = u32(Random.below(1 << 32))
+  seed = new_seed()
   @saved.change(drill => drill.advance(seed))
+}
+
+action start_over() {
+  skip if running
+
+  detail = "Every slip gets its markers back, and your tally goes to zero."
+  if await dialog.confirm(
+    "Start over?",
+    detail: detail,
+    accept: "Forget my progress",
+    is_destructive: true,
+  ) {
+    @saved.set(Drill(seed: new_seed()))
+    Window.focus("headline")
+  }
 }
 
 pub view DrillScreen() {
@@ -29,4 +48,5 @@ pub view DrillScreen() {
       <p class="outlook">{wording.outlook(result)}</p>
     }
   </Workbench>
+  <Progress standing={@standing} on.reset={start_over()}/>
 }
