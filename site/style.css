@@ -18,6 +18,11 @@ html, body { background: light-dark(#f7f2ea, #141217) }
 .page { display: grid; gap: 1rem; max-width: 78rem; margin-inline: auto; padding: 1rem 1.25rem 3rem }
 .page > * { min-width: 0 }
 
+.masthead { display: flex; flex-wrap: wrap; justify-content: space-between; align-items: end; gap: 0.4rem 2rem }
+.masthead h1 { margin: 0; font-size: 1.9rem }
+.masthead p { margin: 0; color: var(--muted-foreground) }
+[role="tabpanel"] { padding: 0; margin: 0 }
+
 .card h3 { margin: 0; font-size: 1.2rem }
 .card h3 small { display: block; font: 0.85rem var(--font-sans); color: var(--muted-foreground) }
 
@@ -33,4 +38,5 @@ html, body { background: light-dark(#f7f2ea, #141217) }
 
 @media (max-width: 600px) {
   .page { padding-inline: 0.6rem; gap: 0.75rem }
+  .masthead h1 { font-size: 1.5rem }
 }

@@ -1,10 +1,38 @@
 import widgets/dialog
+import widgets/tabs
 import ./views/drill_screen { DrillScreen }
+import ./views/practice_screen { PracticeScreen }
+
+table Screen | title: Str {
+  drill      | "Drill"
+  practice   | "Free practice"
+}
+
+var screen = Screen.drill
 
 view Page() {
   <main class="page">
-    <h1>"Reading Back a Lace Row"</h1>
-    <DrillScreen/>
+    <header class="masthead">
+      <hgroup>
+        <h1>"Reading Back a Lace Row"</h1>
+        <p>"Compare the needle with the chart, find the first slip, and name its cause."</p>
+      </hgroup>
+      <tabs.Tabs
+        id="screens"
+        aria-label="Screens"
+        items={Screen.all}
+        selected={@screen}
+        on.select={@screen = value}
+      >
+        view label(choice) { {choice.title} }
+      </tabs.Tabs>
+    </header>
+    <tabs.Panel id="screens">
+      match @screen {
+        :drill => <DrillScreen/>
+        :practice => <PracticeScreen/>
+      }
+    </tabs.Panel>
     <dialog.ConfirmDialog/>
   </main>
 }

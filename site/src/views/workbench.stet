@@ -13,7 +13,13 @@ import ./reveal { Reveal }
 data Pin { nth_slip: Size, place: Size }
 
 // Its children are shown once the row is solved.
-pub view Workbench(order: Order, moves: [Move], on.move: Move, on.next, children: view()) {
+pub view Workbench(
+  order: Order,
+  moves: [Move],
+  on.move: Move,
+  on.next,
+  children: view() = view() {},
+) {
   var pin: Pin? = none
   var shows_mended = false
 

@@ -1,0 +1,62 @@
+// Rows of her own choosing, which don't count toward the drill.
+import ../rules/attempt { Move }
+import ../rules/cause { Cause }
+import ../rules/deal { Order }
+import ../rules/patterns { Pattern }
+import ../rules/stage { Stage }
+import ./workbench { Workbench }
+
+// Where she has chosen no pattern or no cause, each row has one at random.
+var pattern: Pattern? = none
+var cause: Cause? = none
+var stage = Stage.every_repeat
+
+var order = new_order(none, none, :every_repeat)
+var moves: List<Move> = []
+
+fn new_order(chosen_pattern: Pattern?, chosen_cause: Cause?, chosen_stage: Stage) -> Order {
+  Order {
+    pattern: chosen_pattern else Pattern.all[Random.below(Pattern.all.size)],
+    cause: chosen_cause else Cause.all[Random.below(Cause.all.size)],
+    stage: chosen_stage,
+    seed: Random.below(1 << 32),
+  }
+}
+
+fn deal_again() {
+  @order = new_order(@pattern, @cause, @stage)
+  @moves = []
+}
+
+pub view PracticeScreen() {
+  <div class="choices">
+    <label>
+      "Pattern"
+      <select value={edit @pattern} on.change={deal_again()}>
+        <option value="">"Any pattern"</option>
+        for choice in Pattern.all { <option value={choice.name}>{choice.title}</option> }
+      </select>
+    </label>
+    <label>
+      "Slip"
+      <select value={edit @cause} on.change={deal_again()}>
+        <option value="">"Surprise me"</option>
+        for choice in Cause.all { <option value={choice.name}>{choice.title}</option> }
+      </select>
+    </label>
+    <label>
+      "Stage"
+      <select value={edit @stage} on.change={deal_again()}>
+        for choice in Stage.all { <option value={choice.name}>{choice.title}</option> }
+      </select>
+    </label>
+    <p class="muted">"These rows don’t count toward your drill."</p>
+  </div>
+  <Workbench
+    key={@order}
+    order={@order}
+    moves={@moves}
+    on.move={@moves.push(value)}
+    on.next={deal_again()}
+  />
+}
