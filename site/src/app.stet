@@ -1,14 +1,23 @@
 import widgets/dialog
 import widgets/tabs
+import ./rules/cause { Cause }
 import ./views/drill_screen { DrillScreen }
+import ./views/guide_screen { GuideScreen }
 import ./views/practice_screen { PracticeScreen }
 
 table Screen | title: Str {
   drill      | "Drill"
   practice   | "Free practice"
+  guide      | "Field guide"
 }
 
 var screen = Screen.drill
+
+fn practice(cause: Cause) {
+  practice_screen.choose(cause)
+  @screen = :practice
+  Window.focus("headline")
+}
 
 view Page() {
   <main class="page">
@@ -31,6 +40,7 @@ view Page() {
       match @screen {
         :drill => <DrillScreen/>
         :practice => <PracticeScreen/>
+        :guide => <GuideScreen on.practice={practice(value)}/>
       }
     </tabs.Panel>
     <dialog.ConfirmDialog/>

@@ -111,3 +111,12 @@ test "free practice deals what she chooses, and leaves the drill alone" with tes
   tab.click("Drill")
   expect tab.count(css(".tally")) == 0 and tab.count(css(".live")) == 30
 }
+
+test "the field guide leads to practice on one slip" with test_tabs {
+  tab = open_tab("/")
+  tab.click("Field guide")
+  expect tab.count(css(".stitches article")) == 6 and tab.count(css(".slips article")) == 8
+  tab.click("Practice this: Swapped order")
+  tab.click("Show me")
+  expect tab.texts(css(".frame")) == ["Swapped order"]
+}

@@ -1,7 +1,7 @@
 // What a knitting teacher would say about each slip.
 import ./cause { Cause }
 import ./slip { Slip }
-import ./stitch { written }
+import ./stitch { Stitch, written }
 
 // What happened, in the words of the pattern.
 pub fn account(slip: Slip) -> Text {
@@ -25,4 +25,39 @@ pub table remedy(cause: Cause) -> Str {
   :wrong_lean       => "Undo just that stitch, restack its loops, and pull the yarn through again."
   :swapped          => "Slip back to the two, undo them, and work them again in the chart’s order."
   :miscount         => "Unknit to the start of the plain run, and count it again."
+}
+
+// How to know a slip when you see it.
+pub table sign(cause: Cause) -> Str {
+  :extra_yarn_over  => "A slanting strand with nothing under it, where the chart has no hole."
+  :missed_decrease  => "The hole is there, but the loops beside it stand side by side, unjoined."
+  :missed_yarn_over => "A decrease has lost its hole, and sits tight against its neighbor."
+  :extra_decrease   => "Two loops are stacked under one stitch, in what should be a plain run."
+  :dropped_stitch   => "A free loop stands under a bare rung, with nothing above it on the needle."
+  :wrong_lean       => "The decrease is in its place, but the loop in front points the other way."
+  :swapped          => "The hole is on the wrong side of its decrease."
+  :miscount         => "The motif is whole, but it comes one stitch early or late."
+}
+
+// A few stitches as charted, and then with the slip in them, in the symbols of patterns.stet.
+pub table example(cause: Cause) -> (Str, Str) {
+  :extra_yarn_over  => (`......`, `...o...`)
+  :missed_decrease  => (`..\o..`, `....o..`)
+  :missed_yarn_over => (`..\o..`, `..\..`)
+  :extra_decrease   => (`......`, `../..`)
+  :dropped_stitch   => (`......`, `...x..`)
+  :wrong_lean       => (`..\o..`, `../o..`)
+  :swapped          => (`..\o..`, `..o\..`)
+  :miscount         => (`..\o..`, `.\o...`)
+}
+
+// How to know a stitch on the needle. The guide leaves out those that only come from slips.
+pub table appearance(stitch: Stitch) -> Str? {
+  :knit              => "A single V, with no other loop behind it."
+  :yarn_over         => "A slanting strand, with a gap under it."
+  :k2tog             => "Two loops, and the front one points right."
+  :ssk               => "Two loops, and the front one points left."
+  :sk2p              => "Three loops, and the front one points left."
+  :cdd               => "Three loops, with the middle one in front."
+  :k3tog or :dropped => none
 }

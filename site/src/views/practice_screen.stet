@@ -28,6 +28,11 @@ fn deal_again() {
   @moves = []
 }
 
+pub fn choose(chosen: Cause) {
+  @cause = chosen
+  deal_again()
+}
+
 pub view PracticeScreen() {
   <div class="choices">
     <label>
