@@ -23,7 +23,8 @@ html, body { background: light-dark(#f7f2ea, #141217) }
 .masthead p { margin: 0; color: var(--muted-foreground) }
 [role="tabpanel"] { padding: 0; margin: 0 }
 
-.card h3 { margin: 0; font-size: 1.2rem }
+h3 { font-family: var(--font-heading) }
+.card h3 { margin: 0; font-size: 1.3rem }
 .card h3 small { display: block; font: 0.85rem var(--font-sans); color: var(--muted-foreground) }
 
 .cloth { background: var(--cloth); color: #f4efe6; border-radius: 14px; overflow: hidden }

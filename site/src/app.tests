@@ -1,4 +1,4 @@
-import test_tabs { css, open_tab }
+import test_tabs { css, open_tab, wait }
 
 test "the needle holds a loop for each stitch that the row made" with test_tabs {
   // The chevron has 29 stitches, and there's an extra yarn over.
@@ -43,6 +43,7 @@ test "the hints narrow it down and spell it out, and Show me traces the count" w
   tab = open_tab("/")
   tab.click("Narrow it down")
   expect tab.count(css(".shade")) == 1 and tab.count(css(".spelled .square")) == 0
+  expect tab.texts(css(".hint")) == ["It’s in the lit stitches, 25 to 30 from the right."]
   tab.click("Spell it out")
   expect tab.count(css(".spelled .square")) == 6 and tab.is_disabled("Spell it out")
   tab.click("Show me")
@@ -85,7 +86,7 @@ test "a reload keeps the row, and doesn't forget a wrong answer" with test_tabs 
 test "progress shows at once, and is forgotten only if she confirms" with test_tabs {
   tab = open_tab("/")
   tab.click("Show me")
-  expect tab.texts(css(".stage"))[..2] == ["One marker", "Every repeat marked"]
+  expect tab.texts(css(".stage"))[..2] == ["One marker", "All markers"]
   tab.click("Start over")
   tab.click("Cancel")
   expect tab.texts(css(".tally")) == ["1 row read, 0 at first try"]
@@ -119,4 +120,19 @@ test "the field guide leads to practice on one slip" with test_tabs {
   tab.click("Practice this: Swapped order")
   tab.click("Show me")
   expect tab.texts(css(".frame")) == ["Swapped order"]
+}
+
+test "on a phone nothing overflows, and the slip that's shown is brought into view" with test_tabs {
+  tab = open_tab("/")
+  tab.resize(360, 740)
+  expect tab.bounding_box("26: yarn over").x < 0.0
+  tab.click("Show me")
+  wait(1s)
+  frame = tab.bounding_box(css(".frame > path"))
+  expect 0.0 < frame.x < 360.0 - frame.width and 0.0 < frame.y < 740.0 - frame.height
+
+  for screen in ["Drill", "Free practice", "Field guide"] {
+    tab.click(screen)
+    expect not tab.overflows_horizontally(css("html"))
+  }
 }

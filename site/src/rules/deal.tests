@@ -15,6 +15,9 @@ fn expect_fair(puzzle: Puzzle) {
   places = puzzle.places_after([])
   expect places.has(departs)
 
+  // The page frames the places as one stretch, and says that anything before them is sound.
+  expect places[places.size - 1] - places[0] == places.size - 1
+
   // Only a slip that touches two stitches can be tapped after the first, and only at its second.
   expect places.all(place => place <= departs + 1)
 

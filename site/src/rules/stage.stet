@@ -2,11 +2,11 @@
 import json { Json }
 import ./chart { ChartRow }
 
-pub table Stage | title: Str            | phrase: Str {
-  every_repeat  | "Every repeat marked" | "with every repeat marked"
-  one_marker    | "One marker"          | "with only one marker"
-  no_markers    | "No markers"          | "with no markers"
-  pair          | "Canceling pair"      | "in a pair whose counts cancel"
+pub table Stage | title: Str       | phrase: Str {
+  every_repeat  | "All markers"    | "with every repeat marked"
+  one_marker    | "One marker"     | "with only one marker"
+  no_markers    | "No markers"     | "with no markers"
+  pair          | "Canceling pair" | "in a pair whose counts cancel"
 }
 
 pub Stage is Json

@@ -53,6 +53,11 @@ pub fn feedback(puzzle: Puzzle, attempt: Attempt) -> Text {
   }
 }
 
+pub fn hint(puzzle: Puzzle, attempt: Attempt) -> Text {
+  (from, to) = puzzle.hint_span(attempt.answers())
+  "It’s in the lit stitches, {from + 1} to {to} from the right."
+}
+
 fn opening(puzzle: Puzzle, attempt: Attempt) -> Text {
   if attempt.finds.first() is some(find) {
     cause = find.answer.cause

@@ -1,4 +1,4 @@
-.chart { display: grid; gap: 0.6rem; align-content: start }
+.chart { display: grid; gap: 0.6rem; align-content: start; scroll-margin-top: var(--stuck-height) }
 svg { width: 100%; justify-self: center }
 text { font-size: 11px; text-anchor: middle; fill: var(--muted-foreground) }
 

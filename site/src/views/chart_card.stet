@@ -10,7 +10,7 @@ pub view ChartCard(title: Str, rows: [ChartRow]) {
   live current = rows[rows.size - 1]
   live in_key = Stitch.all.filter(stitch => rows.any(row => row.stitches().has(stitch)))
 
-  <section class="chart card" aria-label="The chart">
+  <section id="chart" class="chart card" aria-label="The chart">
     <h3>{title} <small>"Read from right to left. The rows between are purled."</small></h3>
     <Grid rows={rows}/>
     <p class="instructions"><b>"Row {@current.number}: "</b> {@current.instructions()}</p>

@@ -5,7 +5,7 @@ svg {
   direction: ltr;
   display: block;
   width: 100%;
-  max-height: 310px;
+  max-height: 320px;
   overflow: visible;
   user-select: none;
   -webkit-tap-highlight-color: transparent;

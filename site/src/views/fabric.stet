@@ -9,7 +9,7 @@ import ./spotlight { Spotlight }
 
 // The picture's top and height, in the units of the mesh.
 const top = -108.0
-const height = 300.0
+const height = 312.0
 
 // Any smaller than this, and a stitch is too narrow for a finger, so the fabric scrolls instead.
 const least_scale = 0.66
@@ -41,7 +41,13 @@ pub view Fabric(puzzle: Puzzle, attempt: Attempt, is_mended: Bool, pin: Size?, o
       }
     </svg>
   </div>
-  <p class="swipe">"← The row starts at the right. Swipe to read on."</p>
+  <p class="swipe">
+    if attempt.is_solved(puzzle) {
+      "← Swipe along the row"
+    } else {
+      "← Swipe along the row, and tap the slip"
+    }
+  </p>
 }
 
 // The slips that she has found, and any hint about the next. The newest can be scrolled to.
@@ -56,7 +62,7 @@ view Findings(mesh: Mesh, puzzle: Puzzle, attempt: Attempt) {
   for nth, answer in @answers key nth {
     places = puzzle.places_after(@answers[..nth])
     (from, to) = (places[0], places[places.size - 1] + 1)
-    <Frame mesh={mesh} from={from} to={to} caption={answer.cause.title}/>
+    <Frame mesh={mesh} from={from} to={to} caption={answer.cause.title} nth={nth}/>
     if attempt.hints == 0 and nth == @answers.size - 1 {
       <ScrollTarget mesh={mesh} from={from} to={to}/>
     }

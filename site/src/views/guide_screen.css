@@ -7,7 +7,7 @@ p, figure { margin: 0 }
 .slips { grid-template-columns: repeat(auto-fill, minmax(min(28rem, 100%), 1fr)) }
 
 .card { display: flex; flex-direction: column; gap: 0.5rem; padding: 0.9rem }
-.card h3 { display: flex; flex-wrap: wrap; align-items: center; gap: 0.1rem 0.4rem; font-size: 1.05rem }
+.card h3 { display: flex; flex-wrap: wrap; align-items: center; gap: 0.1rem 0.4rem; font-size: 1.2rem }
 h3 small { margin-left: auto }
 .stitches h3 small { width: 100% }
 .card button { align-self: start; margin-top: auto }

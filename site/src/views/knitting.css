@@ -1,8 +1,8 @@
 /* Every shade of the yarn comes from --yarn, which each pattern sets. */
 .knitting {
   --edge: color-mix(in oklab, var(--yarn) 38%, #0b0d1a);
-  --shade: color-mix(in oklab, var(--yarn) 62%, #0b0d1a);
-  --body: color-mix(in oklab, var(--yarn) 90%, #0b0d1a);
+  --shade: color-mix(in oklab, var(--yarn) 60%, #0b0d1a);
+  --body: color-mix(in oklab, var(--yarn) 84%, #0b0d1a);
   stroke-linecap: round;
   stroke-linejoin: round;
 }

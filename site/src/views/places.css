@@ -9,6 +9,13 @@ path { stroke-linejoin: round }
 }
 
 .frame { pointer-events: none }
+
+@media (prefers-reduced-motion: no-preference) {
+  .frame { animation: settle 0.35s ease-out }
+}
+
+@keyframes settle { from { opacity: 0; translate: 0 -14px } }
+
 .frame path { fill: color-mix(in srgb, var(--found) 14%, transparent); stroke: var(--found); stroke-width: 3.5 }
 .frame .tag { fill: var(--found); stroke: var(--cloth); stroke-width: 2 }
 .frame text { fill: #0d2a17; font-size: 19px; font-weight: 600; text-anchor: middle }

@@ -39,11 +39,15 @@ pub view Places(mesh: Mesh, pin: Size?, on.pin: Size) {
   </g>
 }
 
-// A frame round the stitches from `from` up to `to`, with a word or two beneath it.
-pub view Frame(mesh: Mesh, from: Int, to: Int, caption: Str) {
+// A frame round the stitches from `from` up to `to`, with a tag beneath it. The second tag of a
+// pair hangs lower, in case the two are close.
+pub view Frame(mesh: Mesh, from: Int, to: Int, caption: Str, nth: Int) {
+  live drop = 24.0 + 38.0 * F64(nth)
+
   <g class="frame">
     <path d={outline(mesh, from, to)}/>
-    <g transform="translate({(mesh.edge(from) + mesh.edge(to)) / 2.0} {bottom + 24.0})">
+    <g transform="translate({(mesh.foot_edge(from) + mesh.foot_edge(to)) / 2.0} {bottom + @drop})">
+      <path d="M0 0V{-@drop}"/>
       <rect class="tag" x="-96" y="-17" width="192" height="34" rx="17"/>
       <text y="7">{caption}</text>
     </g>

@@ -1,7 +1,7 @@
 .progress { display: grid; gap: 0.6rem; margin-top: 1.5rem }
 header { display: flex; flex-wrap: wrap; align-items: baseline; gap: 0.2rem 1rem }
 header button { margin-left: auto }
-h3 { margin: 0; font-size: 1.2rem }
+h3 { margin: 0; font-size: 1.3rem }
 p { margin: 0; max-width: 50rem }
 
 ul { display: grid; grid-template-columns: repeat(8, 1fr); gap: 0.5rem; margin: 0; padding: 0 }

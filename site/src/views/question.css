@@ -26,7 +26,14 @@ h4 { margin: 0; font: 600 0.85rem var(--font-sans); color: var(--muted-foregroun
 
 [role="status"].missed { background: light-dark(#fde8e2, #4a2420) }
 
-footer { display: flex; flex-wrap: wrap; gap: 0.3rem; margin-top: auto }
+@media (prefers-reduced-motion: no-preference) {
+  .missed span { display: block; animation: nudge 0.3s }
+}
+
+@keyframes nudge { 25% { translate: -5px } 75% { translate: 5px } }
+
+.hint { margin: 0 auto 0 0; color: var(--muted-foreground) }
+footer { display: flex; flex-wrap: wrap; align-items: center; gap: 0.3rem; margin-top: auto }
 
 @media (max-width: 600px) {
   .causes { gap: 0.4rem }

@@ -35,10 +35,14 @@ pub view Question(puzzle: Puzzle, attempt: Attempt, has_pin: Bool, on.name: Caus
       if @named_without_pin and not has_pin {
         "First tap a stitch on the needle, to show where it happened."
       } else {
-        {wording.feedback(puzzle, attempt)}
+        // The key plays the nudge again, even when two wrong answers get the same words.
+        <span key={attempt.misses.size}>{wording.feedback(puzzle, attempt)}</span>
       }
     </p>
     <footer>
+      <p class="hint" aria-live="polite">
+        if attempt.hints > 0 { {wording.hint(puzzle, attempt)} }
+      </p>
       <button class="ghost small" disabled={attempt.hints == most_hints} on.click={on.move(:hint)}>
         <Icon name={icons.lightbulb}/>
         if attempt.hints == 0 { "Narrow it down" } else { "Spell it out" }

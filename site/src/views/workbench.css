@@ -10,11 +10,17 @@ header {
   padding: 1rem 1.4rem 0.2rem;
 }
 
-h2 { margin: 0; font-size: 1.4rem; font-weight: 500; color: inherit; outline: none }
+h2 { margin: 0; font: 500 1.5rem var(--font-heading); color: inherit; outline: none }
 .setting { margin: 0; color: #b9bfde; font-size: 0.9rem }
 
 @media (max-width: 860px) {
   .workbench { grid-template-columns: minmax(0, 1fr); gap: 0.75rem }
   header { padding: 0.8rem 1rem 0 }
-  h2 { font-size: 1.15rem }
+  h2 { font-size: 1.2rem }
+}
+
+/* In one column the causes are a long way down, so the knitting stays in sight if there's room. */
+@media (max-width: 860px) and (min-height: 680px) {
+  .workbench { --stuck-height: 21rem }
+  .cloth { position: sticky; top: 0; z-index: 1 }
 }

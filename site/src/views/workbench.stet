@@ -41,6 +41,7 @@ pub view Workbench(
   }
 
   fn next() {
+    Window.scroll_into_view("chart")
     Window.focus("headline")
     on.next()
   }
