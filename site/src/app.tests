@@ -1,4 +1,4 @@
-import test_tabs { css, open_tab, wait }
+import test_tabs { BrowserTab, css, open_tab, wait }
 
 test "the needle holds a loop for each stitch that the row made" with test_tabs {
   // The chevron has 29 stitches, and there's an extra yarn over.
@@ -135,4 +135,104 @@ test "on a phone nothing overflows, and the slip that's shown is brought into vi
     tab.click(screen)
     expect not tab.overflows_horizontally(css("html"))
   }
+}
+
+test "a slip that's found late comes back with fewer markers, and at last in a pair"
+    with test_tabs {
+  set_time_limit(120s)
+  tab = open_tab("/")
+  var met = List<(Int, Int)>()
+  while met.size < 4 {
+    markers = tab.count(css(".marker"))
+    while tab.is_visible("Show me") { tab.click("Show me") }
+    found = tab.texts(css(".frame"))
+    if found.has("Extra yarn over") { met.push((markers, found.size)) }
+    tab.click("Next row")
+  }
+
+  expect met == [(4, 1), (1, 1), (0, 1), (0, 2)]
+}
+
+test "either of two yarn overs is accepted as the extra one" with test_tabs {
+  tab = open_tab("/")
+  tab.click(each("26: yarn over", "27: yarn over"))
+  tab.click("Extra yarn over")
+  expect tab.is_visible("More than one place would give this same fabric, so any of them counts.")
+  expect tab.texts(css(".tally")) == ["1 row read, 1 at first try"]
+  expect tab.texts(css(".outlook"))
+    == ["Extra yarn over: found on time, so it rests, and returns with every repeat marked."]
+}
+
+test "moving the pin, or naming a cause with no pin, doesn't make a find late" with test_tabs {
+  tab = open_tab("/")
+  tab.click("Wrong lean")
+  tab.click("4: yarn over")
+  tab.click("26: yarn over")
+  tab.click("Extra yarn over")
+  expect tab.is_visible("Found at first try")
+}
+
+test "two tabs share one drill, and a row counts once" with test_tabs {
+  (one, other) = (open_tab("/"), open_tab("/"))
+  other.click("4: yarn over")
+  one.click("Show me")
+  other.click("Next row")
+  expect one.texts(css("h2")) == other.texts(css("h2")) and one.has_text(css("h2"), "short")
+  expect one.texts(css(".tally")) == ["1 row read, 0 at first try"]
+  expect other.count(css("[aria-checked=true]")) == 0
+}
+
+test "saved text that makes no sense gives a fresh drill" with test_tabs {
+  tab = open_tab("/")
+  tab.store(:local, "lace-drill", each("nonsense", `{"schedule":{"cards":[]}}`))
+  tab.reload()
+  tab.click("Show me")
+  expect tab.texts(css(".frame")) == ["Extra yarn over"]
+}
+
+test "the drill goes on when nothing can be saved" with test_tabs {
+  tab = open_tab("/")
+  tab.set_storage_full(true)
+  tab.click("Show me")
+  tab.click("Next row")
+  expect tab.texts(css(".tally")) == ["1 row read, 0 at first try"]
+}
+
+test "random clicks and reloads never break the page" with test_tabs {
+  set_time_limit(120s)
+  open_tab("/").run_random_steps(150)
+}
+
+fn stitches_in(tab: BrowserTab, parent: Str, child: Str) -> List<Text?> {
+  List.filled_by(tab.count(css("{parent} .square")), at => {
+    tab.attribute(css("{parent} > :nth-child({at + 1}){child}"), "data-stitch")
+  })
+}
+
+test "the spelled hint and the comparison show the right symbols" with test_tabs {
+  tab = open_tab("/")
+  tab.click("Narrow it down")
+  tab.click("Spell it out")
+  expect stitches_in(tab, ".spelled", "") == ["k2tog", "yo", "yo", "k", "k", "k"]
+  tab.click("Show me")
+  expect stitches_in(tab, "dd:nth-of-type(1) .changed", " .square") == []
+  expect stitches_in(tab, "dd:nth-of-type(3) .changed", " .square") == ["yo"]
+}
+
+test "the markers and the frame are drawn at their stitches" with test_tabs {
+  tab = open_tab("/")
+
+  // The right edge has 3 stitches, and the repeats have 8, 8 and 9.
+  for nth, after in [3, 11, 19, 28] {
+    bead = tab.bounding_box(css(".section:nth-child({2 * nth + 3}) + .marker circle"))
+    gap = tab.bounding_box(css("#place-{after - 1}")).x
+    expect (bead.x + bead.width / 2.0 - gap).abs() < 16.0
+  }
+
+  (first, last) = (tab.bounding_box("26: yarn over"), tab.bounding_box("27: yarn over"))
+  tab.click("Show me")
+  wait(1s)
+  frame = tab.bounding_box(css(".frame > path"))
+  expect (frame.x - last.x).abs() < 5.0
+  expect (frame.x + frame.width - first.x - first.width).abs() < 5.0
 }
