@@ -236,3 +236,33 @@ test "the markers and the frame are drawn at their stitches" with test_tabs {
   expect (frame.x - last.x).abs() < 5.0
   expect (frame.x + frame.width - first.x - first.width).abs() < 5.0
 }
+
+test "the chart runs from right to left, with its box round the repeat" with test_tabs {
+  tab = open_tab("/")
+  repeat = tab.bounding_box(css(".repeat"))
+
+  // The repeat is the 4th to the 11th square, and each square is an eighth of it.
+  for nth in 1..=13 {
+    square = tab.bounding_box(css(".current .square:nth-child({nth}) rect"))
+    expect ((square.x - repeat.x) / repeat.width * 8.0).round() == F64(11 - nth)
+    expect (square.y - repeat.y).abs() < 3.0
+  }
+}
+
+test "a decrease's symbol leans the way that the stitch does" with test_tabs {
+  tab = open_tab("/")
+
+  // Each is a line from the foot of its square to the top.
+  expect tab.attribute(css(".current [data-stitch=k2tog] path"), "d") == "M6 18L18 6"
+  expect tab.attribute(css(".current [data-stitch=ssk] path"), "d") == "M18 18L6 6"
+}
+
+test "the fabric under the needle is knitted from the chart's earlier rows" with test_tabs {
+  tab = open_tab("/")
+  expect tab.texts(css(".chart-row text")) == ["1", "3", "5", "7"]
+
+  // Rows 1, 3 and 7 have two single decreases in each repeat, and row 5 has one double.
+  expect tab.count(css(".course")) == 8
+  expect tab.count(css(".leaning-loop")) == 3 * (2 + 2 + 1 + 2)
+  expect tab.count(css(".hidden-loop")) == 3 * (2 + 2 + 2 + 2)
+}

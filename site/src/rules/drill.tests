@@ -49,3 +49,16 @@ test "an unsolved row can't be skipped, and a solved one counts once" {
   drill.advance(6)
   expect drill.tally.rows == 1 and drill.seed == 5 and drill.pattern != :chevron
 }
+
+test "each slip of a pair goes back into the queue on its own merits" {
+  var drill = Drill()
+  while drill.order().stage != :pair { finish_row(edit drill, true, 0) }
+
+  puzzle = deal(drill.order())
+  drill.play(:answer(puzzle.solution([])))
+  drill.play(:give_up)
+  standing = drill.standing()
+  expect standing.results.map(result => (result.card.cause, result.is_late))
+    == [(puzzle.planted.slips()[0].cause, false), (puzzle.planted.slips()[1].cause, true)]
+  expect standing.tally.on_time == 0
+}
