@@ -183,8 +183,10 @@ test "two tabs share one drill, and a row counts once" with test_tabs {
 }
 
 test "saved text that makes no sense gives a fresh drill" with test_tabs {
+  cards = List.filled(8, `{"cause":"swapped"}`).join(",")
+  all_alike = `{"schedule":{"cards":[` + cards + "]}}"
   tab = open_tab("/")
-  tab.store(:local, "lace-drill", each("nonsense", `{"schedule":{"cards":[]}}`))
+  tab.store(:local, "lace-drill", each("nonsense", `{"schedule":{"cards":[]}}`, all_alike))
   tab.reload()
   tab.click("Show me")
   expect tab.texts(css(".frame")) == ["Extra yarn over"]

@@ -22,7 +22,7 @@ fn Card.after(self, is_late: Bool) -> Card {
 pub type Schedule { pub readonly cards: List<Card> }
   // No slip is ever lost from the drill, or in it twice.
   claim @cards.size == 8
-  claim every cause: Cause { @cards.count(card => card.cause == cause) == 1 }
+  claim every cause in Cause.all { @cards.count(card => card.cause == cause) == 1 }
 
 pub Schedule is Json
 
