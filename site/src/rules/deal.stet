@@ -29,19 +29,27 @@ pub fn deal(order: Order) -> Puzzle {
   panic("every pattern has a place for every slip")
 }
 
+// Every place is tried, so whether this succeeds doesn't depend on the seed.
 fn plant(row: ChartRow, order: Order, edit rng: Rng) -> Reading? {
   var slips = fair_slips(row)
   rng.shuffle(edit slips)
-  slip = try slips.first_where(other => other.cause == order.cause)
-  if order.stage != :pair { return Reading { first: slip } }
+  for slip in slips {
+    if slip.cause != order.cause { continue }
+    if order.stage != :pair { return Reading { first: slip } }
+    if find_partner(row.stitches(), slip, slips, edit rng) is some(pair) { return pair }
+  }
 
-  // The partner's cause is drawn first, or those with many places would crowd out the rest.
-  var partners = Cause.all.filter(cause => cause.cancels(order.cause))
-  rng.shuffle(edit partners)
-  for cause in partners {
-    for partner in slips {
-      if partner.cause != cause { continue }
-      if pair_up(row.stitches(), slip, partner) is some(pair) { return pair }
+  none
+}
+
+// The partner's cause is drawn first, or those with many places would crowd out the rest. It's
+// never the slip's own cause, which would be graded twice for one row.
+fn find_partner(row: [Stitch], slip: Slip, others: [Slip], edit rng: Rng) -> Reading? {
+  var causes = Cause.all.filter(cause => cause != slip.cause and cause.cancels(slip.cause))
+  rng.shuffle(edit causes)
+  for cause in causes {
+    for partner in others {
+      if partner.cause == cause and pair_up(row, slip, partner) is some(pair) { return pair }
     }
   }
 

@@ -72,6 +72,7 @@ test "a pair's counts cancel, and its planted slips are accepted" (order: Order)
   expect made(puzzle.fabric) == made(puzzle.charted)
 
   planted = puzzle.planted
+  expect planted.slips()[0].cause != planted.slips()[1].cause
   answers =
     [0, 1].map(nth => Answer { place: planted.places(nth)[0], cause: planted.slips()[nth].cause })
   expect puzzle.accepts(answers)
