@@ -29,7 +29,7 @@ It's written in Stet, whose pages are experimental, and it has only been tried i
 - **A pair** has two different causes: one that adds a stitch and one that loses one, or two that
   each keep the count. They're answered in the order they were knitted. Each is graded by itself,
   and moves on from its own stage, so a partner may next be seen with markers.
-- **The slip is always in the row on the needle,** and is put right within its repeat. So a missed
+- **The slip is always in the row on the needle,** and stays within its repeat or edge. So a missed
   decrease becomes two knits, and doesn't push the rest of the row along.
 - **Something left out** has no stitch to tap, so the stitch on either side of the gap counts.
 - **A reload** keeps the drill's row and its wrong answers. Free practice isn't saved.

@@ -3,7 +3,7 @@
 @palette { color: #9c3552; gray: warm }
 
 :root {
-  --font-heading: "Iowan Old Style", "Palatino Linotype", Palatino, Georgia, "Liberation Serif", serif;
+  --font-heading: "Iowan Old Style", "Palatino Linotype", Palatino, Georgia, serif;
   --cloth: #1b2038;
   --yarn: #f3e3c4;
 
@@ -15,10 +15,24 @@
 
 html, body { background: light-dark(#f7f2ea, #141217) }
 
-.page { display: grid; gap: 1rem; max-width: 78rem; margin-inline: auto; padding: 1rem 1.25rem 3rem }
+.page {
+  display: grid;
+  gap: 1rem;
+  max-width: 78rem;
+  margin-inline: auto;
+  padding: 1rem 1.25rem 3rem;
+}
+
 .page > * { min-width: 0 }
 
-.masthead { display: flex; flex-wrap: wrap; justify-content: space-between; align-items: end; gap: 0.4rem 2rem }
+.masthead {
+  display: flex;
+  flex-wrap: wrap;
+  justify-content: space-between;
+  align-items: end;
+  gap: 0.4rem 2rem;
+}
+
 .masthead h1 { margin: 0; font-size: 1.9rem }
 .masthead p { margin: 0; color: var(--muted-foreground) }
 [role="tabpanel"] { padding: 0; margin: 0 }

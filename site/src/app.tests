@@ -268,3 +268,14 @@ test "the fabric under the needle is knitted from the chart's earlier rows" with
   expect tab.count(css(".leaning-loop")) == 3 * (2 + 2 + 1 + 2)
   expect tab.count(css(".hidden-loop")) == 3 * (2 + 2 + 2 + 2)
 }
+
+test "the drill says so once every slip is mastered, and takes it back after a late one"
+    with test_tabs {
+  cards = Cause.all.map(cause => `{"cause":"` + cause.name + `","stage":"pair","was_on_time":true}`)
+  tab = open_tab("/")
+  tab.store(:local, "lace-drill", `{"schedule":{"cards":[` + cards.join(",") + "]}}")
+  expect tab.count(css(".mastered")) == 8 and tab.count(css(".alert")) == 1
+  tab.click("Show me")
+  tab.click("Show me")
+  expect tab.count(css(".mastered")) == 6 and tab.count(css(".alert")) == 0
+}

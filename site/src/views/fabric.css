@@ -11,7 +11,14 @@ svg {
   -webkit-tap-highlight-color: transparent;
 }
 
-.swipe { display: none; margin: 0; padding: 0.25rem 1rem 0.4rem; font-size: 0.8rem; text-align: right; color: #b9bfde }
+.swipe {
+  display: none;
+  margin: 0;
+  padding: 0.25rem 1rem 0.4rem;
+  font-size: 0.8rem;
+  text-align: right;
+  color: #b9bfde;
+}
 
 @media (max-width: 860px) {
   .swipe { display: block }

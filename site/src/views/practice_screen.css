@@ -1,4 +1,11 @@
-.choices { display: flex; flex-wrap: wrap; align-items: center; gap: 0.5rem 1.2rem; margin-bottom: 0.8rem }
+.choices {
+  display: flex;
+  flex-wrap: wrap;
+  align-items: center;
+  gap: 0.5rem 1.2rem;
+  margin-bottom: 0.8rem;
+}
+
 label { display: flex; align-items: center; gap: 0.5rem }
 select { width: auto }
 p { margin: 0 0 0 auto }

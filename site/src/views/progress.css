@@ -21,7 +21,15 @@ li.mastered { --rung: light-dark(#25794a, #6fd196) }
 small { color: var(--muted-foreground) }
 
 .rungs { display: flex; gap: 3px }
-.rungs i { flex: 1; height: 5px; border-radius: 3px; background: var(--border); transition: background 0.4s }
+
+.rungs i {
+  flex: 1;
+  height: 5px;
+  border-radius: 3px;
+  background: var(--border);
+  transition: background 0.4s;
+}
+
 .rungs i.reached { background: var(--rung) }
 
 @media (max-width: 1200px) { ul { grid-template-columns: repeat(4, 1fr) } }

@@ -4,7 +4,11 @@ h3 { outline: none; scroll-margin-top: var(--stuck-height) }
 h4 { margin: 0; font-size: 1rem }
 p, dl, dd { margin: 0 }
 
-.slips { display: grid; grid-template-columns: repeat(auto-fit, minmax(17rem, 1fr)); gap: 0.8rem 1.5rem }
+.slips {
+  display: grid;
+  grid-template-columns: repeat(auto-fit, minmax(17rem, 1fr));
+  gap: 0.8rem 1.5rem;
+}
 
 /* The first slip of a pair is on the right, as it is on the needle. */
 .slips { direction: rtl }

@@ -1,4 +1,8 @@
-rect { fill: var(--square, var(--card)); stroke: var(--square-edge, var(--input)); stroke-width: 0.7 }
+rect {
+  fill: var(--square, var(--card));
+  stroke: var(--square-edge, var(--input));
+  stroke-width: 0.7;
+}
 
 path {
   fill: none;
