@@ -113,6 +113,15 @@ test "free practice deals what she chooses, and leaves the drill alone" with tes
   expect tab.count(css(".tally")) == 0 and tab.count(css(".live")) == 30
 }
 
+test "only a chart with double yarn overs says how to work them" with test_tabs {
+  note = "On the way back, work p1, k1 into each double yarn over."
+  tab = open_tab("/")
+  expect not tab.is_visible(note)
+  tab.click("Free practice")
+  tab.type("Pattern", "Double Eyelets")
+  expect tab.is_visible(note)
+}
+
 test "the field guide leads to practice on one slip" with test_tabs {
   tab = open_tab("/")
   tab.click("Field guide")

@@ -1,6 +1,6 @@
 // The chart as it would be printed, with its repeat in a box, and the same row in words.
 import ../rules/chart { ChartRow }
-import ../rules/stitch { Stitch }
+import ../rules/stitch { Stitch, written }
 import ./symbol { Square, Symbol }
 
 const square = 24.0
@@ -14,6 +14,9 @@ pub view ChartCard(title: Str, rows: [ChartRow]) {
     <h3>{title} <small>"Read from right to left. The rows between are purled."</small></h3>
     <Grid rows={rows}/>
     <p class="instructions"><b>"Row {@current.number}: "</b> {@current.instructions()}</p>
+    if written(@current.repeat).contains("yo, yo") {
+      <p class="instructions muted">"On the way back, work p1, k1 into each double yarn over."</p>
+    }
     <ul class="key">
       for stitch in @in_key {
         <li><Symbol stitch={stitch}/> <span><b>{stitch.short}</b> " {stitch.label}"</span></li>
