@@ -35,6 +35,16 @@ pub data Result { card: Card, is_late: Bool }
 pub data Standing { schedule: Schedule, tally: Tally, results: List<Result> = [] }
 
 pub fn Drill.standing(self) -> Standing {
+  // A slip is graded only in a row that's dealt at its own stage, and never skips a stage.
+  claim every card in @schedule.cards {
+    now = result.schedule.card(card.cause)
+    if card.stage == @order().stage {
+      now.stage == card.stage or now.stage == card.stage.next()
+    } else {
+      now.stage == card.stage and now.was_on_time == card.was_on_time
+    }
+  }
+
   var standing = Standing { schedule: @schedule, tally: @tally }
   if @moves.is_empty() { return standing }
 

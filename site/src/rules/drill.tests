@@ -1,3 +1,7 @@
+import random
+import ./cause { Cause }
+import ./stage { Stage }
+
 fn finish_row(edit drill: Drill, is_late: Bool, seed: u32) {
   puzzle = deal(drill.order())
   for _ in 0..puzzle.slip_count() {
@@ -61,4 +65,51 @@ test "each slip of a pair goes back into the queue on its own merits" {
   expect standing.results.map(result => (result.card.cause, result.is_late))
     == [(puzzle.planted.slips()[0].cause, false), (puzzle.planted.slips()[1].cause, true)]
   expect standing.tally.on_time == 0
+}
+
+// A slip that was dealt at the stage which the page had last promised for it.
+data Turn { row: Int, cause: Cause, stage: Stage, is_late: Bool }
+
+// Plays a new drill, whose rows count from 1, and takes a hint wherever `is_late` says so.
+fn play_rows(rows: Int, seed: u32, is_late: fn(Int, Cause) -> Bool) -> (Drill, List<Turn>) {
+  var drill = Drill(seed: seed), rng = random.new(seed), turns = List<Turn>()
+  var promised = Cause.all.map(_ => Stage.every_repeat)
+  for row in 1..=rows {
+    puzzle = deal(drill.order())
+    for slip in puzzle.planted.slips() {
+      turn = Turn { row, cause: slip.cause, stage: puzzle.stage, is_late: is_late(row, slip.cause) }
+      if turn.is_late { drill.play(:hint) }
+      drill.play(:answer(puzzle.solution(Attempt(puzzle, drill.moves).answers())))
+      if turn.stage == promised[Int(turn.cause)] { turns.push(turn) }
+    }
+
+    // No slip comes alone at a stage that wasn't promised, and every row is some slip's turn.
+    expect turns.last()?.row == row
+    for result in drill.standing().results { promised[Int(result.card.cause)] = result.card.stage }
+    drill.advance(u32(rng.below(1 << 32)))
+  }
+
+  (drill, turns)
+}
+
+// How often she's late on a slip.
+table Habit  | late_in_four: Int {
+  always     | 4
+  mostly     | 3
+  seldom     | 1
+  not_at_all | 0
+}
+
+test "whatever she answers, each slip has a turn at every stage, in order" (
+  habits: [Habit; 8],
+  seed: u32,
+) {
+  set_time_limit(120s)
+  var rng = random.new(Int(seed) + 1)
+  (drill, turns) = play_rows(40, seed, (_, cause) => rng.below(4) < habits[Int(cause)].late_in_four)
+  for card in drill.schedule.cards {
+    stages = turns.filter(turn => turn.cause == card.cause).map(turn => turn.stage) + [card.stage]
+    expect stages[0] == :every_repeat
+    expect every nth in 1..stages.size { 0 <= Int(stages[nth]) - Int(stages[nth - 1]) <= 1 }
+  }
 }
