@@ -27,8 +27,11 @@ It's written in Stet, whose pages are experimental, and it has only been tried i
   found on time waits longer, and moves on after two such finds running. Finding it on time in a
   pair masters it.
 - **A pair** has two different causes: one that adds a stitch and one that loses one, or two that
-  each keep the count. They're answered in the order they were knitted. Each is graded by itself,
-  and moves on from its own stage, so a partner may next be seen with markers.
+  each keep the count. They're answered in the order they were knitted, and the row counts as
+  first try only if both were on time.
+- **A slip is graded only on its turn,** which is when it's dealt at its own stage: alone, or as
+  either half of a pair once it has reached the pairs. Before then it may serve as a partner, and
+  still has to be found, but that changes nothing for it.
 - **The slip is always in the row on the needle,** and stays within its repeat or edge. So a missed
   decrease becomes two knits, and doesn't push the rest of the row along.
 - **Something left out** has no stitch to tap, so the stitch on either side of the gap counts.

@@ -28,8 +28,9 @@ pub fn Drill.order(self) -> Order {
 
 pub fn Drill.play(edit self, move: Move) { @moves.push(move) }
 
-// How one slip of a solved row went, and its card as it now stands.
-pub data Result { card: Card, is_late: Bool }
+// How one slip of a solved row went, and its card as it now stands. It's the slip's turn if the row
+// is at its own stage, which isn't so for a partner that hasn't reached the pairs.
+pub data Result { card: Card, is_late: Bool, is_turn: Bool }
 
 // Where she stands. `results` is empty until the row on the needle is solved, and then it counts.
 pub data Standing { schedule: Schedule, tally: Tally, results: List<Result> = [] }
@@ -54,8 +55,9 @@ pub fn Drill.standing(self) -> Standing {
 
   for nth, slip in puzzle.planted.slips() {
     is_late = attempt.finds[nth].is_late
-    standing.schedule.record(slip.cause, is_late, @seed)
-    standing.results.push(Result { card: standing.schedule.card(slip.cause), is_late })
+    is_turn = standing.schedule.card(slip.cause).stage == @order().stage
+    if is_turn { standing.schedule.record(slip.cause, is_late, @seed) }
+    standing.results.push(Result { card: standing.schedule.card(slip.cause), is_late, is_turn })
   }
 
   standing.tally.rows += 1

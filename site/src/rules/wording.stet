@@ -121,6 +121,10 @@ fn signed(change: Int) -> Text {
 // When a slip will be seen again, and how.
 pub fn outlook(result: Result) -> Text {
   (title, phrase) = (result.card.cause.title, result.card.stage.phrase)
+  if not result.is_turn {
+    return "{title}: here only as a partner, so it isn’t graded. It returns {phrase}."
+  }
+
   if result.is_late { return "{title}: found late, so it returns soon, {phrase}." }
   if result.card.is_mastered() {
     return "{title}: mastered. It will still turn up now and then."
