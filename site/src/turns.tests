@@ -73,3 +73,53 @@ test "a late partner costs the row its first try, even if it isn't graded" {
   expect stage_of(tab, :extra_yarn_over) == "Mastered"
   expect stage_of(tab, :dropped_stitch) == "All markers"
 }
+
+// Presses Show me on each slip of the next rows, and reloads after each. For each row, this gives
+// how many markers it had, and its slips.
+fn show_rows(tab: BrowserTab, rows: Int) -> List<(Int, List<Text>)> {
+  List.filled_by(rows, _ => {
+    markers = tab.count(css(".marker"))
+    show_all(tab)
+    slips = tab.texts(css(".outlook")).map(outlook => Text(outlook.cut(':').0))
+    tab.click("Next row")
+    tab.reload()
+    (markers, slips)
+  })
+}
+
+test "a partner that has reached the pairs is graded by itself, and is back within 10 rows" {
+  set_time_limit(120s)
+  tab = open_pair(:pair)
+  answer(tab, 13, :extra_yarn_over)
+  tab.click("Narrow it down")
+  answer(tab, 24, :dropped_stitch)
+  expect stage_of(tab, :extra_yarn_over) == "Mastered"
+  expect stage_of(tab, :dropped_stitch) == "Canceling pair"
+
+  tab.click("Next row")
+  expect show_rows(tab, 10).any(((_, slips)) => slips.has("Dropped stitch"))
+}
+
+test "a drill that was saved with no waits opens as it was, and no slip is away for over 16 rows" {
+  set_time_limit(120s)
+  cards = Cause.all.map(cause => {
+    card(cause, if cause.count_change == 0 { :every_repeat } else { :pair })
+  })
+
+  wrong_answer = `"moves":[{"answer":{"place":13,"cause":"missed_decrease"}}]`
+  tab = open_saved(
+    cards,
+    `"tally":{"rows":31,"on_time":2},"pattern":"chevron","seed":8,` + wrong_answer,
+  )
+  expect tab.texts(css(".stage"))
+    == List<Text>.filled(5, "Canceling pair") + List<Text>.filled(3, "All markers")
+  expect tab.texts(css(".tally")) == ["31 rows read, 2 at first try"]
+  expect tab.texts(css(".tried")) == ["Missed decrease"]
+  expect tab.is_visible("14: yarn over") and tab.is_visible("25: dropped stitch")
+
+  rows = show_rows(tab, 16)
+  expect rows[0] == (0, ["Extra yarn over", "Dropped stitch"])
+  expect rows.has((4, ["Wrong lean"]))
+  expect rows.has((4, ["Swapped order"]))
+  expect rows.has((4, ["Miscounted knits"]))
+}

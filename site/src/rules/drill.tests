@@ -113,3 +113,40 @@ test "whatever she answers, each slip has a turn at every stage, in order" (
     expect every nth in 1..stages.size { 0 <= Int(stages[nth]) - Int(stages[nth - 1]) <= 1 }
   }
 }
+
+// For each turn of this slip, the rows until its next. After its last, that's the least that it
+// could be, if the drill went on.
+fn waits(turns: [Turn], cause: Cause) -> List<(Turn, Int)> {
+  own = turns.filter(turn => turn.cause == cause)
+  end = turns[turns.size - 1].row + 1
+  List.filled_by(own.size, nth => (own[nth], (own.get(nth + 1)?.row else end) - own[nth].row))
+}
+
+test "when she's always late, every slip comes by row 16, and then within every 10" {
+  set_time_limit(120s)
+  (_, turns) = play_rows(60, u32(each(1..=5)), (_, _) => true)
+  for cause in Cause.all {
+    expect turns.any(turn => turn.cause == cause and turn.row <= 16)
+    expect waits(turns, cause).all(((_, rows)) => rows <= 10)
+    stages = turns.filter(turn => turn.cause == cause).map(turn => turn.stage)
+    expect stages[..4] == [:every_repeat, :one_marker, :no_markers, :pair]
+    expect stages[4..].all(stage => stage == :pair)
+  }
+}
+
+test "five slips that are always late don't crowd out the other three" {
+  set_time_limit(120s)
+  (drill, turns) = play_rows(120, u32(each(1..=3)), (_, cause) => cause.count_change != 0)
+  for cause in [Cause.wrong_lean, :swapped, :miscount] {
+    expect every from in 1..=105 {
+      turns.any(turn => turn.cause == cause and from <= turn.row < from + 16)
+    }
+
+    expect drill.schedule.card(cause).is_mastered()
+  }
+}
+
+test "a slip that's the only late one is back by row 6, with one marker" {
+  (_, turns) = play_rows(6, u32(each(0..12)), (row, _) => row == 1)
+  expect turns[1..].any(turn => turn.cause == :extra_yarn_over and turn.stage == :one_marker)
+}
