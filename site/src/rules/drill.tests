@@ -1,3 +1,4 @@
+import json
 import random
 import ./cause { Cause }
 import ./stage { Stage }
@@ -70,10 +71,11 @@ test "each slip of a pair goes back into the queue on its own merits" {
 // A slip that was dealt at the stage which the page had last promised for it.
 data Turn { row: Int, cause: Cause, stage: Stage, is_late: Bool }
 
-// Plays a new drill, whose rows count from 1, and takes a hint wherever `is_late` says so.
-fn play_rows(rows: Int, seed: u32, is_late: fn(Int, Cause) -> Bool) -> (Drill, List<Turn>) {
-  var drill = Drill(seed: seed), rng = random.new(seed), turns = List<Turn>()
-  var promised = Cause.all.map(_ => Stage.every_repeat)
+// Plays rows, which count from 1, and takes a hint wherever `is_late` says so. The drill is saved
+// and read back after each one.
+fn play_rows(start: Drill, rows: Int, is_late: fn(Int, Cause) -> Bool) -> (Drill, List<Turn>) {
+  var drill = start, rng = random.new(start.seed), turns = List<Turn>()
+  var promised = Cause.all.map(cause => start.schedule.card(cause).stage)
   for row in 1..=rows {
     puzzle = deal(drill.order())
     for slip in puzzle.planted.slips() {
@@ -87,6 +89,7 @@ fn play_rows(rows: Int, seed: u32, is_late: fn(Int, Cause) -> Bool) -> (Drill, L
     expect turns.last()?.row == row
     for result in drill.standing().results { promised[Int(result.card.cause)] = result.card.stage }
     drill.advance(u32(rng.below(1 << 32)))
+    drill = json.decode<Drill>(json.encode(drill))
   }
 
   (drill, turns)
@@ -106,7 +109,8 @@ test "whatever she answers, each slip has a turn at every stage, in order" (
 ) {
   set_time_limit(120s)
   var rng = random.new(Int(seed) + 1)
-  (drill, turns) = play_rows(40, seed, (_, cause) => rng.below(4) < habits[Int(cause)].late_in_four)
+  (drill, turns) =
+    play_rows(Drill(seed: seed), 40, (_, cause) => rng.below(4) < habits[Int(cause)].late_in_four)
   for card in drill.schedule.cards {
     stages = turns.filter(turn => turn.cause == card.cause).map(turn => turn.stage) + [card.stage]
     expect stages[0] == :every_repeat
@@ -124,7 +128,7 @@ fn waits(turns: [Turn], cause: Cause) -> List<(Turn, Int)> {
 
 test "when she's always late, every slip comes by row 16, and then within every 10" {
   set_time_limit(120s)
-  (_, turns) = play_rows(60, u32(each(1..=5)), (_, _) => true)
+  (_, turns) = play_rows(Drill(seed: u32(each(1..=5))), 60, (_, _) => true)
   for cause in Cause.all {
     expect turns.any(turn => turn.cause == cause and turn.row <= 16)
     expect waits(turns, cause).all(((_, rows)) => rows <= 10)
@@ -136,7 +140,8 @@ test "when she's always late, every slip comes by row 16, and then within every 
 
 test "five slips that are always late don't crowd out the other three" {
   set_time_limit(120s)
-  (drill, turns) = play_rows(120, u32(each(1..=3)), (_, cause) => cause.count_change != 0)
+  (drill, turns) =
+    play_rows(Drill(seed: u32(each(1..=3))), 120, (_, cause) => cause.count_change != 0)
   for cause in [Cause.wrong_lean, :swapped, :miscount] {
     expect every from in 1..=105 {
       turns.any(turn => turn.cause == cause and from <= turn.row < from + 16)
@@ -147,6 +152,57 @@ test "five slips that are always late don't crowd out the other three" {
 }
 
 test "a slip that's the only late one is back by row 6, with one marker" {
-  (_, turns) = play_rows(6, u32(each(0..12)), (row, _) => row == 1)
+  (_, turns) = play_rows(Drill(seed: u32(each(0..12))), 6, (row, _) => row == 1)
   expect turns[1..].any(turn => turn.cause == :extra_yarn_over and turn.stage == :one_marker)
+}
+
+test "from any saved drill, and whatever she answers, no slip is away for too long" (
+  saved: [(Stage, Bool); 8],
+  habits: [Habit; 8],
+  seed: u32,
+) {
+  set_time_limit(120s)
+  var rng = random.new(Int(seed) + 1)
+  var cards = Cause.all.map(cause => {
+    (stage, was_on_time) = saved[Int(cause)]
+    json.fill(`{"cause":?,"stage":?,"was_on_time":?}`, cause, stage, was_on_time)
+  })
+
+  rng.shuffle(edit cards)
+  start = json.decode<Drill>(`{"schedule":{"cards":[` + cards.join(",") + `]},"seed":` + "{seed}}")
+
+  (_, turns) = play_rows(start, 36, (_, cause) => rng.below(4) < habits[Int(cause)].late_in_four)
+  for cause in Cause.all {
+    expect turns.any(turn => turn.cause == cause and turn.row <= 16)
+    expect waits(turns, cause).all(((turn, rows)) => rows <= if turn.is_late { 10 } else { 16 })
+  }
+}
+
+// Keeping to the limits mustn't turn the drill into a rota.
+test "a late slip comes back sooner than one that's on time, as a rule" {
+  set_time_limit(120s)
+  habit = each(Habit.mostly, Habit.seldom)
+  var rng = random.new(2), all_waits = List<(Turn, Int)>()
+  for seed in 1..=5 {
+    (_, turns) = play_rows(Drill(seed: u32(seed)), 60, (_, _) => rng.below(4) < habit.late_in_four)
+    for cause in Cause.all { all_waits.extend(waits(turns, cause)) }
+  }
+
+  [late, on_time] = [true, false].map(is_late => {
+    rows = all_waits.filter(((turn, _)) => turn.is_late == is_late).map(((_, rows)) => rows)
+    F64(rows.sum()) / F64(rows.size)
+  }) else panic("there are two")
+
+  expect late + 2.0 < on_time
+}
+
+test "after the opening rows, a row's number doesn't give its slip away" {
+  set_time_limit(120s)
+  is_late = each(true, false)
+  drills = List.filled_by(30, seed => play_rows(Drill(seed: u32(seed)), 24, (_, _) => is_late).1)
+  for row in 8..=24 {
+    for cause in Cause.all {
+      expect drills.count(turns => turns.any(turn => turn.row == row and turn.cause == cause)) <= 22
+    }
+  }
 }
