@@ -24,18 +24,21 @@ It's written in Stet, whose pages are experimental, and it has only been tried i
 - **A slip is found late** if it took a wrong answer or a hint, or had to be shown. There's no
   clock, and moving the pin is free.
 - **A late slip returns soon, one stage on:** from all markers to one, to none, to a pair. One that's
-  found on time waits longer, and moves on after two such finds running. Finding it on time in a
-  pair masters it.
+  found on time waits longer, as a rule, and moves on after two such finds running. Finding it on
+  time at the pairs masters it.
 - **A pair** has two different causes: one that adds a stitch and one that loses one, or two that
   each keep the count. They're answered in the order they were knitted, and the row counts as
   first try only if both were on time.
 - **A slip is graded only on its turn,** which is when it's dealt at its own stage: alone, or as
   either half of a pair once it has reached the pairs. Before then it may serve as a partner, and
   still has to be found, but that changes nothing for it.
+- **A late slip has its next turn within 10 rows, and every slip within 16.** Late on row 5 means
+  back by row 15. A new drill has all eight in its first 16 rows, and so does one that was saved
+  with no waits in it, from the row that it opens on.
 - **The slip is always in the row on the needle,** and stays within its repeat or edge. So a missed
   decrease becomes two knits, and doesn't push the rest of the row along.
 - **Something left out** has no stitch to tap, so the stitch on either side of the gap counts.
-- **A reload** keeps the drill's row and its wrong answers. Free practice isn't saved.
+- **A reload** keeps the drill's row, its wrong answers and every wait. Free practice isn't saved.
 
 ## The rules, and how they're kept
 
@@ -56,10 +59,18 @@ tested. The first stitch that differs from the chart is tested to count for ever
 can be planted, and for a sample of pairs.
 
 **Late slips return with fewer markers, and then in pairs.** Proved: a find is late just when it
-took a wrong answer or help. A slip that's recorded as late goes to its next stage, with at most
-four others ahead of it. Each stage has fewer markers than the last until there are none, and only
-then come the pairs. No slip ever leaves the queue. Passing a row's result to the queue, and dealing
-the right row when its turn comes, are only tested.
+took a wrong answer or help. A slip that's recorded as late on its turn goes to its next stage. Each
+stage has fewer markers than the last until there are none, and only then come the pairs. A row
+moves a slip on by one stage at most, and only if it's dealt at that slip's own stage. Otherwise the
+slip keeps its stage and its run of finds on time.
+
+**A late slip is back within 10 rows, and none is away for more than 16.** Proved, for a whole row,
+once both slips of a pair have been graded: a slip that's recorded as late on its turn is due within
+10 rows, and one on time within 16. Every other slip is one row nearer to being due, even if it was
+the partner. No slip ever leaves the queue, or is too far back in it to come when it's due. Only
+tested: matching each find to its slip, dealing the slip that's at the front, and keeping the queue
+from row to row and across reloads. So is that late slips come back sooner on average, and that the
+order varies after a new drill's opening rows.
 
 **What's drawn and said is only tested.** With every single slip that can be planted, the stitches
 stay apart and each decrease leans its own way. Page tests read back the needle, the chart, the

@@ -155,7 +155,8 @@ test "a slip that's found late comes back with fewer markers, and at last in a p
     markers = tab.count(css(".marker"))
     while tab.is_visible("Show me") { tab.click("Show me") }
     found = tab.texts(css(".frame"))
-    if found.has("Extra yarn over") { met.push((markers, found.size)) }
+    is_partner = tab.texts(css(".outlook")).any(it => it.starts_with("Extra yarn over: here only"))
+    if found.has("Extra yarn over") and not is_partner { met.push((markers, found.size)) }
     tab.click("Next row")
   }
 

@@ -4,7 +4,7 @@ import json { Json }
 import ./attempt { Attempt, Move }
 import ./deal { Order, deal }
 import ./patterns { Pattern }
-import ./schedule { Card, Schedule }
+import ./schedule { Card, Outcome, Schedule, card_is_found, is_graded }
 
 pub data Tally { rows: Size = 0, on_time: Size = 0 }
 
@@ -28,8 +28,7 @@ pub fn Drill.order(self) -> Order {
 
 pub fn Drill.play(edit self, move: Move) { @moves.push(move) }
 
-// How one slip of a solved row went, and its card as it now stands. It's the slip's turn if the row
-// is at its own stage, which isn't so for a partner that hasn't reached the pairs.
+// How one slip of a solved row went, and its card as it now stands.
 pub data Result { card: Card, is_late: Bool, is_turn: Bool }
 
 // Where she stands. `results` is empty until the row on the needle is solved, and then it counts.
@@ -46,6 +45,20 @@ pub fn Drill.standing(self) -> Standing {
     }
   }
 
+  // A solved row brings every slip one row nearer to being due, unless she's told of its turn.
+  claim if not result.results.is_empty() {
+    every card in @schedule.cards {
+      now = result.schedule.card(card.cause)
+      now == Card { ..card, due_in: card.due_in - 1 } or any it in result.results {
+        it.is_turn and it.card == now and is_graded(card, it.is_late, now)
+      }
+    }
+  }
+
+  prove every card in @schedule.cards { @schedule.card(card.cause) == card } by {
+    card_is_found(@schedule, card)
+  }
+
   var standing = Standing { schedule: @schedule, tally: @tally }
   if @moves.is_empty() { return standing }
 
@@ -53,12 +66,21 @@ pub fn Drill.standing(self) -> Standing {
   attempt = Attempt(puzzle, @moves)
   if not attempt.is_solved(puzzle) { return standing }
 
-  for nth, slip in puzzle.planted.slips() {
-    is_late = attempt.finds[nth].is_late
-    is_turn = standing.schedule.card(slip.cause).stage == @order().stage
-    if is_turn { standing.schedule.record(slip.cause, is_late, @seed) }
-    standing.results.push(Result { card: standing.schedule.card(slip.cause), is_late, is_turn })
-  }
+  slips = puzzle.planted.slips()
+  outcomes = List.filled_by(slips.size, nth => Outcome {
+    cause: slips[nth].cause,
+    is_late: attempt.finds[nth].is_late,
+  })
+
+  ordered = @order().cause
+  own = outcomes.first_where(it => it.cause == ordered)
+    else panic("a row has the slip that was ordered")
+  standing.schedule.record(own.is_late, outcomes.first_where(it => it.cause != ordered), @seed)
+  standing.results = outcomes.map(it => Result {
+    card: standing.schedule.card(it.cause),
+    is_late: it.is_late,
+    is_turn: @schedule.is_turn(it.cause),
+  })
 
   standing.tally.rows += 1
   if attempt.finds.all(find => not find.is_late) { standing.tally.on_time += 1 }

@@ -185,7 +185,10 @@ test "a late slip comes back sooner than one that's on time, as a rule" {
   var rng = random.new(2), all_waits = List<(Turn, Int)>()
   for seed in 1..=5 {
     (_, turns) = play_rows(Drill(seed: u32(seed)), 60, (_, _) => rng.below(4) < habit.late_in_four)
-    for cause in Cause.all { all_waits.extend(waits(turns, cause)) }
+    for cause in Cause.all {
+      all_waits.extend(waits(turns, cause))
+      _ = all_waits.pop()  // The last wait isn't over.
+    }
   }
 
   [late, on_time] = [true, false].map(is_late => {
@@ -193,7 +196,7 @@ test "a late slip comes back sooner than one that's on time, as a rule" {
     F64(rows.sum()) / F64(rows.size)
   }) else panic("there are two")
 
-  expect late + 2.0 < on_time
+  expect late + 1.0 < on_time
 }
 
 test "after the opening rows, a row's number doesn't give its slip away" {

@@ -3,18 +3,30 @@ import json { Json }
 import ./cause { Cause }
 import ./stage { Stage }
 
-// `was_on_time` is about the last time that she met this slip at this stage.
-pub data Card { cause: Cause, stage: Stage = :every_repeat, was_on_time: Bool = false }
+// The most rows from one of a slip's turns to its next.
+const longest_wait = 16
+const longest_wait_if_late = 10
+
+// `was_on_time` is about the slip's last turn at this stage. Its next turn comes within `due_in`
+// rows, of which the first is the one on the needle.
+pub data Card {
+  cause: Cause,
+  stage: Stage = :every_repeat,
+  was_on_time: Bool = false,
+  due_in: Int = longest_wait,
+}
+
 Card is Json
 
 pub fn Card.is_mastered(self) -> Bool { @stage == :pair and @was_on_time }
 
 // A slip that's never found late still moves on, once it's been on time twice running.
 fn Card.after(self, is_late: Bool) -> Card {
+  due_in = if is_late { longest_wait_if_late } else { longest_wait }
   if is_late or (@was_on_time and @stage != :pair) {
-    Card { cause: @cause, stage: @stage.next() }
+    Card { cause: @cause, stage: @stage.next(), due_in }
   } else {
-    Card { ..self, was_on_time: true }
+    Card { ..self, was_on_time: true, due_in }
   }
 }
 
@@ -23,6 +35,9 @@ pub type Schedule { pub readonly cards: List<Card> }
   // No slip is ever lost from the drill, or in it twice.
   claim @cards.size == 8
   claim every cause in Cause.all { @cards.count(card => card.cause == cause) == 1 }
+
+  // Every slip will reach the front by the row that it's due, which is at most 16 rows off.
+  claim every at in 0..@cards.size { at < @cards[at].due_in <= 16 }
 
 pub Schedule is Json
 
@@ -50,30 +65,116 @@ fn Schedule.position(self, cause: Cause) -> Size {
 
 pub fn Schedule.card(self, cause: Cause) -> Card { @cards[@position(cause)] }
 
-// `luck` varies the wait a little, so that she can't tell the cause from its turn.
-pub fn Schedule.record(edit self, cause: Cause, is_late: Bool, luck: Size) {
-  spec before = old @card(cause)
+// A cause has no other card than the one that's found for it.
+pub proof fn card_is_found(schedule: Schedule, card: Card) {
+  require schedule.cards.has(card)
+  claim schedule.card(card.cause) == card
 
-  // A slip that was found late is at its next stage, and has at most four others ahead of it.
-  claim if is_late {
-    any at in 2..=4 { @cards[at] == Card { cause, stage: before.stage.next() } }
-  }
+  at = schedule.position(card.cause)
+  prove Cause.all.has(card.cause)
+  prove schedule.cards == schedule.cards[..at] + [schedule.cards[at]] + schedule.cards[at + 1..]
+  prove schedule.cards[..at].count(it => it.cause == card.cause) == 0
+  prove schedule.cards[at + 1..].count(it => it.cause == card.cause) == 0
+}
 
-  // One that was on time waits longer, and no slip ever gets its markers back.
-  claim if not is_late {
-    any at in 5..8 {
-      @cards[at].cause == cause and Int(@cards[at].stage) >= Int(before.stage)
+// A row is a slip's turn if it's at the slip's own stage, which isn't so for a partner that hasn't
+// reached the pairs.
+pub fn Schedule.is_turn(self, cause: Cause) -> Bool { @card(cause).stage == @cards[0].stage }
+
+// How she found one slip of a row.
+pub data Outcome { cause: Cause, is_late: Bool }
+
+// Ends a row, which held the slip at the front and perhaps a partner. `luck` varies the waits a
+// little, so that she can't tell the cause from its turn.
+pub fn Schedule.record(edit self, is_late: Bool, partner: Outcome?, luck: Size) {
+  require partner?.cause != @cards[0].cause
+
+  // A slip that had its turn is graded, and any other is just one row nearer to being due.
+  claim every card in old @cards {
+    now = @card(card.cause)
+    if card.cause == old @cards[0].cause {
+      is_graded(card, is_late, now)
+    } else if partner is some(other) and other.cause == card.cause and old @is_turn(card.cause) {
+      is_graded(card, other.is_late, now)
+    } else {
+      now == Card { ..card, due_in: card.due_in - 1 }
     }
   }
 
-  claim every card in old @cards { card.cause == cause or @cards.has(card) }
+  is_partners_turn = partner is some(other) and @is_turn(other.cause)
+  @end_row(is_late, luck)
+  spec between = self
+  if partner is some(other) and is_partners_turn { @grade_partner(other, luck) }
+  prove every card in old @cards { (old self).card(card.cause) == card } by {
+    card_is_found(old self, card)
+  }
 
-  card = @cards.remove(@position(cause))
-  @cards.insert(wait(card, is_late, luck), card.after(is_late))
+  prove every card in between.cards { between.card(card.cause) == card } by {
+    card_is_found(between, card)
+  }
+
+  prove every card in @cards { @card(card.cause) == card } by { card_is_found(self, card) }
 }
 
-// How many other slips come first. One that's late even in a pair waits a little longer, so that a
-// few hard ones can't take over the drill.
+fn Schedule.end_row(edit self, is_late: Bool, luck: Size) {
+  claim @cards.has((old @cards[0]).after(is_late))
+  claim every card in old @cards[1..] { @cards.has(Card { ..card, due_in: card.due_in - 1 }) }
+
+  card = @cards.remove(0)
+  spec rest = @cards
+  for at, edit waiting in @cards {
+    invariant @cards.size == 7
+    invariant every i in 0..7 {
+      @cards[i] == Card { ..rest[i], due_in: rest[i].due_in - Int(i < at) }
+    }
+
+    waiting.due_in -= 1
+  }
+
+  put_back(edit @cards, card, is_late, luck)
+}
+
+fn Schedule.grade_partner(edit self, partner: Outcome, luck: Size) {
+  claim @cards.has((old @card(partner.cause)).after(partner.is_late))
+  claim every card in old @cards { card.cause == partner.cause or @cards.has(card) }
+
+  card = @cards.remove(@position(partner.cause))
+  put_back(edit @cards, card, partner.is_late, luck)
+}
+
+// A late slip is at its next stage, and due within 10 rows. No slip gets its markers back.
+pub spec fn is_graded(before: Card, is_late: Bool, after: Card) -> Bool {
+  if is_late {
+    after.stage == before.stage.next() and not after.was_on_time and after.due_in == 10
+  } else {
+    (after.stage == before.stage or after.stage == before.stage.next()) and after.due_in == 16
+  }
+}
+
+// A card never goes ahead of one that has no rows to spare, and the back is always soon enough,
+// since there are only eight. The margin varies, or a slip that's often passed would always come on
+// its last possible row.
+fn put_back(edit queue: List<Card>, card: Card, is_late: Bool, luck: Size) {
+  require queue.size == 7
+  claim queue.has(card.after(is_late)) and every other in old queue { queue.has(other) }
+
+  // Unless another is nearly due, a late slip goes in sooner than one on time ever does.
+  claim if is_late and every at in 0..7 { old queue[at].due_in > at + 4 } {
+    any at in 2..=4 { queue[at].cause == card.cause }
+  }
+
+  claim if not is_late {
+    any at in 5..8 { queue[at].cause == card.cause }
+  }
+
+  margin = luck % 2 + luck % 3
+  var at = queue.size
+  while at > wait(card, is_late, luck) and queue[at - 1].due_in > at + margin { at -= 1 }
+  queue.insert(at, card.after(is_late))
+}
+
+// How many other slips come first, unless more are nearly due. One that's late even in a pair waits
+// a little longer, so that a few hard ones can't take over the drill.
 fn wait(card: Card, is_late: Bool, luck: Size) -> Size {
   if not is_late { return 5 + luck % 3 }
   if card.stage == :pair { 4 } else { 2 + luck % 2 }

@@ -1,7 +1,13 @@
+// Plays up to the next turn of Swapped order, and then that turn.
+fn play_swapped(edit schedule: Schedule, is_late: Bool) {
+  while schedule.cards[0].cause != :swapped { schedule.record(false, none, 0) }
+  schedule.record(is_late, none, 0)
+}
+
 fn stages_after(lateness: [Bool]) -> List<Stage> {
   var schedule = Schedule()
   lateness.map(is_late => {
-    schedule.record(:swapped, is_late, 0)
+    play_swapped(edit schedule, is_late)
     schedule.card(:swapped).stage
   })
 }
@@ -17,21 +23,27 @@ test "a slip that's on time keeps its markers, until it's on time twice running"
 
 test "a slip is mastered once it's on time in a pair, and until it's late again" {
   var schedule = Schedule()
-  for _ in 0..3 { schedule.record(:swapped, true, 0) }
+  for _ in 0..3 { play_swapped(edit schedule, true) }
   expect not schedule.card(:swapped).is_mastered()
-  schedule.record(:swapped, false, 0)
+  play_swapped(edit schedule, false)
   expect schedule.card(:swapped).is_mastered()
-  schedule.record(:swapped, true, 0)
+  play_swapped(edit schedule, true)
   expect not schedule.card(:swapped).is_mastered()
 }
 
-test "a late slip does come back, whatever happens meanwhile" (turns: List<(Bool, u8)>) {
-  var schedule = Schedule(), late_on = Map<Cause, Int>()
-  for turn, (is_late, luck) in turns {
-    cause = schedule.cards[0].cause
-    _ = late_on.swap_remove(cause)
-    expect every _, since in late_on { turn - since <= 20 }
-    if is_late { late_on[cause] = turn }
-    schedule.record(cause, is_late, luck)
+test "every slip comes back in time, whatever happens meanwhile" (
+  rows: List<(Bool, Outcome?, u8)>,
+) {
+  var schedule = Schedule(), due_on = Cause.all.map(_ => 16)
+  for at, (is_late, drawn, luck) in rows {
+    (row, front) = (at + 1, schedule.cards[0])
+    partner = if front.stage == :pair and drawn?.cause != front.cause { drawn } else { none }
+    due_on[Int(front.cause)] = row + if is_late { 10 } else { 16 }
+    if partner is some(other) and schedule.card(other.cause).stage == :pair {
+      due_on[Int(other.cause)] = row + if other.is_late { 10 } else { 16 }
+    }
+
+    expect due_on.all(due => due > row)
+    schedule.record(is_late, partner, luck)
   }
 }
