@@ -4,7 +4,7 @@ import json { Json }
 import ./attempt { Attempt, Move }
 import ./deal { Order, deal }
 import ./patterns { Pattern }
-import ./schedule { Card, Outcome, Schedule, card_is_found, is_graded }
+import ./schedule { Card, Outcome, Schedule, cards_are_found, is_graded }
 
 pub data Tally { rows: Size = 0, on_time: Size = 0 }
 
@@ -55,10 +55,7 @@ pub fn Drill.standing(self) -> Standing {
     }
   }
 
-  prove every card in @schedule.cards { @schedule.card(card.cause) == card } by {
-    card_is_found(@schedule, card)
-  }
-
+  proof cards_are_found(@schedule)
   var standing = Standing { schedule: @schedule, tally: @tally }
   if @moves.is_empty() { return standing }
 

@@ -65,16 +65,17 @@ fn Schedule.position(self, cause: Cause) -> Size {
 
 pub fn Schedule.card(self, cause: Cause) -> Card { @cards[@position(cause)] }
 
-// A cause has no other card than the one that's found for it.
-pub proof fn card_is_found(schedule: Schedule, card: Card) {
-  require schedule.cards.has(card)
-  claim schedule.card(card.cause) == card
+// Each card is the one that's found for its cause, since no cause has two.
+pub proof fn cards_are_found(schedule: Schedule) {
+  claim every card in schedule.cards { schedule.card(card.cause) == card }
 
-  at = schedule.position(card.cause)
-  prove Cause.all.has(card.cause)
-  prove schedule.cards == schedule.cards[..at] + [schedule.cards[at]] + schedule.cards[at + 1..]
-  prove schedule.cards[..at].count(it => it.cause == card.cause) == 0
-  prove schedule.cards[at + 1..].count(it => it.cause == card.cause) == 0
+  cards = schedule.cards
+  prove every card in cards { schedule.card(card.cause) == card } by {
+    at = schedule.position(card.cause)
+    prove cards == cards[..at] + [cards[at]] + cards[at + 1..]
+    prove cards[..at].count(it => it.cause == card.cause) == 0
+    prove cards[at + 1..].count(it => it.cause == card.cause) == 0
+  }
 }
 
 // A row is a slip's turn if it's at the slip's own stage, which isn't so for a partner that hasn't
@@ -101,32 +102,22 @@ pub fn Schedule.record(edit self, is_late: Bool, partner: Outcome?, luck: Size) 
     }
   }
 
+  proof cards_are_found(self)
   is_partners_turn = partner is some(other) and @is_turn(other.cause)
-  @end_row(is_late, luck)
-  spec between = self
+  @grade_front(is_late, luck)
+  proof cards_are_found(self)
   if partner is some(other) and is_partners_turn { @grade_partner(other, luck) }
-  prove every card in old @cards { (old self).card(card.cause) == card } by {
-    card_is_found(old self, card)
-  }
-
-  prove every card in between.cards { between.card(card.cause) == card } by {
-    card_is_found(between, card)
-  }
-
-  prove every card in @cards { @card(card.cause) == card } by { card_is_found(self, card) }
+  proof cards_are_found(self)
 }
 
-fn Schedule.end_row(edit self, is_late: Bool, luck: Size) {
+// The row passes for all the others too.
+fn Schedule.grade_front(edit self, is_late: Bool, luck: Size) {
   claim @cards.has((old @cards[0]).after(is_late))
   claim every card in old @cards[1..] { @cards.has(Card { ..card, due_in: card.due_in - 1 }) }
 
   card = @cards.remove(0)
-  spec rest = @cards
-  for at, edit waiting in @cards {
+  for edit waiting in @cards {
     invariant @cards.size == 7
-    invariant every i in 0..7 {
-      @cards[i] == Card { ..rest[i], due_in: rest[i].due_in - Int(i < at) }
-    }
 
     waiting.due_in -= 1
   }
