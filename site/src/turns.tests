@@ -123,3 +123,17 @@ test "a drill that was saved with no waits opens as it was, and no slip is away 
   expect rows.has((4, ["Swapped order"]))
   expect rows.has((4, ["Miscounted knits"]))
 }
+
+test "a saved wait that couldn't be kept to gives a fresh drill" {
+  due_in = each(-1, 7, 17)
+  last = `{"cause":"miscount","stage":"pair","due_in":` + "{due_in}}"
+  others = Cause.all.filter(cause => cause != :miscount).map(cause => card(cause, :pair))
+  expect stage_of(open_saved(others + [last], `"seed":8`), :miscount) == "All markers"
+}
+
+test "a slip at the back with no rows to spare isn't passed, even across reloads" {
+  set_time_limit(120s)
+  last = `{"cause":"miscount","stage":"one_marker","due_in":8}`
+  others = Cause.all.filter(cause => cause != :miscount).map(cause => card(cause, :every_repeat))
+  expect show_rows(open_saved(others + [last], `"seed":8`), 8)[7] == (1, ["Miscounted knits"])
+}
