@@ -66,10 +66,10 @@ slip keeps its stage and its run of finds on time.
 
 **A late slip is back within 10 rows, and none is away for more than 16.** Proved, for a whole row,
 once both slips of a pair have been graded: a slip that's recorded as late on its turn is due within
-10 rows, and one on time within 16. Every other slip is one row nearer to being due, even if it was
-the partner. No slip ever leaves the queue, or is too far back in it to come when it's due. Only
-tested: matching each find to its slip, dealing the slip that's at the front, and keeping the queue
-from row to row and across reloads. So is that late slips come back sooner on average, and that the
+10 rows, and one on time within 16. Every slip whose turn it wasn't is one row nearer to being due.
+No slip ever leaves the queue, or is too far back in it to come when it's due. Only tested: matching
+each find to its slip, dealing the slip that's at the front, and keeping the queue from row to row
+and across reloads. It's also only tested that late slips come back sooner on average, and that the
 order varies after a new drill's opening rows.
 
 **What's drawn and said is only tested.** With every single slip that can be planted, the stitches
