@@ -1,9 +1,9 @@
 import ./puzzle { Answer }
 import ./stitch { made, used }
 
-fn first_difference(puzzle: Puzzle) -> Int {
-  for at, stitch in puzzle.fabric {
-    if puzzle.charted.get(at) != some(stitch) { return at }
+fn first_difference(fabric: [Stitch], row: [Stitch]) -> Int {
+  for at, stitch in fabric {
+    if row.get(at) != some(stitch) { return at }
   }
 
   panic("the row has no slip in it")
@@ -11,7 +11,7 @@ fn first_difference(puzzle: Puzzle) -> Int {
 
 // These hold whatever the rules say about each kind of slip.
 fn expect_fair(puzzle: Puzzle) {
-  departs = first_difference(puzzle)
+  departs = first_difference(puzzle.fabric, puzzle.charted)
   places = puzzle.places_after([])
   expect places.has(departs)
 
@@ -38,6 +38,20 @@ fn expect_fair(puzzle: Puzzle) {
   expect puzzle.marked_sections().sum(section => section.count) == made(puzzle.fabric)
 }
 
+// The second slip departs from the row as it would be with only the first in it.
+pub fn expect_fair_pair(puzzle: Puzzle) {
+  expect_fair(puzzle)
+  [first, second] = puzzle.planted.slips() else panic("a pair has two slips")
+  found = Answer { place: first_difference(puzzle.fabric, puzzle.charted), cause: first.cause }
+  departs = first_difference(puzzle.fabric, Reading { first }.knit(puzzle.charted))
+  expect puzzle.accepts([found, Answer { place: departs, cause: second.cause }])
+
+  places = puzzle.places_after([found])
+  expect places[places.size - 1] - places[0] == places.size - 1
+  (from, to) = puzzle.hint_span([found])
+  expect places.all(place => from <= place < to and place <= departs + 1) and to - from <= 12
+}
+
 test "every single slip that can be planted is accepted where the row first departs" {
   set_time_limit(120s)
   chart = Pattern.all[each(0..Pattern.all.size)].chart()
@@ -45,7 +59,9 @@ test "every single slip that can be planted is accepted where the row first depa
     for slip in fair_slips(chart.rows[at]) {
       puzzle = Puzzle(chart, at, :every_repeat, Reading { first: slip })
       expect_fair(puzzle)
-      expect puzzle.accepts([Answer { place: first_difference(puzzle), cause: slip.cause }])
+      expect puzzle.accepts([
+        Answer { place: first_difference(puzzle.fabric, puzzle.charted), cause: slip.cause },
+      ])
     }
   }
 }
@@ -76,4 +92,21 @@ test "a pair's counts cancel, and its planted slips are accepted" (order: Order)
   answers =
     [0, 1].map(nth => Answer { place: planted.places(nth)[0], cause: planted.slips()[nth].cause })
   expect puzzle.accepts(answers)
+}
+
+// One pair for each fabric that can be dealt in this row.
+pub fn plantable_pairs(row: ChartRow) -> List<Reading> {
+  (stitches, slips) = (row.stitches(), fair_slips(row))
+  var by_fabric = Map<List<Stitch>, Reading>()
+  for one in slips {
+    for other in slips {
+      if one.at > other.at or one.cause == other.cause or not one.cause.cancels(other.cause) {
+        continue
+      }
+
+      if pair_up(stitches, one, other) is some(pair) { by_fabric[pair.knit(stitches)] = pair }
+    }
+  }
+
+  by_fabric.values()
 }
