@@ -20,13 +20,69 @@ pub fn Slip.fits(self, row: [Stitch]) -> Bool {
   @end() <= row.size and row[@at..@end()] == @charted
 }
 
+// What the eight kinds are. Each happens at a stitch of the row, or just before one.
+pub spec fn can_happen(slip: Slip, row: [Stitch]) -> Bool {
+  (at, charted, worked) = (slip.at, slip.charted, slip.worked)
+  at < row.size
+    and at + charted.size <= row.size
+    and row[at..at + charted.size] == charted
+    and match slip.cause {
+      :extra_yarn_over => charted == [] and worked == [:yarn_over]
+      :missed_yarn_over => charted == [:yarn_over] and worked == []
+      :missed_decrease =>
+        (charted, worked) is ([:k2tog | :ssk], [:knit, :knit]) | ([:sk2p], [:knit, :k2tog])
+      :extra_decrease => charted == [:knit, :knit] and worked == [:k2tog]
+      :dropped_stitch => charted == [:knit] and worked == [:dropped]
+      :wrong_lean =>
+        (charted, worked) is ([:k2tog], [:ssk]) | ([:ssk], [:k2tog]) | ([:sk2p | :cdd], [:k3tog])
+      :swapped => charted is [one, other]
+        and worked == [other, one]
+        and (one == :yarn_over and other.uses > 1 or one.uses > 1 and other == :yarn_over)
+      :miscount => is_knit_too_many(slip, row) or is_knit_too_few(slip, row)
+    }
+}
+
+// A knit is added to a plain run, and the one after the next motif is left out.
+spec fn is_knit_too_many(slip: Slip, row: [Stitch]) -> Bool {
+  if slip.cause != :miscount or slip.charted.last() != some(:knit) { return false }
+  moved = slip.charted[..slip.charted.size - 1]
+  is_run_and_motif(moved)
+    and slip.worked == [:knit] + moved
+    and (moved[0] == :knit or row.get(slip.at - 1) == some(:knit))
+}
+
+// A knit is left out of a plain run, and one is added after the whole of the next motif.
+spec fn is_knit_too_few(slip: Slip, row: [Stitch]) -> Bool {
+  if slip.cause != :miscount or slip.charted.first() != some(:knit) { return false }
+  moved = slip.charted[1..]
+  is_run_and_motif(moved)
+    and slip.worked == moved + [:knit]
+    and (row.get(slip.at + slip.charted.size) else :knit) == :knit
+}
+
+// Any number of plain stitches, and then one or more others.
+spec fn is_run_and_motif(stitches: [Stitch]) -> Bool {
+  stitches.size > 0
+    and stitches[stitches.size - 1] != :knit
+    and every at in 1..stitches.size { stitches[at] != :knit or stitches[at - 1] == :knit }
+}
+
 // Every slip that could be made in this row.
 pub fn slips_in(row: [Stitch]) -> List<Slip> {
-  claim every slip in result { slip.fits(row) }
+  claim every slip in result { slip.fits(row) and can_happen(slip, row) }
+  claim has_slips_before(result, row, row.size)
 
   var slips = List<Slip>()
   for at in 0..row.size {
-    for cause in Cause.all {
+    invariant has_slips_before(slips, row, at)
+
+    for nth, cause in Cause.all {
+      invariant has_slips_before(slips, row, at)
+      invariant every slip: Slip {
+        is_done = slip.at == at and Int(slip.cause) < nth and slip.cause != :miscount
+        if is_done and can_happen(slip, row) { slips.has(slip) }
+      }
+
       if misworked(cause, row, at) is some(slip) { slips.push(slip) }
     }
 
@@ -37,10 +93,21 @@ pub fn slips_in(row: [Stitch]) -> List<Slip> {
   slips
 }
 
+pub spec fn has_slips_before(slips: [Slip], row: [Stitch], end: Int) -> Bool {
+  every slip: Slip {
+    if can_happen(slip, row) and slip.at < end { slips.has(slip) }
+  }
+}
+
 // The slip that this cause makes of the stitch or two at `at`, if it can happen there.
 fn misworked(cause: Cause, row: [Stitch], at: Size) -> Slip? {
   require at < row.size
-  claim if result is some(slip) { slip.fits(row) }
+  claim if result is some(slip) { slip.fits(row) and can_happen(slip, row) }
+  claim every slip: Slip {
+    if slip.at == at and slip.cause == cause and cause != :miscount and can_happen(slip, row) {
+      result == slip
+    }
+  }
 
   (size, worked) = try rewrite(cause, row[at], row.get(at + 1))
   Slip { cause, at, charted: row[at..at + size], worked }
@@ -69,7 +136,10 @@ fn rewrite(cause: Cause, stitch: Stitch, next: Stitch?) -> (Size, List<Stitch>)?
 // the plain stitch that should have followed it.
 fn knit_too_many(row: [Stitch], at: Size) -> Slip? {
   require at < row.size
-  claim if result is some(slip) { slip.fits(row) }
+  claim if result is some(slip) { slip.fits(row) and can_happen(slip, row) }
+  claim every slip: Slip {
+    if slip.at == at and can_happen(slip, row) and is_knit_too_many(slip, row) { result == slip }
+  }
 
   if row[at] != :knit and (at == 0 or row[at - 1] != :knit) { return none }
   end = try motif_end(row, at)
@@ -80,7 +150,10 @@ fn knit_too_many(row: [Stitch], at: Size) -> Slip? {
 // The plain stitch at `at` is skipped. The next motif comes a stitch early, and leaves one over.
 fn knit_too_few(row: [Stitch], at: Size) -> Slip? {
   require at < row.size
-  claim if result is some(slip) { slip.fits(row) }
+  claim if result is some(slip) { slip.fits(row) and can_happen(slip, row) }
+  claim every slip: Slip {
+    if slip.at == at and can_happen(slip, row) and is_knit_too_few(slip, row) { result == slip }
+  }
 
   if row[at] != :knit { return none }
   end = try motif_end(row, at)
@@ -91,6 +164,10 @@ fn knit_too_few(row: [Stitch], at: Size) -> Slip? {
 fn motif_end(row: [Stitch], from: Size) -> Size? {
   require from <= row.size
   claim if result is some(end) { from < end <= row.size }
+  claim every end in from..=row.size {
+    (result == some(end))
+      == (is_run_and_motif(row[from..end]) and (row.get(end) else :knit) == :knit)
+  }
 
   start = from + try row[from..].find_where(stitch => stitch != :knit)
   start + (row[start..].find(:knit) else row.size - start)
