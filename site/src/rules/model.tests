@@ -131,9 +131,12 @@ fn accepted(puzzle: Puzzle, found: [Answer]) -> List<List<Answer>> {
 
   var all = List<List<Answer>>()
   for place in puzzle.places_after(found) {
-    for cause in Cause.all {
-      answers = found + [Answer { place, cause }]
-      if puzzle.accepts(answers) { all.append(accepted(puzzle, answers)) }
+    causes = Cause.all.filter(cause => puzzle.accepts(found + [Answer { place, cause }]))
+
+    // The page frames each of these places, and says "That's the place" of it.
+    expect not causes.is_empty()
+    for cause in causes {
+      all.append(accepted(puzzle, found + [Answer { place, cause }]))
     }
   }
 

@@ -2,8 +2,9 @@
 import json { Json }
 import ./cause { Cause }
 import ./chart { Chart, ChartRow, every_row_fits }
-import ./reading { Reading, has_every_pair, has_every_single, paired_readings, single_readings }
-import ./slip { slips_in }
+import ./reading {
+  Reading, has_every_pair, has_every_single, paired_readings, places_show_the_slip, single_readings,
+}
 import ./stage { Stage }
 import ./stitch { Stitch, made, used }
 
@@ -34,7 +35,9 @@ pub type Puzzle {
   claim if @stage == :pair { made(@fabric) == made(@charted) }
 
   // The readings are just those that would have made this same fabric.
-  claim every reading in @readings { reading.explains(@charted, @fabric) }
+  claim every reading in @readings {
+    reading.is_possible(@charted, @fabric) and (reading.second is not none) == (@stage == :pair)
+  }
   claim if @stage == :pair {
     has_every_pair(@readings, @charted, @fabric)
   } else {
@@ -72,7 +75,29 @@ pub data Answer { place: Int, cause: Cause }
 pub Answer is Json
 
 // Whether these answers point at the reading's slips and name them, in the order they were knitted.
+pub spec fn points_out(reading: Reading, row: [Stitch], answers: [Answer]) -> Bool {
+  answers.size <= (if reading.second is none { 1 } else { 2 })
+    and (if answers.get(0) is some(answer) {
+      answer.cause == reading.first.cause and reading.shows_at(row, 0, answer.place)
+    })
+    and (if answers.get(1) is some(answer) {
+      answer.cause == reading.second?.cause and reading.shows_at(row, 1, answer.place)
+    })
+}
+
+// The answers point out some slip, or at the last stage some pair, that would have made this same
+// fabric. What was planted plays no part, since the knitter can only go by the fabric.
+pub spec fn Puzzle.is_right(self, answers: [Answer]) -> Bool {
+  any reading: Reading {
+    (reading.second is not none) == (@stage == :pair)
+      and reading.is_possible(@charted, @fabric)
+      and points_out(reading, @charted, answers)
+  }
+}
+
 fn agrees(reading: Reading, answers: [Answer]) -> Bool {
+  claim never panics
+
   answers.size <= reading.slips().size and every nth in 0..answers.size {
     reading.slips()[nth].cause == answers[nth].cause and reading.places(nth).has(answers[nth].place)
   }
@@ -83,25 +108,35 @@ fn Puzzle.readings_after(self, answers: [Answer]) -> List<Reading> {
   @readings.filter(reading => agrees(reading, answers))
 }
 
-// What was planted plays no part in this, since the knitter can only go by the fabric.
 pub fn Puzzle.accepts(self, answers: [Answer]) -> Bool {
+  claim result == @is_right(answers)
+
+  proof readings_decide(self, answers)
   @readings.any(reading => agrees(reading, answers))
 }
 
-// Any slip, or at the last stage any pair, that would have made the same fabric is accepted.
-pub proof fn same_fabric_is_accepted(puzzle: Puzzle, reading: Reading, answers: [Answer]) {
-  require reading.slips().size == puzzle.slip_count()
-  require every slip in reading.slips() { slips_in(puzzle.charted).has(slip) }
-  require reading.explains(puzzle.charted, puzzle.fabric) and agrees(reading, answers)
-  claim puzzle.accepts(answers)
+proof fn agreeing_points_out(puzzle: Puzzle, reading: Reading, answers: [Answer]) {
+  require reading.is_possible(puzzle.charted, puzzle.fabric)
+  claim agrees(reading, answers) == points_out(reading, puzzle.charted, answers)
+
+  places_show_the_slip(reading, puzzle.charted, puzzle.fabric, 0)
+  if reading.second is not none {
+    places_show_the_slip(reading, puzzle.charted, puzzle.fabric, 1)
+  }
 }
 
-// Nothing is accepted unless it would have made this fabric.
-pub proof fn only_same_fabric_is_accepted(puzzle: Puzzle, answers: [Answer]) {
-  require puzzle.accepts(answers)
-  claim any reading in puzzle.readings {
-    agrees(reading, answers)
-      and if reading.explains(puzzle.charted, puzzle.fabric) returns is_same { is_same }
+proof fn readings_decide(puzzle: Puzzle, answers: [Answer]) {
+  claim every reading in puzzle.readings {
+    agrees(reading, answers) == points_out(reading, puzzle.charted, answers)
+  }
+
+  claim puzzle.is_right(answers)
+    == any reading in puzzle.readings { points_out(reading, puzzle.charted, answers) }
+
+  prove every reading in puzzle.readings {
+    agrees(reading, answers) == points_out(reading, puzzle.charted, answers)
+  } by {
+    agreeing_points_out(puzzle, reading, answers)
   }
 }
 

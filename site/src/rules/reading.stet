@@ -1,5 +1,5 @@
 // A reading is one account of how a row came to differ from its chart, by one slip or by two.
-import ./slip { Slip, slips_in }
+import ./slip { Slip, can_happen, is_knit_too_few, is_knit_too_many, slips_in }
 import ./stitch { Stitch, made, used }
 
 pub data Reading { first: Slip, second: Slip? = none }
@@ -23,6 +23,7 @@ pub fn Reading.knit(self, row: [Stitch]) -> List<Stitch> {
   require @fits(row)
   claim used(result) == used(row)
   claim made(result) == made(row) + @count_change()
+  claim @gives(row, result)
 
   // The later slip goes in first, so that it doesn't move the earlier one's position.
   second = @second else return with_slip(row, @first)
@@ -33,31 +34,52 @@ fn with_slip(row: [Stitch], slip: Slip) -> List<Stitch> {
   require slip.fits(row)
   claim used(result) == used(row)
   claim made(result) == made(row) + slip.cause.count_change
+  claim result == row[..slip.at] + slip.worked + row[slip.end()..]
 
   row[..slip.at] + slip.worked + row[slip.end()..]
 }
 
 pub fn Reading.explains(self, row: [Stitch], fabric: [Stitch]) -> Bool {
+  claim result == @gives(row, fabric)
+
   @fits(row) and @knit(row) == fabric
 }
 
+// The fabric is the chart's row, stitch for stitch, apart from what these slips worked instead.
+pub spec fn Reading.gives(self, row: [Stitch], fabric: [Stitch]) -> Bool {
+  opaque
+  if not @fits(row) { return false }
+  start = row[..@first.at] + @first.worked
+  second = @second else return fabric == start + row[@first.end()..]
+  fabric == start + row[@first.end()..second.at] + second.worked + row[second.end()..]
+}
+
+// These are slips of the eight kinds, and they'd have made this fabric.
+pub spec fn Reading.is_possible(self, row: [Stitch], fabric: [Stitch]) -> Bool {
+  can_happen(@first, row)
+    and (if @second is some(second) { can_happen(second, row) })
+    and @gives(row, fabric)
+}
+
 pub spec fn has_every_single(readings: [Reading], row: [Stitch], fabric: [Stitch]) -> Bool {
-  every first in slips_in(row) {
-    if Reading { first }.explains(row, fabric) { readings.has(Reading { first }) }
+  every first: Slip {
+    if Reading { first }.is_possible(row, fabric) { readings.has(Reading { first }) }
   }
 }
 
 pub spec fn has_every_pair(readings: [Reading], row: [Stitch], fabric: [Stitch]) -> Bool {
-  every first in slips_in(row) {
-    every second in slips_in(row) {
-      if Reading { first, second }.explains(row, fabric) { readings.has(Reading { first, second }) }
+  every first: Slip {
+    every second: Slip {
+      if Reading { first, second }.is_possible(row, fabric) {
+        readings.has(Reading { first, second })
+      }
     }
   }
 }
 
 // Every single slip that turns `row` into `fabric`.
 pub fn single_readings(row: [Stitch], fabric: [Stitch]) -> List<Reading> {
-  claim every reading in result { reading.second is none and reading.explains(row, fabric) }
+  claim every reading in result { reading.second is none and reading.is_possible(row, fabric) }
   claim has_every_single(result, row, fabric)
 
   slips_in(row).map(first => Reading { first }).filter(reading => reading.explains(row, fabric))
@@ -65,13 +87,21 @@ pub fn single_readings(row: [Stitch], fabric: [Stitch]) -> List<Reading> {
 
 // Every pair of slips that turns `row` into `fabric`.
 pub fn paired_readings(row: [Stitch], fabric: [Stitch]) -> List<Reading> {
-  claim every reading in result { reading.second is not none and reading.explains(row, fabric) }
+  claim every reading in result {
+    reading.second is not none and reading.is_possible(row, fabric)
+  }
+
   claim has_every_pair(result, row, fabric)
 
   slips = slips_in(row)
   var readings = List<Reading>()
-  for first in slips {
-    for second in slips {
+  for at, first in slips {
+    invariant every one in slips[..at] { has_pairs_from(readings, one, slips, row, fabric) }
+
+    for nth, second in slips {
+      invariant every one in slips[..at] { has_pairs_from(readings, one, slips, row, fabric) }
+      invariant has_pairs_from(readings, first, slips[..nth], row, fabric)
+
       reading = Reading { first, second }
       if reading.explains(row, fabric) { readings.push(reading) }
     }
@@ -80,11 +110,65 @@ pub fn paired_readings(row: [Stitch], fabric: [Stitch]) -> List<Reading> {
   readings
 }
 
+spec fn has_pairs_from(
+  readings: [Reading],
+  first: Slip,
+  seconds: [Slip],
+  row: [Stitch],
+  fabric: [Stitch],
+) -> Bool {
+  every second in seconds {
+    if Reading { first, second }.gives(row, fabric) { readings.has(Reading { first, second }) }
+  }
+}
+
 // The positions in the fabric that show one of the slips, where 0 is the first slip. At the edge of
 // the row, one of them may be just outside it.
 pub fn Reading.places(self, nth: Int) -> List<Int> {
+  require 0 <= nth < @slips().size
+  claim never panics
+
   slip = @slips()[nth]
   shift = if nth == 0 { 0 } else { @first.worked.size - @first.charted.size }
   (from, to) = slip.marks()
   List.filled_by(to - from + 1, step => slip.at + shift + from + step)
+}
+
+// Where one of the slips begins in the fabric, where 0 is the first slip.
+pub spec fn Reading.start(self, nth: Int) -> Int {
+  if nth == 1 and @second is some(second) {
+    @first.at + @first.worked.size + (second.at - @first.end())
+  } else {
+    @first.at
+  }
+}
+
+// Whether tapping this place in the fabric points out one of the slips.
+pub spec fn Reading.shows_at(self, row: [Stitch], nth: Int, place: Int) -> Bool {
+  slip = if nth == 0 { @first } else { @second else @first }
+  start = @start(nth)
+
+  // Something that was left out shows on both sides of its gap.
+  if slip.worked.is_empty() or is_knit_too_few(slip, row) {
+    return place == start - 1 or place == start
+  }
+
+  // A knit too many shows in itself, and in the stitch that it pushed along.
+  if is_knit_too_many(slip, row) { return place == start or place == start + 1 }
+  start <= place < start + slip.worked.size
+}
+
+pub proof fn places_show_the_slip(reading: Reading, row: [Stitch], fabric: [Stitch], nth: Int) {
+  require reading.is_possible(row, fabric) and 0 <= nth < reading.slips().size
+  claim every place: Int {
+    reading.places(nth).has(place) == reading.shows_at(row, nth, place)
+  }
+}
+
+// What a slip worked really is in the fabric where it's said to begin.
+pub proof fn slip_is_at_its_start(reading: Reading, row: [Stitch], fabric: [Stitch], nth: Int) {
+  require reading.gives(row, fabric) and 0 <= nth < reading.slips().size
+
+  spec (start, worked) = (reading.start(nth), reading.slips()[nth].worked)
+  claim 0 <= start <= fabric.size - worked.size and fabric[start..start + worked.size] == worked
 }

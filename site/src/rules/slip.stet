@@ -43,7 +43,7 @@ pub spec fn can_happen(slip: Slip, row: [Stitch]) -> Bool {
 }
 
 // A knit is added to a plain run, and the one after the next motif is left out.
-spec fn is_knit_too_many(slip: Slip, row: [Stitch]) -> Bool {
+pub spec fn is_knit_too_many(slip: Slip, row: [Stitch]) -> Bool {
   if slip.cause != :miscount or slip.charted.last() != some(:knit) { return false }
   moved = slip.charted[..slip.charted.size - 1]
   is_run_and_motif(moved)
@@ -52,7 +52,7 @@ spec fn is_knit_too_many(slip: Slip, row: [Stitch]) -> Bool {
 }
 
 // A knit is left out of a plain run, and one is added after the whole of the next motif.
-spec fn is_knit_too_few(slip: Slip, row: [Stitch]) -> Bool {
+pub spec fn is_knit_too_few(slip: Slip, row: [Stitch]) -> Bool {
   if slip.cause != :miscount or slip.charted.first() != some(:knit) { return false }
   moved = slip.charted[1..]
   is_run_and_motif(moved)
