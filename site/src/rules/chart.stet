@@ -14,11 +14,13 @@ pub data ChartRow {
 pub fn ChartRow.stitches(self) -> List<Stitch> {
   claim used(result) == used(@right_edge) + @times * used(@repeat) + used(@left_edge)
   claim made(result) == made(@right_edge) + @times * made(@repeat) + made(@left_edge)
+  claim result.size == @right_edge.size + @times * @repeat.size + @left_edge.size
 
   var stitches = @right_edge
   for done in 0..@times {
     invariant used(stitches) == used(@right_edge) + done * used(@repeat)
     invariant made(stitches) == made(@right_edge) + done * made(@repeat)
+    invariant stitches.size == @right_edge.size + done * @repeat.size
 
     stitches.extend(@repeat)
   }
@@ -27,7 +29,7 @@ pub fn ChartRow.stitches(self) -> List<Stitch> {
 }
 
 // The positions in `stitches()` at which each repeat starts, and then where the last one ends.
-pub fn ChartRow.boundaries(self) -> List<Int> {
+pub inline fn ChartRow.boundaries(self) -> List<Int> {
   List.filled_by(@times + 1, done => @right_edge.size + done * @repeat.size)
 }
 

@@ -1,13 +1,15 @@
 // Chooses a row and plants a slip in it. The same order always gives the same puzzle.
 import random { Rng }
 import ./cause { Cause }
-import ./chart { ChartRow }
+import ./chart { Chart, ChartRow }
 import ./patterns { Pattern }
 import ./puzzle { Puzzle, rows_below }
 import ./reading { Reading, single_readings }
-import ./slip { Slip, slips_in }
+import ./slip { Slip, can_happen, slips_in }
 import ./stage { Stage }
 import ./stitch { Stitch }
+
+part openings
 
 // The slips of a pair have at least this many sound stitches between them.
 const pair_gap = 3
@@ -15,12 +17,22 @@ const pair_gap = 3
 pub data Order { pattern: Pattern, cause: Cause, stage: Stage, seed: Int }
 
 pub fn deal(order: Order) -> Puzzle {
+  claim never panics
+  claim result.chart == order.pattern.chart() and result.at >= rows_below
+  claim result.stage == order.stage and has_ordered_slip(result.planted, order)
+  claim is_plantable(result.chart.rows[result.at], result.planted)
+
+  // If no other row has a place for the slip, this one has.
+  spec sure = sure_row(order)
   var rng = random.new(order.seed)
   chart = order.pattern.chart()
   var rows = List.filled_by(chart.rows.size - rows_below, step => rows_below + step)
+  prove rows[sure - rows_below] == sure
   rng.shuffle(edit rows)
 
-  for at in rows {
+  for nth, at in rows {
+    invariant not rows[..nth].has(sure)
+
     if plant(chart.rows[at], order, edit rng) is some(planted) {
       return Puzzle(chart, at, order.stage, planted)
     }
@@ -29,11 +41,38 @@ pub fn deal(order: Order) -> Puzzle {
   panic("every pattern has a place for every slip")
 }
 
+// One of the slips has the cause that was ordered, and any partner has another that cancels it.
+pub spec fn has_ordered_slip(planted: Reading, order: Order) -> Bool {
+  second = planted.second else return order.stage != :pair and planted.first.cause == order.cause
+  order.stage == :pair
+    and planted.first.cause != second.cause
+    and planted.count_change() == 0
+    and (planted.first.cause == order.cause or second.cause == order.cause)
+}
+
+// The tests try every slip and every pair that this allows.
+spec fn is_plantable(row: ChartRow, planted: Reading) -> Bool {
+  fair_slips(row).has(planted.first)
+    and if planted.second is some(second) {
+      fair_slips(row).has(second) and pair_up(row.stitches(), planted.first, second) == planted
+    }
+}
+
 // Every place is tried, so whether this succeeds doesn't depend on the seed.
 fn plant(row: ChartRow, order: Order, edit rng: Rng) -> Reading? {
+  claim if has_pair(row.stitches(), fair_slips(row), order.cause) { result is not none }
+  claim if result is some(planted) {
+    has_ordered_slip(planted, order) and planted.fits(row.stitches()) and is_plantable(row, planted)
+  }
+
   var slips = fair_slips(row)
   rng.shuffle(edit slips)
-  for slip in slips {
+  for nth, slip in slips {
+    invariant every tried in slips[..nth] {
+      tried.cause != order.cause
+        or every other in slips { not can_pair(row.stitches(), tried, other) }
+    }
+
     if slip.cause != order.cause { continue }
     if order.stage != :pair { return Reading { first: slip } }
     if find_partner(row.stitches(), slip, slips, edit rng) is some(pair) { return pair }
@@ -45,6 +84,14 @@ fn plant(row: ChartRow, order: Order, edit rng: Rng) -> Reading? {
 // The partner's cause is drawn first, or those with many places would crowd out the rest. It's
 // never the slip's own cause, which would be graded twice for one row.
 fn find_partner(row: [Stitch], slip: Slip, others: [Slip], edit rng: Rng) -> Reading? {
+  proved require slip.fits(row) and every other in others { other.fits(row) }
+  claim if others.any(other => can_pair(row, slip, other)) { result is not none }
+  claim if result is some(pair) {
+    any other in others {
+      can_pair(row, slip, other) and pair_up(row, slip, other) == pair
+    }
+  }
+
   var causes = Cause.all.filter(cause => cause != slip.cause and cause.cancels(slip.cause))
   rng.shuffle(edit causes)
   for cause in causes {
@@ -58,6 +105,8 @@ fn find_partner(row: [Stitch], slip: Slip, others: [Slip], edit rng: Rng) -> Rea
 
 // Two slips only make a pair if they're apart, and one slip alone couldn't have done the same.
 fn pair_up(row: [Stitch], one: Slip, other: Slip) -> Reading? {
+  proved require one.fits(row) and other.fits(row)
+
   (first, second) = if one.at < other.at { (one, other) } else { (other, one) }
   if second.at < first.end() + pair_gap { return none }
 
@@ -69,6 +118,10 @@ fn pair_up(row: [Stitch], one: Slip, other: Slip) -> Reading? {
 
 // The slips that are worth planting in this row.
 pub fn fair_slips(row: ChartRow) -> List<Slip> {
+  claim every slip in result {
+    slip.fits(row.stitches()) and can_happen(slip, row.stitches())
+  }
+
   stitches = row.stitches()
   boundaries = row.boundaries()
   slips_in(stitches).filter(slip => {

@@ -24,7 +24,7 @@ pub type Puzzle {
 }
   claim 1 <= @at < @chart.rows.size and @charted == @chart.rows[@at].stitches()
   claim @below == @chart.rows[@at - 1].stitches()
-  claim @planted.explains(@charted, @fabric)
+  claim @planted.explains(@charted, @fabric) and @planted.is_possible(@charted, @fabric)
 
   // The spoiled row uses every stitch below it, and its count is off by just what was planted.
   claim used(@fabric) == made(@below)
@@ -48,6 +48,7 @@ pub fn Puzzle.new(chart: Chart, at: Size, stage: Stage, planted: Reading) -> Puz
   require 1 <= at < chart.rows.size and planted.fits(chart.rows[at].stitches())
   require (planted.second is not none) == (stage == :pair)
   require if stage == :pair { planted.count_change() == 0 }
+  proved require planted.can_happen(chart.rows[at].stitches())
 
   proof every_row_fits(chart, at)
   below = chart.rows[at - 1].stitches()

@@ -54,11 +54,13 @@ pub spec fn Reading.gives(self, row: [Stitch], fabric: [Stitch]) -> Bool {
   fabric == start + row[@first.end()..second.at] + second.worked + row[second.end()..]
 }
 
-// These are slips of the eight kinds, and they'd have made this fabric.
+// These are slips of the eight kinds, and each could be made in this row.
+pub spec fn Reading.can_happen(self, row: [Stitch]) -> Bool {
+  can_happen(@first, row) and if @second is some(second) { can_happen(second, row) }
+}
+
 pub spec fn Reading.is_possible(self, row: [Stitch], fabric: [Stitch]) -> Bool {
-  can_happen(@first, row)
-    and (if @second is some(second) { can_happen(second, row) })
-    and @gives(row, fabric)
+  @can_happen(row) and @gives(row, fabric)
 }
 
 pub spec fn has_every_single(readings: [Reading], row: [Stitch], fabric: [Stitch]) -> Bool {
