@@ -30,6 +30,9 @@ pub fn ChartRow.stitches(self) -> List<Stitch> {
 
 // The positions in `stitches()` at which each repeat starts, and then where the last one ends.
 pub inline fn ChartRow.boundaries(self) -> List<Int> {
+  claim result.size == @times + 1
+  claim every done, at in result { at == @right_edge.size + done * @repeat.size }
+
   List.filled_by(@times + 1, done => @right_edge.size + done * @repeat.size)
 }
 

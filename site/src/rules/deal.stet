@@ -122,6 +122,10 @@ pub fn fair_slips(row: ChartRow) -> List<Slip> {
     slip.fits(row.stitches()) and can_happen(slip, row.stitches())
   }
 
+  claim every slip in result {
+    every at in row.boundaries() { at <= slip.at or slip.end() <= at }
+  }
+
   stitches = row.stitches()
   boundaries = row.boundaries()
   slips_in(stitches).filter(slip => {

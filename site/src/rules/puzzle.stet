@@ -34,6 +34,9 @@ pub type Puzzle {
   claim (@planted.second is not none) == (@stage == :pair)
   claim if @stage == :pair { made(@fabric) == made(@charted) }
 
+  // No slip is worked across a marker. A pair has no markers.
+  claim is_between_markers(@planted, @stage.markers(@chart.rows[@at]))
+
   // The readings are just those that would have made this same fabric.
   claim every reading in @readings {
     reading.is_possible(@charted, @fabric) and (reading.second is not none) == (@stage == :pair)
@@ -44,11 +47,16 @@ pub type Puzzle {
     has_every_single(@readings, @charted, @fabric)
   }
 
+pub spec fn is_between_markers(planted: Reading, markers: [Int]) -> Bool {
+  every marker in markers { marker <= planted.first.at or planted.first.end() <= marker }
+}
+
 pub fn Puzzle.new(chart: Chart, at: Size, stage: Stage, planted: Reading) -> Puzzle {
   require 1 <= at < chart.rows.size and planted.fits(chart.rows[at].stitches())
   require (planted.second is not none) == (stage == :pair)
   require if stage == :pair { planted.count_change() == 0 }
   proved require planted.can_happen(chart.rows[at].stitches())
+  proved require is_between_markers(planted, stage.markers(chart.rows[at]))
 
   proof every_row_fits(chart, at)
   below = chart.rows[at - 1].stitches()
@@ -177,16 +185,80 @@ pub data Section { from: Int, to: Int, count: Int, chart_count: Int }
 
 // The stretches between the markers on the needle.
 pub fn Puzzle.marked_sections(self) -> List<Section> {
+  spec ends = [0] + @stage.markers(@row()) + [@charted.size]
+
+  // They cover the needle, and no stitch is in two.
+  claim result.size == ends.size - 1
+  claim result[0].from == 0 and result[result.size - 1].to == @fabric.size
+  claim every nth in 1..result.size { result[nth].from == result[nth - 1].to }
+  claim every nth, section in result { @is_counted(section, ends[nth], ends[nth + 1]) }
+
   cuts = [0] + @stage.markers(@row()) + [@charted.size]
-  List.filled_by(cuts.size - 1, nth => {
-    (from, to) = (@in_fabric(cuts[nth]), @in_fabric(cuts[nth + 1]))
-    chart_count = made(@charted[cuts[nth]..cuts[nth + 1]])
-    Section { from, to, count: made(@fabric[from..to]), chart_count }
-  })
+  List.filled_by(cuts.size - 1, nth => @section(cuts[nth], cuts[nth + 1]))
+}
+
+// Whether this is a true count of what was knitted for the chart's stitches from `start` to `end`.
+pub spec fn Puzzle.is_counted(self, section: Section, start: Int, end: Int) -> Bool {
+  if not (0 <= start <= end <= @charted.size and 0 <= section.from <= section.to <= @fabric.size) {
+    return false
+  }
+
+  (knitted, charted) = (@fabric[section.from..section.to], @charted[start..end])
+  section.count == made(knitted)
+    and section.chart_count == made(charted)
+    // The markers are still over the loops that they were put between.
+    and used(knitted) == used(charted)
+    // The stretch with the slip is off by just what that adds or loses, and any other is sound.
+    and if start <= @planted.first.at < end {
+      section.count == section.chart_count + @planted.count_change()
+    } else {
+      knitted == charted
+    }
+}
+
+fn Puzzle.section(self, start: Int, end: Int) -> Section {
+  proved require 0 <= start <= end <= @charted.size
+  proved require is_between_markers(@planted, [start, end])
+  proved require @stage != :pair or start == 0 and end == @charted.size
+  claim @is_counted(result, start, end)
+  claim result.from == @in_fabric(start) and result.to == @in_fabric(end)
+
+  (from, to) = (@in_fabric(start), @in_fabric(end))
+  prove if @stage == :pair {
+    @fabric[from..to] == @fabric and @charted[start..end] == @charted
+  }
+
+  spec slip = @planted.first
+  prove if @stage != :pair {
+    @fabric == @charted[..slip.at] + slip.worked + @charted[slip.end()..]
+  }
+
+  prove if @stage != :pair and start <= slip.at < end {
+    (before, after) = (@charted[start..slip.at], @charted[slip.end()..end])
+    @fabric[from..to] == before + slip.worked + after
+      and @charted[start..end] == before + slip.charted + after
+  }
+
+  prove if not (start <= slip.at < end) { @fabric[from..to] == @charted[start..end] }
+
+  // These two steps keep the proof quick.
+  prove used(@fabric[from..to]) == used(@charted[start..end])
+  prove if start <= slip.at < end {
+    made(@fabric[from..to]) == made(@charted[start..end]) + @planted.count_change()
+  }
+
+  Section { from, to, count: made(@fabric[from..to]), chart_count: made(@charted[start..end]) }
 }
 
 // Where a position in the chart's row ends up, once the slips before it have moved it along.
 fn Puzzle.in_fabric(self, position: Int) -> Int {
+  claim if position == 0 { result == 0 }
+  claim if position == @charted.size { result == @fabric.size }
+  claim if @stage != :pair {
+    slip = @planted.first
+    result == position + if slip.at < position { slip.worked.size - slip.charted.size } else { 0 }
+  }
+
   earlier = @planted.slips().filter(slip => slip.at < position)
   position + earlier.sum(slip => slip.worked.size - slip.charted.size)
 }

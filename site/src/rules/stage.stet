@@ -19,6 +19,16 @@ pub table Stage.next(self) -> Stage {
 
 // The positions in the chart's row that have a stitch marker just before them.
 pub fn Stage.markers(self, row: ChartRow) -> List<Int> {
+  // They're in order, and each is between two repeats, or between a repeat and an edge.
+  claim every at in result { row.boundaries().has(at) }
+  claim every at in result { 0 <= at <= row.right_edge.size + row.times * row.repeat.size }
+  claim every nth in 1..result.size { result[nth - 1] <= result[nth] }
+  claim result.size == match self {
+    :every_repeat => row.times + 1
+    :one_marker => 1
+    else => 0
+  }
+
   match self {
     :every_repeat => row.boundaries()
     :one_marker => [row.boundaries()[(row.times + 1) / 2]]
