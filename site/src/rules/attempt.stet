@@ -3,6 +3,8 @@ import json { Json }
 import ./cause { Cause }
 import ./puzzle { Answer, Puzzle }
 
+part proofs/attempt
+
 pub type Move = answer(Answer) | hint | give_up
 pub Move is Json
 
@@ -22,11 +24,57 @@ pub type Attempt {
   pub readonly misses: List<Miss> = [],
   pub readonly hints: Int = 0,
 }
+  claim 0 <= @hints <= most_hints
 
 pub fn Attempt.new(puzzle: Puzzle, moves: [Move]) -> Attempt {
+  claim result.follows(puzzle, moves)
+
   var attempt = Attempt {}
-  for move in moves { attempt.play(puzzle, move) }
+  for at, move in moves {
+    invariant attempt.follows(puzzle, moves[..at])
+
+    spec before = attempt
+    attempt.play(puzzle, move)
+    proof one_more_move(before, attempt, puzzle, moves[..at], move)
+    prove moves[..at + 1] == moves[..at] + [move]
+  }
+
   attempt
+}
+
+// What her moves come to. Each slip is searched for until she answers rightly or asks to be shown,
+// and the search for a second slip starts with the next move.
+pub spec fn Attempt.follows(self, puzzle: Puzzle, moves: [Move]) -> Bool {
+  opaque
+  first = search_end(puzzle, [], moves) else return @finds.size == 0 and @is_searching(moves)
+  if @finds.size == 0 or not is_find(@finds[0], moves[first], first) { return false }
+  if puzzle.stage != :pair { return @finds.size == 1 }
+
+  rest = moves[first + 1..]
+  second = search_end(puzzle, [@finds[0].answer], rest)
+    else return @finds.size == 1 and @is_searching(rest)
+  @finds.size == 2 and is_find(@finds[1], rest[second], second)
+}
+
+pub spec fn search_end(puzzle: Puzzle, found: [Answer], moves: [Move]) -> Size? {
+  moves.find_where(move => ends_search(puzzle, found, move))
+}
+
+pub spec fn ends_search(puzzle: Puzzle, found: [Answer], move: Move) -> Bool {
+  opaque
+  move is :give_up or move is :answer(answer) and puzzle.is_right(found + [answer])
+}
+
+// The earlier moves of a search can only be wrong answers and hints, and any one makes it late.
+pub spec fn is_find(find: Find, last: Move, earlier_moves: Int) -> Bool {
+  find.is_late == (earlier_moves > 0 or last is :give_up)
+    and find.was_shown == (last is :give_up)
+    and if last is :answer(answer) { find.answer == answer }
+}
+
+// A search that's still going on remembers whether it has had a wrong answer or a hint.
+pub spec fn Attempt.is_searching(self, moves: [Move]) -> Bool {
+  (@hints > 0 or @misses.size > 0) == (moves.size > 0)
 }
 
 pub fn Attempt.answers(self) -> List<Answer> { @finds.map(find => find.answer) }
@@ -34,6 +82,7 @@ pub fn Attempt.answers(self) -> List<Answer> { @finds.map(find => find.answer) }
 pub fn Attempt.is_solved(self, puzzle: Puzzle) -> Bool { @finds.size >= puzzle.slip_count() }
 
 fn Attempt.play(edit self, puzzle: Puzzle, move: Move) {
+  claim is_played(old self, self, puzzle, move)
   claim if old @is_solved(puzzle) { identical(self, old self) }
   claim @finds == old @finds or @finds[..@finds.size - 1] == old @finds
 
