@@ -74,6 +74,21 @@ test "a late partner costs the row its first try, even if it isn't graded" {
   expect stage_of(tab, :dropped_stitch) == "All markers"
 }
 
+// This row's "k2tog, yo, k2tog, yo" came out as "yo, k2tog, yo, k2tog", from its 5th stitch.
+test "a pair that two other causes would explain accepts them, and is graded as it was planted" {
+  others = Cause.all.filter(cause => cause != :extra_yarn_over)
+  cards = [card(:extra_yarn_over, :pair)] + others.map(cause => card(cause, :pair))
+  tab = open_saved(cards, `"pattern":"zigzag","seed":823`)
+  answer(tab, 4, :swapped)
+  tab.click("Narrow it down")
+  answer(tab, 6, :swapped)
+  expect tab.texts(css(".frame")) == ["Swapped order", "Swapped order"]
+  expect tab.texts(css(".outlook")) == [
+    "Extra yarn over: mastered. It will still turn up now and then.",
+    "Missed yarn over: found late, so it returns soon, in a pair whose counts cancel.",
+  ]
+}
+
 // Presses Show me on each slip of the next rows, and reloads after each. For each row, this gives
 // how many markers it had, and its slips.
 fn show_rows(tab: BrowserTab, rows: Int) -> List<(Int, List<Text>)> {

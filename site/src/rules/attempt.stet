@@ -28,6 +28,7 @@ pub type Attempt {
 
 pub fn Attempt.new(puzzle: Puzzle, moves: [Move]) -> Attempt {
   claim result.follows(puzzle, moves)
+  claim result.finds.size <= min(moves.size, puzzle.slip_count())
 
   var attempt = Attempt {}
   for at, move in moves {

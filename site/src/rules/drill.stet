@@ -1,9 +1,10 @@
 // All that's kept between visits. The row on the needle is dealt again from its seed, and her moves
 // are played again, so that a reload neither changes the row nor forgets a wrong answer.
 import json { Json }
-import ./attempt { Attempt, Move }
+import ./attempt { Attempt, Find, Move }
 import ./deal { Order, deal }
 import ./patterns { Pattern }
+import ./puzzle { Puzzle }
 import ./schedule { Card, Outcome, Schedule, cards_are_found, is_graded }
 
 pub data Tally { rows: Size = 0, on_time: Size = 0 }
@@ -55,6 +56,32 @@ pub fn Drill.standing(self) -> Standing {
     }
   }
 
+  // The row counts just when it's solved, and each slip is graded by its own find.
+  spec dealt = deal(@order())
+  spec finds = Attempt(dealt, @moves).finds
+  claim result.results.is_empty() == (@moves.is_empty() or finds.size < dealt.slip_count())
+  claim if result.results.is_empty() {
+    result.schedule == @schedule and result.tally == @tally
+  } else {
+    is_row_graded(@schedule, dealt, finds, result.schedule)
+  }
+
+  // She's told how each slip went, and the row counts as first try only if none was late.
+  claim if not result.results.is_empty() {
+    result.results.size == finds.size and every nth, it in result.results {
+      cause = dealt.planted.slips()[nth].cause
+      it.card == result.schedule.card(cause)
+        and it.is_late == finds[nth].is_late
+        and it.is_turn == (@schedule.card(cause).stage == dealt.stage)
+    }
+  }
+
+  claim if not result.results.is_empty() {
+    is_first_try = every find in finds { not find.is_late }
+    result.tally.rows == @tally.rows + 1
+      and result.tally.on_time == @tally.on_time + if is_first_try { 1 } else { 0 }
+  }
+
   proof cards_are_found(@schedule)
   var standing = Standing { schedule: @schedule, tally: @tally }
   if @moves.is_empty() { return standing }
@@ -82,6 +109,31 @@ pub fn Drill.standing(self) -> Standing {
   standing.tally.rows += 1
   if attempt.finds.all(find => not find.is_late) { standing.tally.on_time += 1 }
   standing
+}
+
+// Whether this row has the card's slip in it, at the card's own stage.
+pub spec fn has_turn(card: Card, puzzle: Puzzle) -> Bool {
+  card.stage == puzzle.stage
+    and (puzzle.planted.first.cause == card.cause or puzzle.planted.second?.cause == card.cause)
+}
+
+// The first find grades the slip that was knitted first, and the second grades the other. Every
+// slip whose turn it isn't is one row nearer to being due.
+pub spec fn is_row_graded(
+  before: Schedule,
+  puzzle: Puzzle,
+  finds: [Find],
+  after: Schedule,
+) -> Bool {
+  finds.size == puzzle.slip_count() and every card in before.cards {
+    now = after.card(card.cause)
+    if has_turn(card, puzzle) {
+      find = if puzzle.planted.first.cause == card.cause { finds[0] } else { finds[finds.size - 1] }
+      is_graded(card, find.is_late, now)
+    } else {
+      now == Card { ..card, due_in: card.due_in - 1 }
+    }
+  }
 }
 
 // Moves on to a row of another pattern. Nothing happens unless this one is solved, so a second

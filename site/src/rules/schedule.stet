@@ -43,6 +43,8 @@ pub Schedule is Json
 
 // It opens with a stitch too many, and mixes the three kinds of count.
 pub fn Schedule.new() -> Schedule {
+  claim every card in result.cards { card.stage == :every_repeat and not card.was_on_time }
+
   Schedule {
     cards: [
       Card { cause: :extra_yarn_over },
@@ -133,13 +135,14 @@ fn Schedule.grade_partner(edit self, partner: Outcome, luck: Size) {
   put_back(edit @cards, card, partner.is_late, luck)
 }
 
-// A late slip is at its next stage, and due within 10 rows. No slip gets its markers back.
+// A late slip is at its next stage, and due within 10 rows. One that's on time is due within 16,
+// and moves on only if it was on time at this stage before. At the pairs, being on time masters it.
 pub spec fn is_graded(before: Card, is_late: Bool, after: Card) -> Bool {
-  if is_late {
-    after.stage == before.stage.next() and not after.was_on_time and after.due_in == 10
-  } else {
-    (after.stage == before.stage or after.stage == before.stage.next()) and after.due_in == 16
-  }
+  moves_on = is_late or before.was_on_time and before.stage != :pair
+  after.cause == before.cause
+    and after.stage == (if moves_on { before.stage.next() } else { before.stage })
+    and after.was_on_time == not moves_on
+    and after.due_in == if is_late { 10 } else { 16 }
 }
 
 // A card never goes ahead of one that has no rows to spare, and the back is always soon enough,

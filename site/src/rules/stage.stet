@@ -17,6 +17,11 @@ pub table Stage.next(self) -> Stage {
   else          => :pair
 }
 
+// No stage is skipped.
+pub proof fn stages_come_in_order(stage: Stage) {
+  claim Int(stage.next()) == min(Int(stage) + 1, Int(Stage.pair))
+}
+
 // The positions in the chart's row that have a stitch marker just before them.
 pub fn Stage.markers(self, row: ChartRow) -> List<Int> {
   // They're in order, and each is between two repeats, or between a repeat and an edge.
