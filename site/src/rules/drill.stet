@@ -2,6 +2,7 @@
 // are played again, so that a reload neither changes the row nor forgets a wrong answer.
 import json { Json }
 import ./attempt { Attempt, Find, Move }
+import ./cause { Cause }
 import ./deal { Order, deal }
 import ./patterns { Pattern }
 import ./puzzle { Puzzle }
@@ -16,6 +17,10 @@ pub type Drill {
   seed: u32 = 1,
   pub readonly moves: List<Move> = [],
 }
+  // Nothing changes the queue or the row on the needle, except going on from a solved row.
+  claim every method {
+    @schedule == old @schedule and @order() == old @order() or is_next_row(old self, self)
+  }
 
 Tally is Json
 pub Drill is Json
@@ -23,11 +28,17 @@ pub Drill is Json
 pub fn Drill.new(seed: u32 = 1) -> Drill { Drill { seed } }
 
 pub fn Drill.order(self) -> Order {
+  claim result.cause == @schedule.cards[0].cause and result.stage == @schedule.cards[0].stage
+
   card = @schedule.cards[0]
   Order { pattern: @pattern, cause: card.cause, stage: card.stage, seed: @seed }
 }
 
-pub fn Drill.play(edit self, move: Move) { @moves.push(move) }
+pub fn Drill.play(edit self, move: Move) {
+  claim identical(self, Drill { ..old self, moves: @moves }) and @moves == old @moves + [move]
+
+  @moves.push(move)
+}
 
 // How one slip of a solved row went, and its card as it now stands.
 pub data Result { card: Card, is_late: Bool, is_turn: Bool }
@@ -139,6 +150,13 @@ pub spec fn is_row_graded(
 // Moves on to a row of another pattern. Nothing happens unless this one is solved, so a second
 // press of the button can't skip a row.
 pub fn Drill.advance(edit self, seed: u32) {
+  spec was = old @standing()
+  claim if was.results.is_empty() {
+    identical(self, old self)
+  } else {
+    is_next_row(old self, self) and @moves.is_empty() and @tally == was.tally
+  }
+
   standing = @standing()
   if standing.results.is_empty() { return }
 
@@ -146,4 +164,35 @@ pub fn Drill.advance(edit self, seed: u32) {
   others = Pattern.all.filter(pattern => pattern != @pattern)
   pattern = others[Int(seed / 6) % others.size]
   self = Drill { schedule: standing.schedule, tally: standing.tally, pattern, seed }
+}
+
+// The row that was dealt has been solved, and the queue is as that left it.
+pub spec fn is_next_row(before: Drill, after: Drill) -> Bool {
+  opaque
+  if not (deal(before.order()) returns _) { return false }
+  puzzle = deal(before.order())
+  Attempt(puzzle, before.moves) returns _
+    and is_row_graded(before.schedule, puzzle, Attempt(puzzle, before.moves).finds, after.schedule)
+}
+
+pub spec fn is_dealt(card: Card, drill: Drill) -> Bool {
+  deal(drill.order()) returns _ and has_turn(card, deal(drill.order()))
+}
+
+// `rows` has the drill as it stood at the end of each row, in a run of rows. Whatever she answers,
+// a slip is dealt by the row that it's due, and at the stage that it was waiting at.
+pub proof fn comes_when_due(rows: [Drill], cause: Cause) {
+  require rows.size > 0 and every at in 1..rows.size { is_next_row(rows[at - 1], rows[at]) }
+
+  spec card = rows[0].schedule.card(cause)
+
+  require rows.size > card.due_in
+
+  claim any at in 0..card.due_in { is_dealt(card, rows[at]) }
+
+  prove is_next_row(rows[0], rows[1])
+  if not is_dealt(card, rows[0]) {
+    prove rows[1].schedule.card(cause) == Card { ..card, due_in: card.due_in - 1 }
+    comes_when_due(rows[1..], cause)
+  }
 }
