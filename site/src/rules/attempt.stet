@@ -28,11 +28,15 @@ pub type Attempt {
 
 pub fn Attempt.new(puzzle: Puzzle, moves: [Move]) -> Attempt {
   claim result.follows(puzzle, moves)
+
+  // Even what she's shown is a right answer.
+  claim puzzle.is_right(result.finds.map(find => find.answer))
   claim result.finds.size <= min(moves.size, puzzle.slip_count())
 
   var attempt = Attempt {}
   for at, move in moves {
     invariant attempt.follows(puzzle, moves[..at])
+    invariant puzzle.is_right(attempt.finds.map(find => find.answer))
 
     spec before = attempt
     attempt.play(puzzle, move)
@@ -84,6 +88,7 @@ pub fn Attempt.is_solved(self, puzzle: Puzzle) -> Bool { @finds.size >= puzzle.s
 
 fn Attempt.play(edit self, puzzle: Puzzle, move: Move) {
   claim is_played(old self, self, puzzle, move)
+  claim if @finds.size > old @finds.size { puzzle.is_right(@finds.map(find => find.answer)) }
   claim if old @is_solved(puzzle) { identical(self, old self) }
   claim @finds == old @finds or @finds[..@finds.size - 1] == old @finds
 

@@ -160,14 +160,27 @@ pub fn Puzzle.places_after(self, answers: [Answer]) -> List<Int> {
 // One reading that's still possible after these accepted answers. It's the planted one if it can
 // be.
 pub fn Puzzle.reading_after(self, answers: [Answer]) -> Reading {
+  claim result.is_possible(@charted, @fabric) and (result.second is not none) == (@stage == :pair)
+  claim points_out(result, @charted, answers)
+
+  proof readings_decide(self, answers)
+  proof agreeing_points_out(self, @planted, answers)
   if agrees(@planted, answers) { @planted } else { @readings_after(answers)[0] }
 }
 
 // An answer for the next slip.
 pub fn Puzzle.solution(self, answers: [Answer]) -> Answer {
+  require answers.size < @slip_count()
+  claim @is_right(answers + [result])
+
+  proof readings_decide(self, answers)
   reading = @reading_after(answers)
   place = max(reading.places(answers.size)[0], 0)
-  Answer { place, cause: reading.slips()[answers.size].cause }
+  proof places_show_the_slip(reading, @charted, @fabric, answers.size)
+  prove reading.shows_at(@charted, answers.size, place)
+  answer = Answer { place, cause: reading.slips()[answers.size].cause }
+  prove points_out(reading, @charted, answers + [answer])
+  answer
 }
 
 pub fn Puzzle.is_ambiguous(self) -> Bool { @readings.size > 1 }
