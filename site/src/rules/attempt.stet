@@ -3,8 +3,6 @@ import json { Json }
 import ./cause { Cause }
 import ./puzzle { Answer, Puzzle }
 
-part proofs/attempt
-
 pub type Move = answer(Answer) | hint | give_up
 pub Move is Json
 
@@ -36,12 +34,8 @@ pub fn Attempt.new(puzzle: Puzzle, moves: [Move]) -> Attempt {
   var attempt = Attempt {}
   for at, move in moves {
     invariant attempt.follows(puzzle, moves[..at])
-    invariant puzzle.is_right(attempt.finds.map(find => find.answer))
 
-    spec before = attempt
     attempt.play(puzzle, move)
-    proof one_more_move(before, attempt, puzzle, moves[..at], move)
-    prove moves[..at + 1] == moves[..at] + [move]
   }
 
   attempt
@@ -114,6 +108,20 @@ fn Attempt.play(edit self, puzzle: Puzzle, move: Move) {
       }
     }
   }
+}
+
+// What one move does.
+spec fn is_played(before: Attempt, after: Attempt, puzzle: Puzzle, move: Move) -> Bool {
+  if before.is_solved(puzzle) { return after == before }
+  if not ends_search(puzzle, before.finds.map(find => find.answer), move) {
+    return after.finds == before.finds and (after.hints > 0 or after.misses.size > 0)
+  }
+
+  after.finds.size == before.finds.size + 1
+    and after.finds[..before.finds.size] == before.finds
+    and is_find(after.finds[before.finds.size], move, before.hints + before.misses.size)
+    and after.hints == 0
+    and after.misses.size == 0
 }
 
 fn Attempt.add(edit self, find: Find) {

@@ -94,7 +94,12 @@ fn find_partner(row: [Stitch], slip: Slip, others: [Slip], edit rng: Rng) -> Rea
 
   var causes = Cause.all.filter(cause => cause != slip.cause and cause.cancels(slip.cause))
   rng.shuffle(edit causes)
-  for cause in causes {
+  for nth, cause in causes {
+    // This keeps the proof quick.
+    invariant every other in others {
+      not causes[..nth].has(other.cause) or pair_up(row, slip, other) is none
+    }
+
     for partner in others {
       if partner.cause == cause and pair_up(row, slip, partner) is some(pair) { return pair }
     }

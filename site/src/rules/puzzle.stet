@@ -58,6 +58,7 @@ pub fn Puzzle.new(chart: Chart, at: Size, stage: Stage, planted: Reading) -> Puz
   proved require planted.can_happen(chart.rows[at].stitches())
   proved require is_between_markers(planted, stage.markers(chart.rows[at]))
 
+  // The spoiled row uses what the chart's row would, and that's what the row below made.
   proof every_row_fits(chart, at)
   below = chart.rows[at - 1].stitches()
   charted = chart.rows[at].stitches()
@@ -163,7 +164,6 @@ pub fn Puzzle.reading_after(self, answers: [Answer]) -> Reading {
   claim result.is_possible(@charted, @fabric) and (result.second is not none) == (@stage == :pair)
   claim points_out(result, @charted, answers)
 
-  proof readings_decide(self, answers)
   proof agreeing_points_out(self, @planted, answers)
   if agrees(@planted, answers) { @planted } else { @readings_after(answers)[0] }
 }
@@ -173,14 +173,10 @@ pub fn Puzzle.solution(self, answers: [Answer]) -> Answer {
   require answers.size < @slip_count()
   claim @is_right(answers + [result])
 
-  proof readings_decide(self, answers)
   reading = @reading_after(answers)
   place = max(reading.places(answers.size)[0], 0)
-  proof places_show_the_slip(reading, @charted, @fabric, answers.size)
   prove reading.shows_at(@charted, answers.size, place)
-  answer = Answer { place, cause: reading.slips()[answers.size].cause }
-  prove points_out(reading, @charted, answers + [answer])
-  answer
+  Answer { place, cause: reading.slips()[answers.size].cause }
 }
 
 pub fn Puzzle.is_ambiguous(self) -> Bool { @readings.size > 1 }

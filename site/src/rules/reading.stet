@@ -101,7 +101,6 @@ pub fn paired_readings(row: [Stitch], fabric: [Stitch]) -> List<Reading> {
     invariant every one in slips[..at] { has_pairs_from(readings, one, slips, row, fabric) }
 
     for nth, second in slips {
-      invariant every one in slips[..at] { has_pairs_from(readings, one, slips, row, fabric) }
       invariant has_pairs_from(readings, first, slips[..nth], row, fabric)
 
       reading = Reading { first, second }
