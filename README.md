@@ -23,12 +23,15 @@ It's written in Stet, whose pages are experimental, and it has only been tried i
 
 - **A slip is found late** if it took a wrong answer or a hint, or had to be shown. There's no
   clock, and moving the pin is free.
-- **A late slip returns soon, one stage on:** from all markers to one, to none, to a pair. One that's
-  found on time waits longer, as a rule, and moves on after two such finds running. Finding it on
-  time at the pairs masters it.
+- **A late slip returns soon, one stage on:** from all markers to one, to none, to a pair. One
+  that's found on time waits longer, as a rule, and moves on after two such finds running. Finding
+  it on time at the pairs masters it.
 - **A pair** has two different causes: one that adds a stitch and one that loses one, or two that
   each keep the count. They're answered in the order they were knitted, and the row counts as
   first try only if both were on time.
+- **A pair is graded as it was planted.** In a few rows of Horseshoe and Zigzag Trellis, an extra
+  and a missed yarn over knit the same fabric as two miscounts or two swaps. Those answers are
+  accepted, and they count for the two yarn overs.
 - **A slip is graded only on its turn,** which is when it's dealt at its own stage: alone, or as
   either half of a pair once it has reached the pairs. Before then it may serve as a partner, and
   still has to be found, but that changes nothing for it.
@@ -37,40 +40,65 @@ It's written in Stet, whose pages are experimental, and it has only been tried i
   with no waits in it, from the row that it opens on.
 - **The slip is always in the row on the needle,** and stays within its repeat or edge. So a missed
   decrease becomes two knits, and doesn't push the rest of the row along.
-- **Something left out** has no stitch to tap, so the stitch on either side of the gap counts.
+- **Something left out** has no stitch to tap, so the stitch on either side of the gap counts. A
+  knit too many counts at that knit or the stitch after it, and any other slip at the stitches that
+  it made.
 - **A reload** keeps the drill's row, its wrong answers and every wait. Free practice isn't saved.
 
 ## The rules, and how they're kept
+
+The proofs are about the code in site/src/rules, and about calls that return. Dealing is proved
+never to panic. That playing a move and grading a row don't is only tested.
 
 **Every unspoiled chart row fits the row below it.** Proved: in any chart that the program can
 hold, each row uses exactly the stitches that the one below made. A pattern that doesn't fit stops
 the build.
 
-**Stitches used and made always add up, including the slip.** Proved: the spoiled row uses exactly
-the stitches below it, and makes the chart's count plus what its slips add or lose. In a pair, it
-makes exactly the chart's count. These rest on the table of what each stitch uses and makes, in
-stitch.stet. The counts between markers are only tested.
+**Stitches used and made always add up, including the slip.** Proved: the spoiled row is the chart's
+row, stitch for stitch, apart from its slips. It uses exactly the stitches below it, and makes the
+chart's count plus what its slips add or lose. In a pair, it makes exactly the chart's count. These
+rest on the table of what each stitch uses and makes, in stitch.stet, which is only tested.
 
-**Any place that gives the same fabric is accepted.** Proved: of the slips that the program lists
-for a row, every one that would knit the same stitches is accepted, whichever was planted, and so
-is every such pair when there are two. Nothing is accepted that would knit different stitches. That
-the list has every slip of the eight kinds, and which stitches count as a slip's place, are only
-tested. The first stitch that differs from the chart is tested to count for every single slip that
-can be planted, and for a sample of pairs.
+**The counts between markers lead to the slip.** Proved: the stretches cover the needle, and no
+stitch is in two. Each count is that of the stretch's own stitches, beside the chart's count for the
+same stretch. No slip crosses a marker, and every marker stays over the loops that it was put
+between. The stretch with the slip is off by just what the slip adds or loses, and every other is
+knitted as charted.
 
-**Late slips return with fewer markers, and then in pairs.** Proved: a find is late just when it
-took a wrong answer or help. A slip that's recorded as late on its turn goes to its next stage. Each
-stage has fewer markers than the last until there are none, and only then come the pairs. A row
-moves a slip on by one stage at most, and only if it's dealt at that slip's own stage. Otherwise the
-slip keeps its stage and its run of finds on time.
+**Any place that gives the same fabric is accepted.** Proved: answers are accepted just when they
+point out and name a slip of the eight kinds that would knit this same fabric, or at the last stage
+a pair of them, whichever was planted. What Show me gives is such an answer too. The proof stops at
+two definitions: what the eight kinds are (`can_happen` in slip.stet), and which stitches show one
+(`shows_at` in reading.stet). Those are tested on every fabric that can be dealt, pairs included:
 
-**A late slip is back within 10 rows, and none is away for more than 16.** Proved, for a whole row,
-once both slips of a pair have been graded: a slip that's recorded as late on its turn is due within
-10 rows, and one on time within 16. Every slip whose turn it wasn't is one row nearer to being due.
-No slip ever leaves the queue, or is too far back in it to come when it's due. Only tested: matching
-each find to its slip, dealing the slip that's at the front, and keeping the queue from row to row
-and across reloads. It's also only tested that late slips come back sooner on average, and that the
-order varies after a new drill's opening rows.
+- The accepted answers are just those of a separate model, which allows more ways to miss, add or
+  lean a decrease.
+- The first stitch that differs from the chart counts, and so does the first that differs after the
+  first slip of a pair.
+- The places that are framed are one stretch, and the hint lights all of it.
+
+**The row has the slip that was ordered.** Proved, for any seed: it's of the pattern and at the
+stage that were ordered, and has that slip in it. At the pairs it has a partner with another cause
+that cancels it. A pattern with no place for some slip stops the build. The drill orders the slip at
+the front of its queue, at that slip's own stage.
+
+**Late slips return with fewer markers, and then in pairs.** Proved, from the moves that she made: a
+find is late just when its own search took a wrong answer or a hint, or ended with Show me. The
+first find grades the slip that was knitted first, and the second grades the other. A slip that's
+late on its turn goes to its next stage. One that's on time moves on only if it's the second such
+find running at that stage. Each stage has fewer markers than the last until there are none, and
+only then come the pairs. A slip whose turn it isn't keeps its stage and its run of finds on time. A
+row counts once it's solved, and as first try just when no find was late. Only tested: that each
+button makes the right move, and when a slip is called mastered.
+
+**A late slip is back within 10 rows, and none is away for more than 16.** Proved: a slip that's
+late on its turn is due within 10 rows, and no slip is ever due more than 16 rows off. Over any run
+of rows, whatever she answers, each slip is dealt by the row that it's due, at the stage that it was
+waiting at. Nothing in a drill changes the queue or the row, except going on from a solved row. The
+proof stops at the page, where Start over replaces the drill, and so does saved text that can't be
+read. Checked at run time: a saved queue is used only if it has each slip once, and each can still
+come in time. Only tested: that a reload gives back the drill that was saved, that late slips come
+back sooner on average, and that the order varies after a new drill's opening rows.
 
 **What's drawn and said is only tested.** With every single slip that can be planted, the stitches
 stay apart and each decrease leans its own way. Page tests read back the needle, the chart, the
@@ -80,7 +108,8 @@ a phone's screen. No knitter has checked the advice on mending.
 ## The code
 
 - site/src/rules has the knitting and the drill, with no vars or views. Read stitch, chart, slip,
-  reading and puzzle first, and then deal, attempt, schedule and drill.
+  reading and puzzle first, and then deal, attempt, schedule and drill. A `spec fn` there, and the
+  model in model.tests, say a rule a second time on purpose, so don't merge them with the code.
 - site/src/drawing settles the stitches on springs, and turns them into yarn.
 - site/src/views has the page, each view with its own styles.
 
