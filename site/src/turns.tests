@@ -74,19 +74,38 @@ test "a late partner costs the row its first try, even if it isn't graded" {
   expect stage_of(tab, :dropped_stitch) == "All markers"
 }
 
-// This row's "k2tog, yo, k2tog, yo" came out as "yo, k2tog, yo, k2tog", from its 5th stitch.
-test "a pair that two other causes would explain accepts them, and is graded as it was planted" {
+// Every slip is at the pairs, and it's the extra yarn over's turn.
+fn open_all_pairs(rest: Str) -> BrowserTab {
   others = Cause.all.filter(cause => cause != :extra_yarn_over)
-  cards = [card(:extra_yarn_over, :pair)] + others.map(cause => card(cause, :pair))
-  tab = open_saved(cards, `"pattern":"zigzag","seed":823`)
+  open_saved([card(:extra_yarn_over, :pair)] + others.map(cause => card(cause, :pair)), rest)
+}
+
+fn graded_slips(tab: BrowserTab) -> List<Text> {
+  tab.texts(css(".outlook")).map(outlook => Text(outlook.cut(':').0))
+}
+
+// The first pair that this seed tries is an extra and a missed yarn over, which turn "k2tog, yo,
+// k2tog, yo" into "yo, k2tog, yo, k2tog" from the 5th stitch. Two swaps would do the same.
+test "she's graded on the slips that she named or was shown" {
+  tab = open_all_pairs(`"pattern":"zigzag","seed":823`)
   answer(tab, 4, :swapped)
-  tab.click("Narrow it down")
   answer(tab, 6, :swapped)
-  expect tab.texts(css(".frame")) == ["Swapped order", "Swapped order"]
-  expect tab.texts(css(".outlook")) == [
-    "Extra yarn over: mastered. It will still turn up now and then.",
-    "Missed yarn over: found late, so it returns soon, in a pair whose counts cancel.",
-  ]
+  show_all(tab)
+  expect graded_slips(tab) == tab.texts(css(".frame"))
+  expect graded_slips(tab).has("Extra yarn over")
+}
+
+// The first pair that this seed tries could also be two miscounts, from the 7th stitch.
+test "a cause that's struck out isn't then shown as the answer" {
+  tab = open_all_pairs(`"pattern":"horseshoe","seed":866`)
+  for place in 0..tab.count(css(".place")) {
+    answer(tab, place, :extra_yarn_over)
+    if tab.count(css(".tried")) + tab.count(css(".frame")) > 0 { break }
+  }
+
+  struck_out = tab.texts(css(".tried"))
+  show_all(tab)
+  expect not struck_out.has(tab.texts(css(".frame"))[0])
 }
 
 // Presses Show me on each slip of the next rows, and reloads after each. For each row, this gives
@@ -95,7 +114,7 @@ fn show_rows(tab: BrowserTab, rows: Int) -> List<(Int, List<Text>)> {
   List.filled_by(rows, _ => {
     markers = tab.count(css(".marker"))
     show_all(tab)
-    slips = tab.texts(css(".outlook")).map(outlook => Text(outlook.cut(':').0))
+    slips = graded_slips(tab)
     tab.click("Next row")
     tab.reload()
     (markers, slips)
