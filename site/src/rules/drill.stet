@@ -93,6 +93,9 @@ pub fn Drill.standing(self) -> Standing {
       and result.tally.on_time == @tally.on_time + if is_first_try { 1 } else { 0 }
   }
 
+  // She's never graded on a slip other than the one that she named, or was shown.
+  claim every nth, it in result.results { it.card.cause == finds[nth].answer.cause }
+
   proof cards_are_found(@schedule)
   var standing = Standing { schedule: @schedule, tally: @tally }
   if @moves.is_empty() { return standing }

@@ -148,6 +148,12 @@ fn expect_same(solutions: [List<Answer>], right: [List<Answer>]) {
   expect right.filter(answers => not solutions.has(answers)) == []
 }
 
+// The drill grades the planted causes, so no right answer may name another.
+fn expect_planted_causes(puzzle: Puzzle, right: [List<Answer>]) {
+  planted = puzzle.planted.slips().map(slip => slip.cause)
+  for answers in right { expect answers.map(answer => answer.cause) == planted }
+}
+
 test "every single slip that can be planted accepts just the model's answers" {
   set_time_limit(120s)
   chart = Pattern.all[each(0..Pattern.all.size)].chart()
@@ -156,6 +162,7 @@ test "every single slip that can be planted accepts just the model's answers" {
     for first in fair_slips(chart.rows[at]) {
       puzzle = Puzzle(chart, at, :no_markers, Reading { first })
       expect_same(accepted(puzzle, []), right[puzzle.fabric])
+      expect_planted_causes(puzzle, right[puzzle.fabric])
     }
   }
 }
@@ -169,6 +176,7 @@ test "every pair that can be planted is fair, and accepts just the model's answe
       puzzle = Puzzle(chart, at, :pair, pair)
       expect_fair_pair(puzzle)
       expect_same(accepted(puzzle, []), right[puzzle.fabric])
+      expect_planted_causes(puzzle, right[puzzle.fabric])
     }
   }
 }
