@@ -29,9 +29,8 @@ It's written in Stet, whose pages are experimental, and it has only been tried i
 - **A pair** has two different causes: one that adds a stitch and one that loses one, or two that
   each keep the count. They're answered in the order they were knitted, and the row counts as
   first try only if both were on time.
-- **A pair is graded as it was planted.** In a few rows of Horseshoe and Zigzag Trellis, an extra
-  and a missed yarn over knit the same fabric as two miscounts or two swaps. Those answers are
-  accepted, and they count for the two yarn overs.
+- **A slip may have several places, but only one cause.** A pair isn't dealt if two other causes
+  would knit the same fabric, as two swaps can for an extra and a missed yarn over.
 - **A slip is graded only on its turn,** which is when it's dealt at its own stage: alone, or as
   either half of a pair once it has reached the pairs. Before then it may serve as a partner, and
   still has to be found, but that changes nothing for it.
@@ -84,7 +83,7 @@ the front of its queue, at that slip's own stage.
 
 **Late slips return with fewer markers, and then in pairs.** Proved, from the moves that she made: a
 find is late just when its own search took a wrong answer or a hint, or ended with Show me. The
-first find grades the slip that was knitted first, and the second grades the other. A slip that's
+slips that are graded are the ones that she named or was shown, each by its own find. A slip that's
 late on its turn goes to its next stage. One that's on time moves on only if it's the second such
 find running at that stage. Each stage has fewer markers than the last until there are none, and
 only then come the pairs. A slip whose turn it isn't keeps its stage and its run of finds on time. A

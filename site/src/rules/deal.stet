@@ -4,7 +4,7 @@ import ./cause { Cause }
 import ./chart { Chart, ChartRow }
 import ./patterns { Pattern }
 import ./puzzle { Puzzle, rows_below }
-import ./reading { Reading, single_readings }
+import ./reading { Reading, paired_readings, single_readings }
 import ./slip { Slip, can_happen, slips_in }
 import ./stage { Stage }
 import ./stitch { Stitch }
@@ -111,6 +111,7 @@ fn find_partner(row: [Stitch], slip: Slip, others: [Slip], edit rng: Rng) -> Rea
 // Two slips only make a pair if they're apart, and one slip alone couldn't have done the same.
 fn pair_up(row: [Stitch], one: Slip, other: Slip) -> Reading? {
   proved require one.fits(row) and other.fits(row)
+  claim if result is some(pair) { pair.is_unmistakable(row, pair.knit(row)) }
 
   (first, second) = if one.at < other.at { (one, other) } else { (other, one) }
   if second.at < first.end() + pair_gap { return none }
@@ -118,6 +119,9 @@ fn pair_up(row: [Stitch], one: Slip, other: Slip) -> Reading? {
   pair = Reading { first, second }
   fabric = pair.knit(row)
   if fabric == row or not single_readings(row, fabric).is_empty() { return none }
+
+  // If other causes would knit the same fabric, she could rightly name slips that aren't graded.
+  if paired_readings(row, fabric).any(it => it.causes() != pair.causes()) { return none }
   pair
 }
 

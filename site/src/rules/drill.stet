@@ -5,7 +5,7 @@ import ./attempt { Attempt, Find, Move }
 import ./cause { Cause }
 import ./deal { Order, deal }
 import ./patterns { Pattern }
-import ./puzzle { Puzzle }
+import ./puzzle { Puzzle, right_answers_name_the_planted }
 import ./schedule { Card, Outcome, Schedule, cards_are_found, is_graded }
 
 pub data Tally { rows: Size = 0, on_time: Size = 0 }
@@ -104,6 +104,7 @@ pub fn Drill.standing(self) -> Standing {
   attempt = Attempt(puzzle, @moves)
   if not attempt.is_solved(puzzle) { return standing }
 
+  proof right_answers_name_the_planted(puzzle, attempt.finds.map(find => find.answer))
   slips = puzzle.planted.slips()
   outcomes = List.filled_by(slips.size, nth => Outcome {
     cause: slips[nth].cause,

@@ -3,7 +3,8 @@ import json { Json }
 import ./cause { Cause }
 import ./chart { Chart, ChartRow, every_row_fits }
 import ./reading {
-  Reading, has_every_pair, has_every_single, paired_readings, places_show_the_slip, single_readings,
+  Reading, has_every_pair, has_every_single, paired_readings, places_show_the_slip,
+  single_is_unmistakable, single_readings,
 }
 import ./stage { Stage }
 import ./stitch { Stitch, made, used }
@@ -47,6 +48,9 @@ pub type Puzzle {
     has_every_single(@readings, @charted, @fabric)
   }
 
+  // A slip may have several places, but it has only one cause.
+  claim every reading in @readings { reading.causes() == @planted.causes() }
+
 pub spec fn is_between_markers(planted: Reading, markers: [Int]) -> Bool {
   every marker in markers { marker <= planted.first.at or planted.first.end() <= marker }
 }
@@ -57,12 +61,16 @@ pub fn Puzzle.new(chart: Chart, at: Size, stage: Stage, planted: Reading) -> Puz
   require if stage == :pair { planted.count_change() == 0 }
   proved require planted.can_happen(chart.rows[at].stitches())
   proved require is_between_markers(planted, stage.markers(chart.rows[at]))
+  proved require if stage == :pair {
+    planted.is_unmistakable(chart.rows[at].stitches(), planted.knit(chart.rows[at].stitches()))
+  }
 
   // The spoiled row uses what the chart's row would, and that's what the row below made.
   proof every_row_fits(chart, at)
   below = chart.rows[at - 1].stitches()
   charted = chart.rows[at].stitches()
   fabric = planted.knit(charted)
+  proof if stage != :pair { single_is_unmistakable(planted, charted, fabric) }
   readings = readings_of(charted, fabric, stage)
   Puzzle { chart, at, stage, planted, below, charted, fabric, readings }
 }
@@ -148,6 +156,14 @@ proof fn readings_decide(puzzle: Puzzle, answers: [Answer]) {
   } by {
     agreeing_points_out(puzzle, reading, answers)
   }
+}
+
+// Wherever she taps, a right answer names the cause that was planted.
+pub proof fn right_answers_name_the_planted(puzzle: Puzzle, answers: [Answer]) {
+  require puzzle.is_right(answers)
+  claim every nth, answer in answers { answer.cause == puzzle.planted.slips()[nth].cause }
+
+  readings_decide(puzzle, answers)
 }
 
 // The positions in the fabric at which the next slip can be tapped, from right to left.

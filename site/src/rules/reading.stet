@@ -1,4 +1,5 @@
 // A reading is one account of how a row came to differ from its chart, by one slip or by two.
+import ./cause { Cause }
 import ./slip { Slip, can_happen, is_knit_too_few, is_knit_too_many, slips_in }
 import ./stitch { Stitch, made, used }
 
@@ -7,6 +8,8 @@ pub data Reading { first: Slip, second: Slip? = none }
 pub fn Reading.slips(self) -> List<Slip> {
   if @second is some(second) { [@first, second] } else { [@first] }
 }
+
+pub fn Reading.causes(self) -> (Cause, Cause?) { (@first.cause, @second?.cause) }
 
 pub fn Reading.count_change(self) -> Int {
   @first.cause.count_change + (@second?.cause.count_change else 0)
@@ -61,6 +64,69 @@ pub spec fn Reading.can_happen(self, row: [Stitch]) -> Bool {
 
 pub spec fn Reading.is_possible(self, row: [Stitch], fabric: [Stitch]) -> Bool {
   @can_happen(row) and @gives(row, fabric)
+}
+
+// No other causes would knit this fabric, in as many slips.
+pub spec fn Reading.is_unmistakable(self, row: [Stitch], fabric: [Stitch]) -> Bool {
+  every other: Reading {
+    if (other.second is none) == (@second is none) and other.is_possible(row, fabric) {
+      other.causes() == @causes()
+    }
+  }
+}
+
+// One slip alone can always be told from a slip of another kind, which isn't so for a pair.
+pub proof fn single_is_unmistakable(single: Reading, row: [Stitch], fabric: [Stitch]) {
+  require single.second is none and single.is_possible(row, fabric)
+  claim single.is_unmistakable(row, fabric)
+
+  prove every other: Reading {
+    if other.second is none and other.is_possible(row, fabric) { other.causes() == single.causes() }
+  } by {
+    if other.second is none and other.is_possible(row, fabric) {
+      leaves_its_sign(single, row, fabric)
+      leaves_its_sign(other, row, fabric)
+    }
+  }
+}
+
+proof fn leaves_its_sign(single: Reading, row: [Stitch], fabric: [Stitch]) {
+  require single.second is none and single.is_possible(row, fabric)
+  claim single.first.cause == evident_cause(row, fabric)
+
+  slip = single.first
+  prove row == row[..slip.at] + slip.charted + row[slip.end()..]
+  prove fabric == row[..slip.at] + slip.worked + row[slip.end()..]
+
+  // A miscount has the chart's own stitches, but ends on a knit just where the chart doesn't.
+  if slip.cause == :miscount {
+    if is_knit_too_many(slip, row) {
+      prove slip.charted == slip.charted[..slip.charted.size - 1] + [:knit]
+    } else {
+      prove slip.charted == [:knit] + slip.charted[1..]
+    }
+
+    prove every stitch: Stitch { gained(slip.charted, slip.worked, stitch) == 0 }
+    prove fabric.size == row.size
+    prove (row[slip.end() - 1] == :knit) != (fabric[slip.end() - 1] == :knit)
+  }
+}
+
+// The cause of a single slip, going only by the row and the fabric.
+spec fn evident_cause(row: [Stitch], fabric: [Stitch]) -> Cause {
+  opaque
+  if gained(row, fabric, :dropped) > 0 { return :dropped_stitch }
+  if gained(row, fabric, :yarn_over) > 0 { return :extra_yarn_over }
+  if gained(row, fabric, :yarn_over) < 0 { return :missed_yarn_over }
+  if fabric.size > row.size { return :missed_decrease }
+  if fabric.size < row.size { return :extra_decrease }
+  if gained(row, fabric, :k2tog) != 0 or gained(row, fabric, :k3tog) != 0 { return :wrong_lean }
+  if every at, stitch in row { (stitch == :knit) == (fabric[at] == :knit) } { return :swapped }
+  :miscount
+}
+
+spec fn gained(row: [Stitch], fabric: [Stitch], stitch: Stitch) -> Int {
+  fabric.count(it => it == stitch) - row.count(it => it == stitch)
 }
 
 pub spec fn has_every_single(readings: [Reading], row: [Stitch], fabric: [Stitch]) -> Bool {
