@@ -74,6 +74,14 @@ test "a late partner costs the row its first try, even if it isn't graded" {
   expect stage_of(tab, :dropped_stitch) == "All markers"
 }
 
+test "once the first slip is shown she's told what it was, even if she had named one with no pin" {
+  tab = open_pair(:pair)
+  tab.click("Wrong lean")
+  tab.click("Show me")
+  expect tab.texts(css(".question [role=status]"))
+    == ["The first slip: extra yarn over. The total is right, so the second loses a stitch."]
+}
+
 // Every slip is at the pairs, and it's the extra yarn over's turn.
 fn open_all_pairs(rest: Str) -> BrowserTab {
   others = Cause.all.filter(cause => cause != :extra_yarn_over)
