@@ -82,6 +82,35 @@ test "once the first slip is shown she's told what it was, even if she had named
     == ["The first slip: extra yarn over. The total is right, so the second loses a stitch."]
 }
 
+type Press = stitch | cause | hint | show_me
+
+test "she's reminded to tap a stitch only from naming a cause without one, until a tap or a find" {
+  set_time_limit(120s)
+  tab = open_pair(:pair)
+  var has_pin = false, is_reminded = false
+  for _ in 0..3 {
+    match Press.all[each(0..Press.all.size)] {
+      :stitch => {
+        tab.click(css("#place-0"))
+        (has_pin, is_reminded) = (true, false)
+      }
+      :cause => {
+        tab.click("Wrong lean")
+        is_reminded = not has_pin
+      }
+      :hint => if tab.is_visible("Narrow it down") { tab.click("Narrow it down") }
+      :show_me => {
+        tab.click("Show me")
+        (has_pin, is_reminded) = (false, false)
+      }
+    }
+
+    expect tab.is_visible("First tap a stitch on the needle, to show where it happened.")
+      == is_reminded
+    if tab.is_visible("Next row") { return }
+  }
+}
+
 // Every slip is at the pairs, and it's the extra yarn over's turn.
 fn open_all_pairs(rest: Str) -> BrowserTab {
   others = Cause.all.filter(cause => cause != :extra_yarn_over)
