@@ -6,11 +6,11 @@ import ../rules/puzzle { Puzzle }
 import ../rules/wording
 
 pub view Question(puzzle: Puzzle, attempt: Attempt, has_pin: Bool, on.name: Cause, on.move: Move) {
-  var named_without_pin = false
+  // The slip that she was looking for when she named a cause with no pin.
+  var reminded_at: Size? = none
 
   fn name(cause: Cause) {
-    @named_without_pin = not has_pin
-    if has_pin { on.name(cause) }
+    if has_pin { on.name(cause) } else { @reminded_at = attempt.finds.size }
   }
 
   <section class="question card" aria-label="Your answer">
@@ -32,7 +32,7 @@ pub view Question(puzzle: Puzzle, attempt: Attempt, has_pin: Bool, on.name: Caus
       }
     </div>
     <p role="status" class.missed={not attempt.misses.is_empty()}>
-      if @named_without_pin and not has_pin {
+      if @reminded_at == some(attempt.finds.size) and not has_pin {
         "First tap a stitch on the needle, to show where it happened."
       } else {
         // The key plays the nudge again, even when two wrong answers get the same words.
