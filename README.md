@@ -19,6 +19,17 @@ It's written in Stet, whose pages are experimental, and it has only been tried i
     stet test --thorough --scripts     # runs the tests
     stet release                       # writes the site to site/dist
 
+## Open questions for the owner
+
+- **Should she be told when her saved drill can't be read?** Today she gets a new drill without a
+  word, and the old text is kept in the browser under "lace-drill.unread".
+- **Should Your slips be hidden until the row is solved?** The row's heading gives its stage, so if
+  only one slip is at that stage, the list gives the cause away.
+- **Should Show me pause between the slips of a pair?** A double click shows both, and makes both
+  late.
+- **Should the cue to swipe show on wider screens?** It stops at 860 pixels, but a long row still
+  scrolls beyond that. At 880, the last four stitches of Arrowhead Shawl's row 11 are out of sight.
+
 ## Where the brief was silent
 
 - **A slip is found late** if it took a wrong answer or a hint, or had to be shown. There's no
@@ -42,7 +53,8 @@ It's written in Stet, whose pages are experimental, and it has only been tried i
 - **Something left out** has no stitch to tap, so the stitch on either side of the gap counts. A
   knit too many counts at that knit or the stitch after it, and any other slip at the stitches that
   it made.
-- **A reload** keeps the drill's row, its wrong answers and every wait. Free practice isn't saved.
+- **A reload** keeps the drill's row, its wrong answers and every wait. The row is dealt again from
+  its seed, so a version that deals differently may replace it. Free practice isn't saved.
 
 ## The rules, and how they're kept
 
