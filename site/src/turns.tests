@@ -1,37 +1,9 @@
 // These tests open a saved drill, and read back how the page grades each slip and when it returns.
-import test_tabs { BrowserTab, css, open_tab }
+import test_tabs { BrowserTab, css }
+import ./helpers { answer, card, open_pair, open_saved, show_all }
 import ./rules/cause { Cause }
-import ./rules/stage { Stage }
 
 with test_tabs
-
-fn card(cause: Cause, stage: Stage, was_on_time: Bool = false) -> Text {
-  `{"cause":"` + cause.name + `","stage":"` + stage.name + `","was_on_time":` + "{was_on_time}}"
-}
-
-// `rest` has the drill's other fields.
-fn open_saved(cards: [Text], rest: Str) -> BrowserTab {
-  tab = open_tab("/")
-  tab.store(:local, "lace-drill", `{"schedule":{"cards":[` + cards.join(",") + "]}," + rest + "}")
-  tab.reload()
-  tab
-}
-
-// The row has an extra yarn over at its 14th stitch, and a dropped stitch at its 25th.
-fn open_pair(partner_stage: Stage, was_on_time: Bool = false) -> BrowserTab {
-  pair = [card(:extra_yarn_over, :pair), card(:dropped_stitch, partner_stage, was_on_time)]
-  others = Cause.all.filter(cause => cause is not :extra_yarn_over | :dropped_stitch)
-  open_saved(pair + others.map(cause => card(cause, :every_repeat)), `"seed":8`)
-}
-
-fn answer(tab: BrowserTab, place: Int, cause: Cause) {
-  tab.click(css("#place-{place}"))
-  tab.click(cause.title)
-}
-
-fn show_all(tab: BrowserTab) {
-  while tab.is_visible("Show me") { tab.click("Show me") }
-}
 
 // What Your slips shows for this one.
 fn stage_of(tab: BrowserTab, cause: Cause) -> Text { tab.texts(css(".stage"))[Int(cause)] }

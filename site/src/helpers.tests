@@ -1,0 +1,32 @@
+// What the page tests share, to open a saved drill and play it.
+import test_tabs { BrowserTab, css, open_tab }
+import ./rules/cause { Cause }
+import ./rules/stage { Stage }
+
+pub fn card(cause: Cause, stage: Stage, was_on_time: Bool = false) -> Text {
+  `{"cause":"` + cause.name + `","stage":"` + stage.name + `","was_on_time":` + "{was_on_time}}"
+}
+
+// `rest` has the drill's other fields.
+pub fn open_saved(cards: [Text], rest: Str) -> BrowserTab {
+  tab = open_tab("/")
+  tab.store(:local, "lace-drill", `{"schedule":{"cards":[` + cards.join(",") + "]}," + rest + "}")
+  tab.reload()
+  tab
+}
+
+// The row has an extra yarn over at its 14th stitch, and a dropped stitch at its 25th.
+pub fn open_pair(partner_stage: Stage, was_on_time: Bool = false) -> BrowserTab {
+  pair = [card(:extra_yarn_over, :pair), card(:dropped_stitch, partner_stage, was_on_time)]
+  others = Cause.all.filter(cause => cause is not :extra_yarn_over | :dropped_stitch)
+  open_saved(pair + others.map(cause => card(cause, :every_repeat)), `"seed":8`)
+}
+
+pub fn answer(tab: BrowserTab, place: Int, cause: Cause) {
+  tab.click(css("#place-{place}"))
+  tab.click(cause.title)
+}
+
+pub fn show_all(tab: BrowserTab) {
+  while tab.is_visible("Show me") { tab.click("Show me") }
+}
