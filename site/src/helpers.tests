@@ -1,6 +1,7 @@
 // What the page tests share, to open a saved drill and play it.
 import test_tabs { BrowserTab, css, open_tab }
 import ./rules/cause { Cause }
+import ./rules/patterns { Pattern }
 import ./rules/stage { Stage }
 
 pub fn card(cause: Cause, stage: Stage, was_on_time: Bool = false) -> Text {
@@ -29,4 +30,10 @@ pub fn answer(tab: BrowserTab, place: Int, cause: Cause) {
 
 pub fn show_all(tab: BrowserTab) {
   while tab.is_visible("Show me") { tab.click("Show me") }
+}
+
+// It's this slip's turn, and every other is at All markers.
+pub fn open_row(pattern: Pattern, seed: Int, cause: Cause, stage: Stage) -> BrowserTab {
+  others = Cause.all.filter(other => other != cause).map(other => card(other, :every_repeat))
+  open_saved([card(cause, stage)] + others, `"pattern":"` + pattern.name + `","seed":` + "{seed}")
 }
