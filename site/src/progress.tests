@@ -1,6 +1,8 @@
 // Your slips mustn't tell her the cause of a row that she's still reading.
 import test_tabs { BrowserTab, css }
-import ./helpers { open_row }
+import ./helpers { answer, card, open_row, open_saved }
+import ./rules/cause { Cause }
+import ./rules/stage { Stage }
 
 with test_tabs
 
@@ -23,4 +25,53 @@ test "the only slip at the row's stage isn't listed until the row is solved" {
   tab.click("Next row")
   expect_stages_hidden(tab)
   expect tab.is_visible("1 row read, 0 at first try") and tab.is_visible("Start over")
+}
+
+// It's Wrong lean's turn. The others are at every stage, `turn` decides which is where, and just
+// one of them is mastered. This gives all that the page says, after each move short of solving it.
+fn said_before_solving(stage: Stage, turn: Size) -> List<Text> {
+  others = Cause.all.filter(cause => cause != :wrong_lean)
+  waiting = List.filled_by(7, at => card(others[(at + turn) % 7], Stage.all[at % 4], at < 4))
+  tab = open_saved([card(:wrong_lean, stage)] + waiting, `"seed":8`)
+  var said: List<Text> = [tab.screen()]
+  answer(tab, 0, :swapped)
+  said.push(tab.screen())
+  tab.click("Narrow it down")
+  said.push(tab.screen())
+  if stage == :pair {
+    tab.click("Show me")
+    said.push(tab.screen())
+  }
+
+  tab.close()
+  said
+}
+
+test "until the row is solved, the page is the same whichever slip is at which stage" {
+  set_time_limit(120s)
+  stage = Stage.all[each(0..Stage.all.size)]
+  said = said_before_solving(stage, 0)
+  expect said_before_solving(stage, each(1, 2, 3)) == said
+  expect said.all(screen => screen.contains("1 of the eight is mastered."))
+}
+
+test "she's told how many are mastered, and a slip counts only once it's on time at the pairs" {
+  mastered = each(0, 2, 7, 8)
+  cards = List.filled_by(8, at => {
+    if at == 7 and mastered < 8 {
+      card(Cause.all[at], :no_markers, was_on_time: true)
+    } else {
+      card(Cause.all[at], :pair, was_on_time: at < mastered)
+    }
+  })
+
+  tab = open_saved(cards, `"seed":8`)
+  expect_stages_hidden(tab)
+  expect tab.is_visible(
+    if mastered == 0 {
+      "None of the eight is mastered."
+    } else {
+      "{mastered} of the eight are mastered."
+    }
+  )
 }
