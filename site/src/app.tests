@@ -93,8 +93,12 @@ test "progress shows at once, and is forgotten only if she confirms" with test_t
   tab.click("Show it mended")
   tab.click("Start over")
   tab.click("Forget my progress")
-  expect tab.count(css(".tally")) == 0 and tab.count(css(".reached")) == 8
+  expect tab.count(css(".tally")) == 0
   expect tab.count(css(".live")) == 30 and tab.count(css(".place")) == 30
+
+  // Every slip is back on its first rung, and this takes just one of them up to its second.
+  tab.click("Show me")
+  expect tab.count(css(".reached")) == 8 + 1
 }
 
 test "free practice deals what she chooses, and leaves the drill alone" with test_tabs {
@@ -284,7 +288,7 @@ test "the drill says so once every slip is mastered, and takes it back after a l
   cards = Cause.all.map(cause => `{"cause":"` + cause.name + `","stage":"pair","was_on_time":true}`)
   tab = open_tab("/")
   tab.store(:local, "lace-drill", `{"schedule":{"cards":[` + cards.join(",") + "]}}")
-  expect tab.count(css(".mastered")) == 8 and tab.count(css(".alert")) == 1
+  expect tab.is_visible("8 of the eight are mastered.") and tab.count(css(".alert")) == 1
   tab.click("Show me")
   tab.click("Show me")
   expect tab.count(css(".mastered")) == 6 and tab.count(css(".alert")) == 0

@@ -154,11 +154,13 @@ test "a drill that was saved with no waits opens as it was, and no slip is away 
     cards,
     `"tally":{"rows":31,"on_time":2},"pattern":"chevron","seed":8,` + wrong_answer,
   )
-  expect tab.texts(css(".stage"))
-    == List<Text>.filled(5, "Canceling pair") + List<Text>.filled(3, "All markers")
   expect tab.texts(css(".tally")) == ["31 rows read, 2 at first try"]
   expect tab.texts(css(".tried")) == ["Missed decrease"]
   expect tab.is_visible("14: yarn over") and tab.is_visible("25: dropped stitch")
+
+  show_all(tab)
+  expect tab.texts(css(".stage"))
+    == List<Text>.filled(5, "Canceling pair") + List<Text>.filled(3, "All markers")
 
   rows = show_rows(tab, 16)
   expect rows[0] == (0, ["Extra yarn over", "Dropped stitch"])
@@ -171,7 +173,9 @@ test "a saved wait that couldn't be kept to gives a fresh drill" {
   due_in = each(-1, 7, 17)
   last = `{"cause":"miscount","stage":"pair","due_in":` + "{due_in}}"
   others = Cause.all.filter(cause => cause != :miscount).map(cause => card(cause, :pair))
-  expect stage_of(open_saved(others + [last], `"seed":8`), :miscount) == "All markers"
+  tab = open_saved(others + [last], `"seed":8`)
+  show_all(tab)
+  expect stage_of(tab, :miscount) == "All markers"
 }
 
 test "a slip at the back with no rows to spare isn't passed, even across reloads" {

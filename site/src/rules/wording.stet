@@ -132,3 +132,11 @@ pub fn outlook(result: Result) -> Text {
 
   "{title}: found on time, so it rests, and returns {phrase}."
 }
+
+pub fn mastery(mastered: Int) -> Text {
+  match mastered {
+    0 => "None of the eight is mastered."
+    1 => "1 of the eight is mastered."
+    else => "{mastered} of the eight are mastered."
+  }
+}

@@ -22,14 +22,7 @@ small { color: var(--muted-foreground) }
 
 .rungs { display: flex; gap: 3px }
 
-.rungs i {
-  flex: 1;
-  height: 5px;
-  border-radius: 3px;
-  background: var(--border);
-  transition: background 0.4s;
-}
-
+.rungs i { flex: 1; height: 5px; border-radius: 3px; background: var(--border) }
 .rungs i.reached { background: var(--rung) }
 
 @media (max-width: 1200px) { ul { grid-template-columns: repeat(4, 1fr) } }

@@ -1,12 +1,14 @@
-// How far each slip has come. They're in a fixed order, so as not to give away which is next.
+// How far each slip has come. They're in a fixed order, so as not to give away which is next, and
+// aren't listed until the row is solved, since there may be only one at the row's stage.
 import ../rules/cause { Cause }
 import ../rules/drill { Standing }
 import ../rules/schedule { Card }
 import ../rules/stage { Stage }
+import ../rules/wording
 
 pub view Progress(standing: Standing, on.reset) {
   live tally = standing.tally
-  live is_all_mastered = standing.schedule.cards.all(card => card.is_mastered())
+  live mastered = standing.schedule.cards.count(card => card.is_mastered())
 
   <section class="progress" aria-label="Your progress">
     <header>
@@ -18,14 +20,19 @@ pub view Progress(standing: Standing, on.reset) {
         <button class="ghost small" on.click={on.reset()}>"Start over"</button>
       }
     </header>
-    if @is_all_mastered {
+    if @mastered == Cause.all.size {
       <p class="alert success">
         "You’ve caught all eight in pairs, with no markers. Go and cast on."
       </p>
     }
-    <ul>
-      for cause in Cause.all { <Ladder card={standing.schedule.card(cause)}/> }
-    </ul>
+    if standing.results.is_empty() {
+      <p>{wording.mastery(@mastered)}</p>
+      <p>"Each slip’s stage shows here once the row is solved."</p>
+    } else {
+      <ul>
+        for cause in Cause.all { <Ladder card={standing.schedule.card(cause)}/> }
+      </ul>
+    }
     <p class="muted">
       "A slip is found late if it takes a wrong answer or a hint. It then returns soon with fewer "
       "markers, and at last in a pair whose counts cancel. Find it on time twice running, and it "
