@@ -23,8 +23,6 @@ It's written in Stet, whose pages are experimental, and it has only been tried i
 
 - **Should she be told when her saved drill can't be read?** Today she gets a new drill without a
   word, and the old text is kept in the browser under "lace-drill.unread".
-- **Should Show me pause between the slips of a pair?** A double click shows both, and makes both
-  late.
 - **Should the cue to swipe show on wider screens?** It stops at 860 pixels, but a long row still
   scrolls beyond that. At 880, the last four stitches of Arrowhead Shawl's row 11 are out of sight.
 
@@ -33,6 +31,9 @@ It's written in Stet, whose pages are experimental, and it has only been tried i
 - **Before a row is solved, she can learn its cause only from** the knitting, its counts, her own
   answers and the help that she asks for. So until the whole row is solved, Your slips shows no
   slip's stage or mastery. It has her tally, Start over, and how many of the eight are mastered.
+- **One press never gives up more than one slip.** A double click or a double tap on any of the
+  question's buttons is one press, in Drill and in Free practice. A double tap is two within half a
+  second. Two presses a second apart count as two, and so do any two presses of a key.
 
 ## Where the brief was silent
 

@@ -21,12 +21,12 @@ pub view Question(puzzle: Puzzle, attempt: Attempt, has_pin: Bool, on.name: Caus
           <h4>{wording.count_effect(change)}</h4>
           for cause in Cause.all {
             if cause.count_change != change { continue }
-            <button
+            <Button
               class.tried={attempt.misses.has(Miss.wrong_cause(cause))}
-              on.click={name(cause)}
+              on.press={name(cause)}
             >
               {cause.title}
-            </button>
+            </Button>
           }
         </div>
       }
@@ -43,13 +43,42 @@ pub view Question(puzzle: Puzzle, attempt: Attempt, has_pin: Bool, on.name: Caus
       <p class="hint" aria-live="polite">
         if attempt.hints > 0 { {wording.hint(puzzle, attempt)} }
       </p>
-      <button class="ghost small" disabled={attempt.hints == most_hints} on.click={on.move(:hint)}>
+      <Button class="ghost small" disabled={attempt.hints == most_hints} on.press={on.move(:hint)}>
         <Icon name={icons.lightbulb}/>
         if attempt.hints == 0 { "Narrow it down" } else { "Spell it out" }
-      </button>
-      <button class="ghost small" on.click={on.move(:give_up)}>
+      </Button>
+      <Button class="ghost small" on.press={on.move(:give_up)}>
         <Icon name={icons.eye}/>"Show me"
-      </button>
+      </Button>
     </footer>
   </section>
+}
+
+// A double click or a double tap on this is one press. If the first half puts another control in
+// its place, Stet drops the second.
+view Button(on.press, children: view(), ...button) {
+  // Not every browser's click says whether it came from a finger.
+  var is_by_mouse = true
+  var last_click_ms: F64? = none
+
+  fn click(clicked: PointerEvent) {
+    // The browser counts a mouse's clicks. It gives a key 0, and may give every tap 1.
+    double_within_ms = match clicked.click_count {
+      0 => 0.0
+      1 => if @is_by_mouse { 0.0 } else { 500.0 }
+      else => 1000.0
+    }
+
+    is_second_half = @last_click_ms is some(last) and clicked.time_stamp - last < double_within_ms
+    @last_click_ms = clicked.time_stamp
+    if not is_second_half { on.press() }
+  }
+
+  <button
+    ...
+    on.pointerdown={@is_by_mouse = not event.touch and not event.pen}
+    on.click={click(event)}
+  >
+    children()
+  </button>
 }
