@@ -1,0 +1,25 @@
+// These tests measure the page in Chromium, to check that what she needs is in sight.
+import test_tabs { BoundingBox, BrowserTab, css }
+import ./helpers { open_row }
+
+with test_tabs
+
+// Whether every match lies between the two sides of the cloth.
+fn is_in_sight(tab: BrowserTab, selector: Str) -> Bool {
+  cloth = tab.bounding_box(css(".cloth"))
+  tab.bounding_boxes(css(selector))
+    .all(box => cloth.x <= box.x and right_of(box) <= right_of(cloth))
+}
+
+fn right_of(box: BoundingBox) -> F64 { box.x + box.width }
+
+const cue = "← Swipe along the row, and tap the slip"
+
+test "the longest row has the cue to swipe at 880 pixels, and fits without it at 1280" {
+  tab = open_row(:shawl_wing, 2, :wrong_lean, :every_repeat)
+  expect tab.is_visible("Row 11 · All markers") and tab.count(css(".place")) == 35
+  tab.resize(880, 800)
+  expect is_in_sight(tab, ".place") or tab.is_visible(cue)
+  tab.resize(1280, 800)
+  expect is_in_sight(tab, ".place") and not tab.is_visible(cue)
+}
