@@ -1,6 +1,7 @@
 // These tests measure the page in Chromium, to check that what she needs is in sight.
 import test_tabs { BoundingBox, BrowserTab, css }
 import ./helpers { open_row }
+import ./rules/patterns { Pattern }
 
 with test_tabs
 
@@ -22,4 +23,14 @@ test "the longest row has the cue to swipe at 880 pixels, and fits without it at
   expect is_in_sight(tab, ".place") or tab.is_visible(cue)
   tab.resize(1280, 800)
   expect is_in_sight(tab, ".place") and not tab.is_visible(cue)
+}
+
+test "at any width, every stitch is in sight, or else the row scrolls and the cue to swipe shows" {
+  set_time_limit(120s)
+  tab = open_row(Pattern.all[each(0..Pattern.all.size)], 2, :extra_yarn_over, :every_repeat)
+  for width in 320..1400 by 36 {
+    tab.resize(width, 800)
+    expect is_in_sight(tab, ".place") or tab.is_visible(cue)
+    expect tab.is_visible(cue) == tab.overflows_horizontally(css(".fabric"))
+  }
 }
