@@ -23,8 +23,6 @@ It's written in Stet, whose pages are experimental, and it has only been tried i
 
 - **Should she be told when her saved drill can't be read?** Today she gets a new drill without a
   word, and the old text is kept in the browser under "lace-drill.unread".
-- **Should the cue to swipe show on wider screens?** It stops at 860 pixels, but a long row still
-  scrolls beyond that. At 880, the last four stitches of Arrowhead Shawl's row 11 are out of sight.
 
 ## What the page shows, and when
 
@@ -34,6 +32,8 @@ It's written in Stet, whose pages are experimental, and it has only been tried i
 - **One press never gives up more than one slip.** A double click or a double tap on any of the
   question's buttons is one press, in Drill and in Free practice. A double tap is two within half a
   second. Two presses a second apart count as two, and so do any two presses of a key.
+- **At any width, every stitch on the needle is in sight, or the cue to swipe shows.** It shows just
+  when the row scrolls.
 
 ## Where the brief was silent
 

@@ -20,6 +20,10 @@ svg {
   color: #b9bfde;
 }
 
-@media (max-width: 860px) {
+/* The cue shows just when the row scrolls. A container query can't read a variable, so the row's
+   least width comes as the font size of .room, which is the query's 1em. */
+.room { container-type: inline-size }
+
+@container (width < 1em) {
   .swipe { display: block }
 }

@@ -21,11 +21,12 @@ pub view Fabric(puzzle: Puzzle, attempt: Attempt, is_mended: Bool, pin: Size?, o
   // The picture keeps its size when the row is mended, so that only the stitches move.
   live left = @spoiled.edge(puzzle.fabric.size) - 84.0
   live width = @spoiled.edge(0) + 50.0 - @left
+  live least_width = @width * least_scale
 
   <div class="fabric">
     <svg
       viewBox="{@left} {top} {@width} {height}"
-      style.min-width="{@width * least_scale}px"
+      style.min-width="{@least_width}px"
       role="group"
       aria-label="Your knitting"
     >
@@ -41,13 +42,15 @@ pub view Fabric(puzzle: Puzzle, attempt: Attempt, is_mended: Bool, pin: Size?, o
       }
     </svg>
   </div>
-  <p class="swipe">
-    if attempt.is_solved(puzzle) {
-      "← Swipe along the row"
-    } else {
-      "← Swipe along the row, and tap the slip"
-    }
-  </p>
+  <div class="room" style.font-size="{@least_width}px">
+    <p class="swipe">
+      if attempt.is_solved(puzzle) {
+        "← Swipe along the row"
+      } else {
+        "← Swipe along the row, and tap the slip"
+      }
+    </p>
+  </div>
 }
 
 // The slips that she has found, and any hint about the next. The newest can be scrolled to.
