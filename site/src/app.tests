@@ -1,4 +1,5 @@
 import test_tabs { BrowserTab, css, open_tab, wait }
+import ./helpers { open_pair, open_row }
 
 test "the needle holds a loop for each stitch that the row made" with test_tabs {
   // The chevron has 29 stitches, and there's an extra yarn over.
@@ -292,4 +293,31 @@ test "the drill says so once every slip is mastered, and takes it back after a l
   tab.click("Show me")
   tab.click("Show me")
   expect tab.count(css(".mastered")) == 6 and tab.count(css(".alert")) == 0
+}
+
+test "k3tog is in the key once the row that has it is solved, and in the field guide"
+    with test_tabs {
+  (charted, sk2p) = (["k plain knit", "yo yarn over"], "sk2p left-leaning double decrease")
+  tab = open_row(:horseshoe, 0, :wrong_lean, :every_repeat)
+  expect tab.is_visible("Row 9 · All markers")
+  expect tab.texts(css(".key li")) == [charted[0], charted[1], sk2p]
+  tab.click("Show me")
+  expect tab.texts(css(".key li"))
+    == [charted[0], charted[1], "k3tog right-leaning double decrease", sk2p]
+
+  tab.click("Field guide")
+  card = ".stitches article:has([data-stitch=k3tog])"
+  expect tab.texts(css("{card} small")) == ["uses 3, makes 1"]
+  expect tab.texts(css("{card} p")) == ["Three loops, and the front one points right."]
+  expect tab.attribute(css("{card} .cloth"), "aria-label") == "k2, k3tog, k2"
+}
+
+test "the key lists the dropped stitch only once the whole pair is solved" with test_tabs {
+  tab = open_pair(:pair)
+  charted = tab.texts(css(".key li"))
+  tab.click("Show me")
+  expect tab.texts(css(".key li")) == charted
+  tab.click("25: dropped stitch")
+  tab.click("Dropped stitch")
+  expect tab.texts(css(".key li")) == charted + ["dropped stitch"]
 }
