@@ -173,3 +173,32 @@ test "a pair leaves the count right, and both of its slips have to be found" {
   expect ledger.contains("+ 1 − 1") or ledger.contains("− 1 + 1")
   expect tab.texts(css(".frame")).has("Missed yarn over") and tab.count(css(".slip")) == 2
 }
+
+const stitch_names: List<Str> = ["k", "yo", "k2tog", "ssk", "k3tog", "sk2p", "cdd", "dropped"]
+
+fn symbols_in(tab: BrowserTab, selector: Str) -> List<Str> {
+  stitch_names.filter(name => tab.count(css(":is({selector}) [data-stitch={name}]")) > 0)
+}
+
+test "the key has just the symbols of the chart and the explanation, and the guide has each stitch" {
+  set_time_limit(120s)
+  tab = practice(patterns[each(0..patterns.size)], each("All markers", "Canceling pair"))
+  var met = Set<Text>()
+  for slip in slips {
+    tab.type("Slip", slip)
+    for stitch in on_needle(tab) { met.add(stitch) }
+    tab.click("Narrow it down")
+    tab.click("Spell it out")
+    while tab.is_visible("Show me") {
+      expect symbols_in(tab, ".key") == symbols_in(tab, ".chart-row")
+      tab.click("Show me")
+    }
+
+    expect symbols_in(tab, ".key") == symbols_in(tab, ".chart-row, .reveal")
+  }
+
+  // A dropped stitch has its card among the slips.
+  tab.click("Field guide")
+  explained = symbols_in(tab, ".stitches") + ["dropped"]
+  for stitch in met { expect explained.has(stitch) }
+}
