@@ -130,7 +130,7 @@ test "only a chart with double yarn overs says how to work them" with test_tabs 
 test "the field guide leads to practice on one slip" with test_tabs {
   tab = open_tab("/")
   tab.click("Field guide")
-  expect tab.count(css(".stitches article")) == 6 and tab.count(css(".slips article")) == 8
+  expect tab.count(css(".stitches article")) == 7 and tab.count(css(".slips article")) == 8
   tab.click("Practice this: Swapped order")
   tab.click("Show me")
   expect tab.texts(css(".frame")) == ["Swapped order"]

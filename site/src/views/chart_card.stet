@@ -5,10 +5,13 @@ import ./symbol { Square, Symbol }
 
 const square = 24.0
 
-// The rows go from the bottom up, and the last is the one that was just knitted.
-pub view ChartCard(title: Str, rows: [ChartRow]) {
+// The rows go from the bottom up, and the last is the one that was just knitted. The key has
+// their stitches, and any others that are `explained` beside the chart.
+pub view ChartCard(title: Str, rows: [ChartRow], explained: [Stitch]) {
   live current = rows[rows.size - 1]
-  live in_key = Stitch.all.filter(stitch => rows.any(row => row.stitches().has(stitch)))
+  live in_key = Stitch.all.filter(stitch => {
+    explained.has(stitch) or rows.any(row => row.stitches().has(stitch))
+  })
 
   <section id="chart" class="chart card" aria-label="The chart">
     <h3>{title} <small>"Read from right to left. The rows between are purled."</small></h3>
@@ -19,7 +22,14 @@ pub view ChartCard(title: Str, rows: [ChartRow]) {
     }
     <ul class="key">
       for stitch in @in_key {
-        <li><Symbol stitch={stitch}/> <span><b>{stitch.short}</b> " {stitch.label}"</span></li>
+        <li>
+          <Symbol stitch={stitch}/>
+          <span>
+            // No pattern has an abbreviation for a dropped stitch.
+            if stitch != :dropped { <b>{stitch.short}</b> " " }
+            {stitch.label}
+          </span>
+        </li>
       }
     </ul>
   </section>

@@ -3,7 +3,7 @@ p, figure { margin: 0 }
 .lead { max-width: 46rem; margin-bottom: 0.9rem; color: var(--muted-foreground) }
 
 .stitches, .slips { display: grid; gap: 0.8rem; margin-bottom: 2.2rem }
-.stitches { grid-template-columns: repeat(auto-fit, minmax(10.5rem, 1fr)) }
+.stitches { grid-template-columns: repeat(auto-fit, minmax(10rem, 1fr)) }
 .slips { grid-template-columns: repeat(auto-fill, minmax(min(28rem, 100%), 1fr)) }
 
 .card { display: flex; flex-direction: column; gap: 0.5rem; padding: 0.9rem }

@@ -67,7 +67,11 @@ pub view Workbench(
         on.pin={@pin = Pin { nth_slip: @attempt.finds.size, place: value }}
       />
     </section>
-    <ChartCard title={order.pattern.title} rows={@puzzle.shown_rows()}/>
+    <ChartCard
+      title={order.pattern.title}
+      rows={@puzzle.shown_rows()}
+      explained={if @is_solved { @puzzle.fabric } else { [] }}
+    />
     if @is_solved {
       <Reveal puzzle={@puzzle} attempt={@attempt} on.next={next()}>children()</Reveal>
     } else {
