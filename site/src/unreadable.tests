@@ -33,3 +33,55 @@ test "a first visit, a good save and Start over bring no notice" {
   tab.click("Forget my progress")
   expect not tab.is_visible(notice) and tab.count(css(".tally")) == 0
 }
+
+// Each is a save that the page made, after one kind of damage.
+fn damaged_saves() -> List<Text> {
+  tab = open_row(:horseshoe, 0, :wrong_lean, :one_marker)
+  tab.click("Show me")
+  good = tab.stored(:local, "lace-drill") else panic("a move is saved")
+  tab.close()
+  [
+    "",
+    "null",
+    good[..good.size - 1],
+    good.replace("horseshoe", "feather_and_fan"),
+    good.replace("give_up", "shrug"),
+    good.replace("swapped", "miscount"),
+    good.replace(`"due_in":16`, `"due_in":17`),
+    good.replace(`"seed":0`, `"seed":-1`),
+  ]
+}
+
+test "whatever spoiled the save she's told, and only until the next row, even if nothing saves" {
+  set_time_limit(120s)
+  saves = damaged_saves()
+  text = saves[each(0..saves.size)]
+  is_full = each(false, true)
+  tab = open_with(text)
+  tab.set_storage_full(is_full)
+  tab.click("Free practice")
+  tab.click("Drill")
+  expect tab.is_visible(notice) and tab.has_text(css(".chart h3"), "Chevron")
+
+  tab.click("Show me")
+  tab.click("Next row")
+  expect not tab.is_visible(notice) and tab.is_visible("1 row read, 0 at first try")
+  expect tab.stored(:local, if is_full { "lace-drill" } else { "lace-drill.unread" }) == text
+}
+
+test "if the save is spoiled while she's on the page, she's told then" {
+  tab = open_row(:horseshoe, 0, :wrong_lean, :one_marker)
+  tab.click("Narrow it down")
+  tab.store(:local, "lace-drill", "nonsense")
+  expect tab.is_visible(notice)
+}
+
+test "the notice and the knitting are on the first screen together" {
+  (width, height) = each((1280, 800), (360, 740))
+  tab = open_with("nonsense")
+  tab.resize(width, height)
+  for target in [css("p", text: notice), css(".fabric")] {
+    box = tab.bounding_box(target)
+    expect 0.0 <= box.y and box.y + box.height <= F64(height)
+  }
+}
