@@ -19,11 +19,6 @@ It's written in Stet, whose pages are experimental, and it has only been tried i
     stet test --thorough --scripts     # runs the tests
     stet release                       # writes the site to site/dist
 
-## Open questions for the owner
-
-- **Should she be told when her saved drill can't be read?** Today she gets a new drill without a
-  word, and the old text is kept in the browser under "lace-drill.unread".
-
 ## What the page shows, and when
 
 - **Before a row is solved, she can learn its cause only from** the knitting, its counts, her own
@@ -37,6 +32,9 @@ It's written in Stet, whose pages are experimental, and it has only been tried i
 - **Every stitch that she can meet is explained.** The Field guide has each one, even k3tog, which
   only a slip makes. The key has just the chart's stitches until the row is solved, and then also
   any other symbol that the explanation uses.
+- **She's told when her saved drill can't be read,** just above the knitting, until her first move
+  in the new one. The old text is kept in the browser, and that move copies it to
+  "lace-drill.unread". A first visit, a good save and Start over bring no notice.
 
 ## Where the brief was silent
 

@@ -69,11 +69,15 @@ test "whatever spoiled the save she's told, and only until the next row, even if
   expect tab.stored(:local, if is_full { "lace-drill" } else { "lace-drill.unread" }) == text
 }
 
-test "if the save is spoiled while she's on the page, she's told then" {
+test "if the save is spoiled while she's on the page, she keeps her drill, with no notice" {
   tab = open_row(:horseshoe, 0, :wrong_lean, :one_marker)
   tab.click("Narrow it down")
   tab.store(:local, "lace-drill", "nonsense")
-  expect tab.is_visible(notice)
+  expect not tab.is_visible(notice)
+  tab.click("Spell it out")
+  tab.reload()
+  expect not tab.is_visible(notice) and tab.is_visible("Row 9 · One marker")
+  expect tab.is_disabled("Spell it out")
 }
 
 test "the notice and the knitting are on the first screen together" {

@@ -37,6 +37,10 @@ pub view DrillScreen() {
   live order = @saved.value.order()
   live standing = @saved.value.standing()
 
+  // If nothing can be saved, the old text stays unreadable even after she has made a move.
+  if @saved.is_unreadable and @saved.found is none {
+    <p class="alert warning" role="alert">"Your saved drill couldn't be read, so this is a new one."</p>
+  }
   <Workbench
     key={@order}
     order={@order}
