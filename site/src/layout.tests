@@ -1,6 +1,6 @@
 // These tests measure the page in Chromium, to check that what she needs is in sight.
-import test_tabs { BoundingBox, BrowserTab, css }
-import ./helpers { open_row }
+import test_tabs { BoundingBox, BrowserTab, css, wait }
+import ./helpers { open_pair, open_row }
 import ./rules/patterns { Pattern }
 
 with test_tabs
@@ -33,4 +33,14 @@ test "at any width, every stitch is in sight, or else the row scrolls and the cu
     expect is_in_sight(tab, ".place") or tab.is_visible(cue)
     expect tab.is_visible(cue) == tab.overflows_horizontally(css(".fabric"))
   }
+}
+
+test "on a phone, the whole tag of the slip that's shown is in sight" {
+  tab = open_pair(:pair)
+  tab.resize(390, 800)
+  tab.click("Show me")
+  wait(1s)
+  expect tab.texts(css(".frame")) == ["Extra yarn over"] and is_in_sight(tab, ".tag")
+  tag = tab.bounding_box(css(".tag"))
+  expect 0.0 <= tag.y <= 800.0 - tag.height
 }
