@@ -1,6 +1,8 @@
 // These tests measure the page in Chromium, to check that what she needs is in sight.
 import test_tabs { BoundingBox, BrowserTab, css, wait }
-import ./helpers { open_pair, open_row }
+import ./helpers { answer, open_pair, open_row }
+import ./rules/cause { Cause }
+import ./rules/deal { Order, deal }
 import ./rules/patterns { Pattern }
 
 with test_tabs
@@ -43,4 +45,46 @@ test "on a phone, the whole tag of the slip that's shown is in sight" {
   expect tab.texts(css(".frame")) == ["Extra yarn over"] and is_in_sight(tab, ".tag")
   tag = tab.bounding_box(css(".tag"))
   expect 0.0 <= tag.y <= 800.0 - tag.height
+}
+
+// Of many rows of this pattern, those whose frame is furthest right, furthest left and widest.
+fn extreme_rows(pattern: Pattern) -> List<(Order, List<Int>)> {
+  rows = List.filled_by(40 * Cause.all.size, seed => {
+    order = Order { pattern, cause: Cause.all[seed / 40], stage: :every_repeat, seed }
+    (order, deal(order).places_after([]))
+  })
+
+  [
+    rows.min_by(((_, places)) => places[0] + places[places.size - 1]),
+    rows.max_by(((_, places)) => places[0] + places[places.size - 1]),
+    rows.max_by(((_, places)) => places.size),
+  ].map(row => row else panic("there are rows"))
+}
+
+test "wherever a slip is, its whole tag is in sight once she has found it or been shown it" {
+  set_time_limit(120s)
+  rows = extreme_rows(Pattern.all[each(0..Pattern.all.size)])
+  (width, is_shown) = each((320, true), (320, false), (1280, true))
+  for (order, places) in rows {
+    tab = open_row(order.pattern, order.seed, order.cause, order.stage)
+    tab.resize(width, 800)
+    if is_shown { tab.click("Show me") } else { answer(tab, places[0], order.cause) }
+    wait(1s)
+    expect is_in_sight(tab, ".tag, .frame text")
+    tab.close()
+  }
+}
+
+test "each tag of a pair is brought into sight in its turn, even if she has swiped away" {
+  is_shown = each(true, false)
+  tab = open_pair(:pair)
+  tab.resize(390, 800)
+  for (place, cause) in [(13, Cause.extra_yarn_over), (24, Cause.dropped_stitch)] {
+    tab.click(css("#place-{place}"))
+    tab.scroll_by(css(".fabric"), 2000.0, 0.0)
+    wait(1s)
+    tab.click(if is_shown { "Show me" } else { cause.title })
+    wait(1s)
+    expect is_in_sight(tab, if place == 13 { ".tag" } else { ".frame ~ .frame .tag" })
+  }
 }
