@@ -29,6 +29,7 @@ It's written in Stet, whose pages are experimental, and it has only been tried i
   second. Two presses a second apart count as two, and so do any two presses of a key.
 - **At any width, every stitch on the needle is in sight, or the cue to swipe shows.** It shows just
   when the row scrolls.
+- **When she finds a slip or is shown it,** the row scrolls until the whole of its tag is in sight.
 - **Every stitch that she can meet is explained.** The Field guide has each one, even k3tog, which
   only a slip makes. The key has just the chart's stitches until the row is solved, and then also
   any other symbol that the explanation uses.

@@ -4,7 +4,7 @@ import ../rules/attempt { Attempt, most_hints }
 import ../rules/puzzle { Puzzle }
 import ./knitting { Knitting }
 import ./markers { Markers }
-import ./places { Frame, Places }
+import ./places { Frame, Places, tag_middle, tag_width }
 import ./spotlight { Spotlight }
 
 // The picture's top and height, in the units of the mesh.
@@ -72,15 +72,11 @@ view Findings(mesh: Mesh, puzzle: Puzzle, attempt: Attempt) {
   }
 }
 
+// It takes in these stitches, their neighbors and their tag, with a little to spare.
 view ScrollTarget(mesh: Mesh, from: Int, to: Int) {
-  live left = mesh.edge(to) - 70.0
+  live tag = tag_middle(mesh, from, to)
+  live left = min(mesh.edge(to) - 70.0, @tag - tag_width / 2.0 - 12.0)
+  live right = max(mesh.edge(from) + 70.0, @tag + tag_width / 2.0 + 12.0)
 
-  <rect
-    id="latest-mark"
-    x={@left}
-    y={top}
-    width={mesh.edge(from) + 70.0 - @left}
-    height={height}
-    fill="none"
-  />
+  <rect id="latest-mark" x={@left} y={top} width={@right - @left} height={height} fill="none"/>
 }

@@ -4,6 +4,10 @@ import ../drawing/mesh { Mesh }
 
 const top = -56.0
 const bottom = 46.0
+pub const tag_width = 192.0
+
+// The most that a tag sticks out past an end of the row, which is less than the picture's margin.
+const tag_overhang = 44.0
 
 // The stitches from `from` up to `to`. It's square over the needle and then follows their lean, so
 // that a tap on a decrease doesn't land on the hole beside it.
@@ -39,16 +43,27 @@ pub view Places(mesh: Mesh, pin: Size?, on.pin: Size) {
   </g>
 }
 
+fn foot_middle(mesh: Mesh, from: Int, to: Int) -> F64 {
+  (mesh.foot_edge(from) + mesh.foot_edge(to)) / 2.0
+}
+
+// The middle of the tag for these stitches.
+pub fn tag_middle(mesh: Mesh, from: Int, to: Int) -> F64 {
+  inset = tag_width / 2.0 - tag_overhang
+  foot_middle(mesh, from, to).clamp(mesh.edge(mesh.on_needle().size) + inset, mesh.edge(0) - inset)
+}
+
 // A frame round the stitches from `from` up to `to`, with a tag beneath it. The second tag of a
 // pair hangs lower, in case the two are close.
 pub view Frame(mesh: Mesh, from: Int, to: Int, caption: Str, nth: Int) {
   live drop = 24.0 + 38.0 * F64(nth)
+  live middle = tag_middle(mesh, from, to)
 
   <g class="frame">
     <path d={outline(mesh, from, to)}/>
-    <g transform="translate({(mesh.foot_edge(from) + mesh.foot_edge(to)) / 2.0} {bottom + @drop})">
-      <path d="M0 0V{-@drop}"/>
-      <rect class="tag" x="-96" y="-17" width="192" height="34" rx="17"/>
+    <g transform="translate({@middle} {bottom + @drop})">
+      <path d="M{foot_middle(mesh, from, to) - @middle} 0V{-@drop}"/>
+      <rect class="tag" x={-tag_width / 2.0} y="-17" width={tag_width} height="34" rx="17"/>
       <text y="7">{caption}</text>
     </g>
   </g>

@@ -30,10 +30,11 @@ pub view Workbench(
 
   // The pressed button may go, and on a narrow screen what changed may be out of sight.
   fn play(move: Move) {
-    solves = Attempt(@puzzle, moves + [move]).is_solved(@puzzle)
+    after = Attempt(@puzzle, moves + [move])
+    adds_mark = move == :hint or after.finds.size > @attempt.finds.size
     on.move(move)
-    if move is not :answer(_) { Window.scroll_into_view("latest-mark") }
-    if solves { Window.focus("outcome") }
+    if adds_mark { Window.scroll_into_view("latest-mark") }
+    if after.is_solved(@puzzle) { Window.focus("outcome") }
   }
 
   fn name(cause: Cause) {
