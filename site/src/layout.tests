@@ -88,3 +88,13 @@ test "each tag of a pair is brought into sight in its turn, even if she has swip
     expect is_in_sight(tab, if place == 13 { ".tag" } else { ".frame ~ .frame .tag" })
   }
 }
+
+// A line of 12-pixel text is about this high.
+const readable_height = 13.0
+
+test "the Arrowhead Shawl's row numbers and its 3 times are readable at 880 pixels" {
+  tab = open_row(:shawl_wing, 2, :wrong_lean, :every_repeat)
+  tab.resize(880, 800)
+  expect tab.texts(css(".chart text")) == ["5", "7", "9", "11", "3 times"]
+  for box in tab.bounding_boxes(css(".chart text")) { expect box.height >= readable_height }
+}
