@@ -98,3 +98,31 @@ test "the Arrowhead Shawl's row numbers and its 3 times are readable at 880 pixe
   expect tab.texts(css(".chart text")) == ["5", "7", "9", "11", "3 times"]
   for box in tab.bounding_boxes(css(".chart text")) { expect box.height >= readable_height }
 }
+
+fn middle_of(box: BoundingBox) -> (F64, F64) { (box.x + box.width / 2.0, box.y + box.height / 2.0) }
+
+test "at any width, a chart's labels are readable, apart, in its card and beside what they label" {
+  set_time_limit(120s)
+  tab = open_row(Pattern.all[each(0..Pattern.all.size)], 2, :wrong_lean, :every_repeat)
+
+  // The chart's card is narrowest on the smallest phone, and just after it gets its own column.
+  for width in [320, 390, 600, 860, 861, 1024, 1280, 1920] {
+    tab.resize(width, 800)
+    card = tab.bounding_box(css(".chart"))
+    labels = tab.bounding_boxes(css(".chart text"))
+    for at, label in labels {
+      expect label.height >= readable_height and right_of(label) <= right_of(card)
+      expect not labels[..at].any(other => other.overlaps(label))
+    }
+
+    for level, square in tab.bounding_boxes(css(".chart-row .square:first-child rect")) {
+      expect (middle_of(labels[level]).1 - middle_of(square).1).abs() < 2.0
+      expect labels[level].x > right_of(square)
+    }
+
+    (times, repeat) = (tab.bounding_box(css(".times")), tab.bounding_box(css(".repeat")))
+    expect (middle_of(times).0 - middle_of(repeat).0).abs() < 2.0
+    expect not times.overlaps(repeat)
+      and not times.overlaps(tab.bounding_boxes(css(".instructions"))[0])
+  }
+}
