@@ -1,6 +1,17 @@
 .chart { display: grid; gap: 0.6rem; align-content: start; scroll-margin-top: var(--stuck-height) }
-svg { width: 100%; justify-self: center }
-text { font-size: 11px; text-anchor: middle; fill: var(--muted-foreground) }
+
+/* The labels hang out of the picture, into this padding. */
+.grid {
+  box-sizing: content-box;
+  width: calc(100% - 1.6em);
+  padding: 0.2em 1.6em 1.6em 0;
+  justify-self: center;
+  font-size: 0.75rem;
+}
+
+.grid > svg { display: block; width: 100% }
+svg { overflow: visible }
+text { text-anchor: middle; dominant-baseline: central; fill: var(--muted-foreground) }
 
 .chart-row { --square-ink: var(--muted-foreground) }
 .chart-row.current { --square: light-dark(#fdefb8, #5a4a1c); --square-ink: var(--foreground) }

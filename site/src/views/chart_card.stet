@@ -35,31 +35,42 @@ pub view ChartCard(title: Str, rows: [ChartRow], explained: [Stitch]) {
   </section>
 }
 
-// The repeat's right side is at x = 0, so that edges which grow stay lined up with it.
+// The repeat's right side is at x = 0, so that edges which grow stay lined up with it. Only the
+// squares have a viewBox, so the labels keep their size when the chart shrinks.
 view Grid(rows: [ChartRow]) {
   live current = rows[rows.size - 1]
   live repeat_width = F64(@current.repeat.size) * square
   live right = F64(@current.right_edge.size) * square
   live left = -@repeat_width - F64(@current.left_edge.size) * square
   live height = F64(rows.size) * square
-  live width = @right - @left + 30.0
+  live width = @right - @left
+  live box = "{@left} 0 {@width} {@height}"
 
-  <svg
-    viewBox="{@left - 3.0} -3 {@width} {@height + 22.0}"
-    style.max-width="{@width * 1.25}px"
-    role="img"
-    aria-label="Rows {rows[0].number} to {@current.number} of the chart"
-  >
-    for level, row in rows key row.number {
-      y = @height - F64(level + 1) * square
-      <g class="chart-row" class.current={level == rows.size - 1}>
-        for at, stitch in row.right_edge + row.repeat + row.left_edge key at {
-          <Square stitch={stitch} x={F64(row.right_edge.size - at - 1) * square} y={y}/>
-        }
-        <text x={@right + 14.0} y={y + 16.0}>"{row.number}"</text>
-      </g>
-    }
-    <rect class="repeat" x={-@repeat_width} y="0" width={@repeat_width} height={@height}/>
-    <text class="times" x={-@repeat_width / 2.0} y={@height + 15.0}>"{@current.times} times"</text>
-  </svg>
+  <div class="grid" style.max-width="{@width * 1.25}px">
+    // However narrow it gets, each row stays high enough for its number.
+    <svg
+      style.aspect-ratio="{@width / @height}"
+      style.min-height="{F64(rows.size) * 1.25}em"
+      role="img"
+      aria-label="Rows {rows[0].number} to {@current.number} of the chart"
+    >
+      for level, row in rows key row.number {
+        y = @height - F64(level + 1) * square
+        <g class="chart-row" class.current={level == rows.size - 1}>
+          <svg viewBox={@box} preserveAspectRatio="none">
+            for at, stitch in row.right_edge + row.repeat + row.left_edge key at {
+              <Square stitch={stitch} x={F64(row.right_edge.size - at - 1) * square} y={y}/>
+            }
+          </svg>
+          <text x="100%" dx="1em" y="{(y + square / 2.0) / @height * 100.0}%">"{row.number}"</text>
+        </g>
+      }
+      <svg viewBox={@box} preserveAspectRatio="none">
+        <rect class="repeat" x={-@repeat_width} y="0" width={@repeat_width} height={@height}/>
+      </svg>
+      <text class="times" x="{(-@repeat_width / 2.0 - @left) / @width * 100.0}%" y="100%" dy="1em">
+        "{@current.times} times"
+      </text>
+    </svg>
+  </div>
 }
