@@ -184,3 +184,15 @@ test "a slip at the back with no rows to spare isn't passed, even across reloads
   others = Cause.all.filter(cause => cause != :miscount).map(cause => card(cause, :every_repeat))
   expect show_rows(open_saved(others + [last], `"seed":8`), 8)[7] == (1, ["Miscounted knits"])
 }
+
+test "each slip of a pair has the line on when it returns with its own explanation" {
+  tab = open_pair(:pair)
+  tab.click("Show me")
+  answer(tab, 24, :dropped_stitch)
+  expect tab.texts(css(".slip h4, .slip .outlook")) == [
+    "Extra yarn over",
+    "Extra yarn over: found late, so it returns soon, in a pair whose counts cancel.",
+    "Dropped stitch",
+    "Dropped stitch: mastered. It will still turn up now and then.",
+  ]
+}
