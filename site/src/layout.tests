@@ -1,6 +1,6 @@
 // These tests measure the page in Chromium, to check that what she needs is in sight.
 import test_tabs { BoundingBox, BrowserTab, css, wait }
-import ./helpers { answer, open_pair, open_row }
+import ./helpers { answer, open_pair, open_row, show_all }
 import ./rules/cause { Cause }
 import ./rules/deal { Order, deal }
 import ./rules/patterns { Pattern }
@@ -124,5 +124,21 @@ test "at any width, a chart's labels are readable, apart, in its card and beside
     expect (middle_of(times).0 - middle_of(repeat).0).abs() < 2.0
     expect not times.overlaps(repeat)
       and not times.overlaps(tab.bounding_boxes(css(".instructions"))[0])
+  }
+}
+
+// Some of these rows have the slip whose turn it is first, and some have it second.
+test "whichever slip comes first, its line on returning is just under its own explanation" {
+  set_time_limit(120s)
+  tab = open_row(:chevron, 8, Cause.all[each(0..Cause.all.size)], :pair)
+  show_all(tab)
+  for width in [390, 1280] {
+    tab.resize(width, 800)
+    for nth, title in tab.texts(css(".slip h4")) {
+      line = tab.bounding_box(css(".outlook", showing: "{title}:"))
+      remedy = tab.bounding_boxes(css(".slip .muted"))[nth]
+      expect line.x == remedy.x and line.width == remedy.width
+      expect 0.0 <= line.y - remedy.y - remedy.height < 12.0
+    }
   }
 }
