@@ -32,6 +32,7 @@ It's written in Stet, whose pages are experimental, and it has only been tried i
 - **When she finds a slip or is shown it,** the row scrolls until the whole of its tag is in sight.
 - **A chart's row numbers and "3 times" keep their size at any width.** In a narrow card, a wide
   chart's squares are taller than they're wide, to leave room for the numbers.
+- **The line on when a slip returns** is under that slip's own explanation.
 - **Every stitch that she can meet is explained.** The Field guide has each one, even k3tog, which
   only a slip makes. The key has just the chart's stitches until the row is solved, and then also
   any other symbol that the explanation uses.

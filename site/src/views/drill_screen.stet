@@ -3,7 +3,6 @@ import storage
 import widgets/dialog
 import ../rules/attempt { Move }
 import ../rules/drill { Drill }
-import ../rules/wording
 import ./progress { Progress }
 import ./workbench { Workbench }
 
@@ -45,12 +44,9 @@ pub view DrillScreen() {
     key={@order}
     order={@order}
     moves={@saved.value.moves}
+    results={@standing.results}
     on.move={play(value)}
     on.next={advance()}
-  >
-    for result in @standing.results key result.card.cause {
-      <p class="outlook">{wording.outlook(result)}</p>
-    }
-  </Workbench>
+  />
   <Progress standing={@standing} on.reset={start_over()}/>
 }

@@ -2,13 +2,14 @@
 import icons { Icon }
 import ../rules/advice
 import ../rules/attempt { Attempt }
+import ../rules/drill { Result }
 import ../rules/puzzle { Puzzle }
 import ../rules/slip { Slip }
 import ../rules/stitch { Stitch, made, used }
 import ../rules/wording
 import ./symbol { Symbol }
 
-pub view Reveal(puzzle: Puzzle, attempt: Attempt, on.next, children: view()) {
+pub view Reveal(puzzle: Puzzle, attempt: Attempt, results: [Result], on.next) {
   live reading = puzzle.reading_after(attempt.answers())
 
   <section class="reveal card" aria-label="What happened">
@@ -19,17 +20,19 @@ pub view Reveal(puzzle: Puzzle, attempt: Attempt, on.next, children: view()) {
       </button>
     </header>
     <div class="slips">
-      for slip in @reading.slips() key slip.at { <Comparison row={puzzle.charted} slip={slip}/> }
+      for slip in @reading.slips() key slip.at {
+        graded = results.first_where(it => it.card.cause == slip.cause)
+        <Comparison row={puzzle.charted} slip={slip} graded={graded}/>
+      }
     </div>
     <p class="ledger">{wording.ledger(puzzle, @reading)}</p>
     if puzzle.is_ambiguous() {
       <p class="muted">"More than one place would give this same fabric, so any of them counts."</p>
     }
-    children()
   </section>
 }
 
-view Comparison(row: [Stitch], slip: Slip) {
+view Comparison(row: [Stitch], slip: Slip, graded: Result?) {
   <article class="slip">
     <h4>{slip.cause.title}</h4>
     <dl>
@@ -38,6 +41,7 @@ view Comparison(row: [Stitch], slip: Slip) {
     </dl>
     <p class="account">{advice.account(slip)}</p>
     <p class="muted"><b>"To mend it: "</b> {advice.remedy(slip.cause)}</p>
+    if graded is some(result) { <p class="outlook">{wording.outlook(result)}</p> }
   </article>
 }
 

@@ -2,6 +2,7 @@
 import ../rules/attempt { Attempt, Move }
 import ../rules/cause { Cause }
 import ../rules/deal { Order, deal }
+import ../rules/drill { Result }
 import ../rules/puzzle { Answer }
 import ../rules/wording
 import ./chart_card { ChartCard }
@@ -12,14 +13,8 @@ import ./reveal { Reveal }
 // A pin belongs to the slip that she was looking for, so it goes once that one has been found.
 data Pin { nth_slip: Size, place: Size }
 
-// Its children are shown once the row is solved.
-pub view Workbench(
-  order: Order,
-  moves: [Move],
-  on.move: Move,
-  on.next,
-  children: view() = view() {},
-) {
+// `results` has how each slip was graded, once a row of the drill is solved.
+pub view Workbench(order: Order, moves: [Move], results: [Result] = [], on.move: Move, on.next) {
   var pin: Pin? = none
   var shows_mended = false
 
@@ -74,7 +69,7 @@ pub view Workbench(
       explained={if @is_solved { @puzzle.fabric } else { [] }}
     />
     if @is_solved {
-      <Reveal puzzle={@puzzle} attempt={@attempt} on.next={next()}>children()</Reveal>
+      <Reveal puzzle={@puzzle} attempt={@attempt} results={results} on.next={next()}/>
     } else {
       <Question
         puzzle={@puzzle}
