@@ -1,5 +1,5 @@
 // She's told when her saved drill can't be used, and at no other time.
-import test_tabs { BrowserTab, css, open_tab }
+import test_tabs { BrowserTab, css, open_tab, wait }
 import ./helpers { open_row }
 
 with test_tabs
@@ -84,6 +84,22 @@ test "the notice and the knitting are on the first screen together" {
   (width, height) = each((1280, 800), (360, 740))
   tab = open_with("nonsense")
   tab.resize(width, height)
+  for target in [css("p", text: notice), css(".fabric")] {
+    box = tab.bounding_box(target)
+    expect 0.0 <= box.y and box.y + box.height <= F64(height)
+  }
+}
+
+test "the notice is in sight even after a reload of a page that was scrolled down" {
+  (width, height) = each((1280, 600), (360, 740))
+  tab = open_tab("/")
+  tab.resize(width, height)
+  tab.click("Show me")
+  tab.hover("Start over")
+  expect tab.bounding_box(css("h1")).y < -100.0
+  tab.store(:local, "lace-drill", "nonsense")
+  tab.reload()
+  wait(1s)
   for target in [css("p", text: notice), css(".fabric")] {
     box = tab.bounding_box(target)
     expect 0.0 <= box.y and box.y + box.height <= F64(height)
