@@ -36,7 +36,7 @@ It's written in Stet, whose pages are experimental, and it has only been tried i
 - **Every stitch that she can meet is explained.** The Field guide has each one, even k3tog, which
   only a slip makes. The key has just the chart's stitches until the row is solved, and then also
   any other symbol that the explanation uses.
-- **She's told when her saved drill can't be read,** just above the knitting, until her first move
+- **She's told when her saved drill can't be read,** just under the knitting, until her first move
   in the new one. The old text is kept in the browser, and that move copies it to
   "lace-drill.unread". A first visit, a good save and Start over bring no notice.
 

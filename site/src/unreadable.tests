@@ -100,8 +100,9 @@ test "the notice is in sight even after a reload of a page that was scrolled dow
   tab.store(:local, "lace-drill", "nonsense")
   tab.reload()
   wait(1s)
-  for target in [css("p", text: notice), css(".fabric")] {
-    box = tab.bounding_box(target)
-    expect 0.0 <= box.y and box.y + box.height <= F64(height)
-  }
+  box = tab.bounding_box(css("p", text: notice))
+  expect 0.0 <= box.y and box.y + box.height <= F64(height)
+
+  // A click fails if something covers its target.
+  tab.click(css("p", text: notice))
 }

@@ -1,1 +1,1 @@
-.alert { margin: 0 0 0.75rem }
+.alert { margin: 0; border-radius: 0; background: var(--pin); color: var(--cloth) }

@@ -36,10 +36,6 @@ pub view DrillScreen() {
   live order = @saved.value.order()
   live standing = @saved.value.standing()
 
-  // If nothing can be saved, the old text stays unreadable even after she has made a move.
-  if @saved.is_unreadable and @saved.found is none {
-    <p class="alert warning" role="alert">"Your saved drill couldn't be read, so this is a new one."</p>
-  }
   <Workbench
     key={@order}
     order={@order}
@@ -47,6 +43,13 @@ pub view DrillScreen() {
     results={@standing.results}
     on.move={play(value)}
     on.next={advance()}
-  />
+  >
+    // If nothing can be saved, the old text stays unreadable even after she has made a move.
+    if @saved.is_unreadable and @saved.found is none {
+      <p class="alert" role="alert">
+        "Your saved drill couldn't be read, so this is a new one."
+      </p>
+    }
+  </Workbench>
   <Progress standing={@standing} on.reset={start_over()}/>
 }

@@ -13,8 +13,16 @@ import ./reveal { Reveal }
 // A pin belongs to the slip that she was looking for, so it goes once that one has been found.
 data Pin { nth_slip: Size, place: Size }
 
-// `results` has how each slip was graded, once a row of the drill is solved.
-pub view Workbench(order: Order, moves: [Move], results: [Result] = [], on.move: Move, on.next) {
+// `results` has how each slip was graded, once a row of the drill is solved. Its children go at the
+// foot of the cloth, where they stay in sight with the knitting as the page scrolls.
+pub view Workbench(
+  order: Order,
+  moves: [Move],
+  results: [Result] = [],
+  on.move: Move,
+  on.next,
+  children: view() = view() {},
+) {
   var pin: Pin? = none
   var shows_mended = false
 
@@ -62,6 +70,7 @@ pub view Workbench(order: Order, moves: [Move], results: [Result] = [], on.move:
         pin={@place}
         on.pin={@pin = Pin { nth_slip: @attempt.finds.size, place: value }}
       />
+      children()
     </section>
     <ChartCard
       title={order.pattern.title}
