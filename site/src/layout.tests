@@ -142,3 +142,19 @@ test "whichever slip comes first, its line on returning is just under its own ex
     }
   }
 }
+
+// On the shorter screens the cloth doesn't stick, so it has scrolled away by the time she presses.
+test "on a phone of any height, Show me ends with the tag in sight, even when it solves the row" {
+  set_time_limit(120s)
+  (width, height) = each((390, 800), (390, 664), (320, 568), (740, 360))
+  tab = open_pair(:pair)
+  tab.resize(width, height)
+  for selector in [".tag", ".frame ~ .frame .tag"] {
+    tab.click("Show me")
+    wait(1s)
+    tag = tab.bounding_box(css(selector))
+    expect is_in_sight(tab, selector) and 0.0 <= tag.y <= F64(height) - tag.height
+  }
+
+  expect tab.is_focused(css("#outcome"))
+}
