@@ -30,6 +30,8 @@ It's written in Stet, whose pages are experimental, and it has only been tried i
 - **At any width, every stitch on the needle is in sight, or the cue to swipe shows.** It shows just
   when the row scrolls.
 - **When she finds a slip or is shown it,** the row scrolls until the whole of its tag is in sight.
+  If a screen is too short for both the knitting and the explanation, Show me ends on the knitting,
+  and her own last answer on the explanation.
 - **A chart's row numbers and "3 times" keep their size at any width.** In a narrow card, a wide
   chart's squares are taller than they're wide, to leave room for the numbers.
 - **The line on when a slip returns** is under that slip's own explanation.
@@ -125,6 +127,11 @@ back sooner on average, and that the order varies after a new drill's opening ro
 stay apart and each decrease leans its own way. Page tests read back the needle, the chart, the
 counts and the sums for each pattern and kind of slip, and try reloads, two tabs, bad saved data and
 a phone's screen. No knitter has checked the advice on mending.
+
+**What the page shows, and when, is only tested.** An unsolved row's page is compared between drills
+whose other slips are at different stages. Each of the question's buttons is double clicked and
+double tapped, the taps being simulated. For every pattern, the key is read back for each kind of
+slip, and the cue, the chart's labels and the outermost tags are measured at a range of widths.
 
 ## The code
 

@@ -34,10 +34,13 @@ pub view Workbench(
   // The pressed button may go, and on a narrow screen what changed may be out of sight.
   fn play(move: Move) {
     after = Attempt(@puzzle, moves + [move])
-    adds_mark = move == :hint or after.finds.size > @attempt.finds.size
+    is_right = move is :answer(_) and after.finds.size > @attempt.finds.size
     on.move(move)
-    if adds_mark { Window.scroll_into_view("latest-mark") }
+    if move == :hint or is_right { Window.scroll_into_view("latest-mark") }
     if after.is_solved(@puzzle) { Window.focus("outcome") }
+
+    // Where there isn't room for both, what she asked to be shown comes before the explanation.
+    if move == :give_up { Window.scroll_into_view("latest-mark") }
   }
 
   fn name(cause: Cause) {
