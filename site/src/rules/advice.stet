@@ -53,12 +53,12 @@ pub table example(cause: Cause) -> (Str, Str) {
 
 // How to know a stitch on the needle. The guide has a dropped stitch among the slips instead.
 pub table appearance(stitch: Stitch) -> Str? {
-  :knit              => "A single V, with no other loop behind it."
-  :yarn_over         => "A slanting strand, with a gap under it."
-  :k2tog             => "Two loops, and the front one points right."
-  :ssk               => "Two loops, and the front one points left."
-  :k3tog => "Three loops, and the front one points right."
-  :sk2p              => "Three loops, and the front one points left."
-  :cdd               => "Three loops, with the middle one in front."
-  :dropped => none
+  :knit      => "A single V, with no other loop behind it."
+  :yarn_over => "A slanting strand, with a gap under it."
+  :k2tog     => "Two loops, and the front one points right."
+  :ssk       => "Two loops, and the front one points left."
+  :k3tog     => "Three loops, and the front one points right."
+  :sk2p      => "Three loops, and the front one points left."
+  :cdd       => "Three loops, with the middle one in front."
+  :dropped   => none
 }

@@ -46,9 +46,7 @@ pub view DrillScreen() {
   >
     // If nothing can be saved, the old text stays unreadable even after she has made a move.
     if @saved.is_unreadable and @saved.found is none {
-      <p class="alert" role="alert">
-        "Your saved drill couldn't be read, so this is a new one."
-      </p>
+      <p class="alert" role="alert">"Your saved drill couldn't be read, so this is a new one."</p>
     }
   </Workbench>
   <Progress standing={@standing} on.reset={start_over()}/>
