@@ -8,6 +8,8 @@ and you find out why.
 2. Tap the stitch where it first departs. The arrow keys move along the row too.
 3. Name the cause. The page then traces the count to it, and says how to mend it.
 
+At the stage Off the needle, the slip is one chart row down, and that's the row to read and tap.
+
 There are seven patterns and eight kinds of slip. **Drill** chooses the rows, and remembers your
 progress in the browser. **Free practice** lets you choose, and **Field guide** shows how each
 stitch and each slip looks.
@@ -19,6 +21,25 @@ It's written in Stet, whose pages are experimental, and it has only been tried i
     stet test --thorough --scripts     # runs the tests
     stet release                       # writes the site to site/dist
 
+## Off the needle
+
+- **There's one slip and no markers.** The slip is in the chart row before the needle's, at any
+  place where it could be planted on the needle. Pairs stay on the needle.
+- **The needle's row is worked exactly as charted,** into whichever loops come next. A slip that
+  adds a stitch leaves one loop on the other needle, and one that loses a stitch leaves the row's
+  last stitch unmade. A dropped stitch's ladder runs up to the needle.
+- **She answers in the earlier row,** which is numbered from its own right end. It's the one that's
+  best lit in the knitting, and that the chart highlights and writes out.
+- **A tap on the needle's row is no answer,** and isn't saved. It leaves the pin alone, and she's
+  told where to look, on the knitting itself, until she next pins a stitch or makes a move.
+- **Where the count changed, she's told how many stitches to unknit,** and they're marked: the first
+  on the needle that uses a loop beyond the earlier row's sound start, and all that follow. The
+  sound start is the stitches before the first that differs from the chart.
+- **Once it's solved,** the sum accounts for both rows, the advice is for a stitch two rows down, and
+  Show it mended redraws both rows. The Field guide shows each slip both on the needle and off it.
+- **A drill that was saved before this stage** keeps its row, stages and waits. If it was left on a
+  solved row that had just sent a slip to the pairs, that slip stays at the pairs, as she was told.
+
 ## What the page shows, and when
 
 - **Before a row is solved, she can learn its cause only from** the knitting, its counts, her own
@@ -27,8 +48,11 @@ It's written in Stet, whose pages are experimental, and it has only been tried i
 - **One press never gives up more than one slip.** A double click or a double tap on any of the
   question's buttons is one press, in Drill and in Free practice. A double tap is two within half a
   second. Two presses a second apart count as two, and so do any two presses of a key.
-- **At any width, every stitch on the needle is in sight, or the cue to swipe shows.** It shows just
-  when the row scrolls.
+- **At any width, every stitch on the needle is in sight, or the cue to swipe shows.** That includes
+  a loop that's left over. The cue shows just when the row scrolls.
+- **On a phone, the row that she's checking is written out under the knitting,** whenever the
+  knitting sticks to the top and so can cover the chart. At 390 by 800, both are in sight with all
+  of the question's buttons.
 - **When she finds a slip or is shown it,** the row scrolls until the whole of its tag is in sight.
   If a screen is too short for both the knitting and the explanation, Show me ends on the knitting,
   and her own last answer on the explanation.
@@ -46,9 +70,9 @@ It's written in Stet, whose pages are experimental, and it has only been tried i
 
 - **A slip is found late** if it took a wrong answer or a hint, or had to be shown. There's no
   clock, and moving the pin is free.
-- **A late slip returns soon, one stage on:** from all markers to one, to none, to a pair. One
-  that's found on time waits longer, as a rule, and moves on after two such finds running. Finding
-  it on time at the pairs masters it.
+- **A late slip returns soon, one stage on:** from all markers to one, to none, to off the needle,
+  to a pair. One that's found on time waits longer, as a rule, and moves on after two such finds
+  running. Finding it on time at the pairs masters it.
 - **A pair** has two different causes: one that adds a stitch and one that loses one, or two that
   each keep the count. They're answered in the order they were knitted, and the row counts as
   first try only if both were on time.
@@ -60,8 +84,8 @@ It's written in Stet, whose pages are experimental, and it has only been tried i
 - **A late slip has its next turn within 10 rows, and every slip within 16.** Late on row 5 means
   back by row 15. A new drill has all eight in its first 16 rows, and so does one that was saved
   with no waits in it, from the row that it opens on.
-- **The slip is always in the row on the needle,** and stays within its repeat or edge. So a missed
-  decrease becomes two knits, and doesn't push the rest of the row along.
+- **A slip stays within its repeat or edge.** So a missed decrease becomes two knits, and doesn't
+  push the rest of its own row along.
 - **Something left out** has no stitch to tap, so the stitch on either side of the gap counts. A
   knit too many counts at that knit or the stitch after it, and any other slip at the stitches that
   it made.
