@@ -110,3 +110,27 @@ pub fn plantable_pairs(row: ChartRow) -> List<Reading> {
 
   by_fabric.values()
 }
+
+// A saved drill keeps only its row's seed, so dealing in another way would change her row. These
+// sums were taken when there were four stages.
+test "rows at the four first stages are dealt as they always were" {
+  set_time_limit(120s)
+  stage = each(Stage.every_repeat, Stage.one_marker, Stage.no_markers, Stage.pair)
+  var numbers = List<Int>()
+  for pattern in Pattern.all {
+    for cause in Cause.all {
+      for nth in 0..3 {
+        puzzle = deal(Order { pattern, cause, stage, seed: nth * 7919 + Int(cause) })
+        for slip in puzzle.planted.slips() {
+          numbers.push(puzzle.at * 1000 + slip.at * 10 + Int(slip.cause))
+        }
+
+        numbers.extend(puzzle.fabric.map(stitch => Int(stitch)))
+      }
+    }
+  }
+
+  var sum = 0
+  for number in numbers { sum = (sum * 31 + number) % 1_000_000_007 }
+  expect sum == if stage == :pair { 684_524_187 } else { 219_536_092 }
+}
