@@ -136,6 +136,21 @@ test "the field guide leads to practice on one slip" with test_tabs {
   expect tab.texts(css(".frame")) == ["Swapped order"]
 }
 
+test "the field guide shows each slip off the needle, with its own advice" with test_tabs {
+  tab = open_tab("/")
+  tab.click("Field guide")
+
+  // As charted, each swatch has six stitches.
+  for nth, change in [1, 1, -1, -1, -1, 0, 0, 0] {
+    card = ".slips article:nth-child({nth + 1})"
+    expect tab.texts(css("{card} figcaption")) == ["As charted", "With the slip", "Off the needle"]
+    expect tab.count(css("{card} .off-needle .live")) == 6 + min(change, 0)
+    expect tab.count(css("{card} .left-over")) == max(change, 0)
+    expect tab.count(css("{card} .rung")) == if nth == 4 { 2 } else { 0 }
+    expect tab.texts(css("{card} .muted"))[1].starts_with("To mend it two rows down: ")
+  }
+}
+
 test "on a phone nothing overflows, and the slip that's shown is brought into view" with test_tabs {
   tab = open_tab("/")
   tab.resize(360, 740)

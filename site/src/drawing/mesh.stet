@@ -1,11 +1,12 @@
 // Works out where each stitch lies. Stitches are joined by springs to their neighbors and to the
 // loops that they were knitted through, so holes open and columns lean as they do in real lace.
-import ../rules/stitch { Stitch, made, used }
+import ../rules/stitch { Stitch, used }
 
 pub const stitch_width = 40.0
 pub const row_height = 28.0
 
-// The row that's being read is stretched a little, as a knitter would tug it down to see it.
+// The needle's row and the one that's being read are stretched a little, as a knitter would tug
+// them down to see them.
 const stretch = 9.0
 
 // More rounds than this make no difference to the eye.
@@ -26,58 +27,110 @@ pub data Loop { made_by: Stitch, used_by: Stitch, base: Point, head: Point, is_i
 // A row's knots, and the loops of the row below that they use. Both go from right to left.
 pub data Course { knots: List<Knot>, loops: List<Loop> }
 
-// The courses go from the bottom up, and the last is on the needle.
-pub data Mesh { courses: List<Course> }
+// The courses go from the bottom up, and the last is on the needle. The one at `read_level` is the
+// row that's being read. A stitch that's left over is still on the other needle.
+pub data Mesh { courses: List<Course>, read_level: Size, left_over: Knot? }
 
 pub fn Mesh.on_needle(self) -> [Knot] { @courses[@courses.size - 1].knots }
 
-// The x of the gap on the needle that's just before this position, which may be the row's end.
-pub fn Mesh.edge(self, position: Int) -> F64 {
-  knots = @on_needle()
+pub fn Mesh.being_read(self) -> [Knot] { @courses[@read_level].knots }
+
+// How far below the needle's row the one that's being read is.
+pub fn Mesh.depth(self) -> F64 { @being_read()[0].at.y }
+
+// The x of the gap in the row that's being read, just before this position or at the row's end.
+pub fn Mesh.edge(self, position: Int) -> F64 { gap_x(@being_read(), position) }
+
+pub fn Mesh.needle_edge(self, position: Int) -> F64 { gap_x(@on_needle(), position) }
+
+fn gap_x(knots: [Knot], position: Int) -> F64 {
   if position == 0 { return knots[0].at.x + stitch_width / 2.0 }
   if position == knots.size { return knots[position - 1].at.x - stitch_width / 2.0 }
   (knots[position - 1].at.x + knots[position].at.x) / 2.0
 }
 
-// The x of that same gap down at the feet of the stitches, where they may have leaned aside.
+// The x of an edge down at the feet of the stitches, where they may have leaned aside.
 pub fn Mesh.foot_edge(self, position: Int) -> F64 {
-  loops = @courses[@courses.size - 1].loops
-  passed = @on_needle()[..position].sum(knot => knot.stitch.uses)
+  loops = @courses[@read_level].loops
+  passed = @being_read()[..position].sum(knot => knot.stitch.uses)
   if passed == 0 { return loops[0].base.x + stitch_width / 2.0 }
   if passed == loops.size { return loops[passed - 1].base.x - stitch_width / 2.0 }
   (loops[passed - 1].base.x + loops[passed].base.x) / 2.0
 }
 
-// Each charted row has a plain one under it, which was purled on the way back.
-pub fn Mesh.new(charted: [List<Stitch>]) -> Mesh {
-  rows = charted.flat_map(row => [List.filled(used(row), Stitch.knit), row])
-  var points = List.filled_by(rows.size, level => spread(rows[level].size, rows.size - 1 - level))
+// Each charted row has a plain one under it, which was purled on the way back. The row that's being
+// read is `rows_down` charted rows under the needle's.
+pub fn Mesh.new(charted: [List<Stitch>], rows_down: Size = 0) -> Mesh {
+  var rows: List<List<Stitch>> = [List.filled(used(charted[0]), Stitch.knit), charted[0]]
+  for at in 1..charted.size {
+    purled = charted[at - 1].map(stitch => if stitch == :dropped { stitch } else { Stitch.knit })
+    rows.extend([purled, with_ladder(charted[at], purled)])
+  }
+
+  top = rows.size - 1
+  read_level = top - 2 * rows_down
+  var points = List.filled_by(rows.size, level => {
+    stretches = Set.of([top, read_level]).count(stretched => level < stretched)
+    spread(rows[level].size, F64(top - level) * row_height + F64(stretches) * stretch)
+  })
+
   joins = List.filled_by(rows.size, level => {
     if level == 0 { List<Join>() } else { joins_between(rows[level - 1], rows[level]) }
   })
 
   for _ in 0..settling_rounds { settle(edit points, rows, joins) }
 
-  Mesh { courses: List.filled_by(rows.size, level => course(level, rows, joins[level], points)) }
+  courses = List.filled_by(rows.size, level => course(level, rows, joins[level], points))
+  is_one_left = joins[top].size < rows[top - 1].size
+  left_over = if is_one_left { courses[top - 1].knots.last() } else { none }
+  Mesh { courses, read_level, left_over }
+}
+
+// Above a dropped stitch, each row has a bare rung, which is drawn as a dropped stitch too. It goes
+// before the first stitch that stands beyond the ladder.
+fn with_ladder(row: [Stitch], below: [Stitch]) -> List<Stitch> {
+  ladder = below.find(:dropped) else return row
+  for at, stitch in row {
+    // A yarn over stands in the room that its decrease has left.
+    last_shaped = row[..at].last_where(other => other != :knit) else Stitch.knit
+    stands_back = if stitch == :yarn_over and last_shaped.is_decrease() { 1 } else { 0 }
+    if used(row[..at]) + home_loop(stitch) - stands_back >= ladder {
+      return row[..at] + [Stitch.dropped] + row[at..]
+    }
+  }
+
+  row + [Stitch.dropped]
+}
+
+// Which of its loops a stitch stands over, counting from the right.
+table home_loop(stitch: Stitch) -> Int {
+  :ssk or :k3tog or :sk2p or :cdd => 1
+  else                            => 0
 }
 
 // An evenly spaced row, which is where the springs start from.
-fn spread(count: Size, depth: Int) -> List<Point> {
-  List.filled_by(count, at => Point {
-    x: (F64(count - 1) / 2.0 - F64(at)) * stitch_width,
-    y: if depth == 0 { 0.0 } else { F64(depth) * row_height + stretch },
-  })
+fn spread(count: Size, y: F64) -> List<Point> {
+  List.filled_by(count, at => Point { x: (F64(count - 1) / 2.0 - F64(at)) * stitch_width, y })
 }
 
-// Stitch `upper` uses the loop of stitch `lower` in the row below, as the `nth` that it gathers.
+// Stitch `upper` uses the loop of stitch `lower` in the row below, as the `nth` that it gathers. A
+// rung is joined to the one below it in the same way, though there's no loop between them.
 data Join { lower: Size, upper: Size, nth: Int }
 
 fn joins_between(below: [Stitch], row: [Stitch]) -> List<Join> {
-  require used(row) == made(below) and made(below) == below.size
+  require 0 <= below.size - used(row) <= 1
 
-  var joins = List<Join>()
+  ladder = below.find(:dropped)
+  loops = List.filled_by(below.size, at => at).filter(at => some(at) != ladder)
+  var joins = List<Join>(), taken = 0
   for upper, stitch in row {
-    for nth in 0..stitch.uses { joins.push(Join { lower: joins.size, upper, nth }) }
+    if stitch == :dropped and ladder is some(lower) {
+      joins.push(Join { lower, upper, nth: 0 })
+      continue
+    }
+
+    for nth in 0..stitch.uses { joins.push(Join { lower: loops[taken + nth], upper, nth }) }
+    taken += stitch.uses
   }
 
   joins
@@ -137,7 +190,7 @@ table width(stitch: Stitch) -> F64 {
 fn course(level: Size, rows: [List<Stitch>], joins: [Join], points: [List<Point>]) -> Course {
   row = rows[level]
   knots = List.filled_by(row.size, at => Knot { stitch: row[at], at: points[level][at] })
-  loops = joins.map(join => Loop {
+  loops = joins.filter(join => rows[level - 1][join.lower] != :dropped).map(join => Loop {
     made_by: rows[level - 1][join.lower],
     used_by: row[join.upper],
     base: points[level - 1][join.lower],

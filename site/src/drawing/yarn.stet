@@ -101,10 +101,15 @@ pub fn behind_needle(knot: Knot) -> Text {
   match knot.stitch {
     :yarn_over =>
       curve(top.plus(-7.0, 0.0), top.plus(-17.0, 0.0), at.plus(-8.0, -12.0), at.plus(-26.0, -3.0))
-    :dropped => "M{xy(at.plus(stitch_width, -9.0))}L{xy(at.plus(-stitch_width, -9.0))}"
+    :dropped => rung(knot)
     else =>
       curve(top.plus(-1.0, 0.0), top.plus(-10.0, 0.0), at.plus(-11.0, -18.0), at.plus(-2.0, 0.0))
   }
+}
+
+// The bare yarn that crosses where a dropped stitch should be.
+pub fn rung(knot: Knot) -> Text {
+  "M{xy(knot.at.plus(stitch_width, -9.0))}L{xy(knot.at.plus(-stitch_width, -9.0))}"
 }
 
 // A needle from `right` to its point at `left`.

@@ -27,6 +27,19 @@ pub table remedy(cause: Cause) -> Str {
   :miscount         => "Unknit to the start of the plain run, and count it again."
 }
 
+// Off the needle, the slip has the purled row and the needle's row above it. Where it changed the
+// count, the needle's row is one loop off from there on, and has to come back first.
+pub table remedy_off_needle(cause: Cause) -> Str {
+  :extra_yarn_over  => "Unknit back to it. Drop the stitch above the hole, and let it run down two rows to free the yarn over. Ease the slack sideways, and knit on."
+  :missed_decrease  => "Unknit back to it. Ladder its two stitches down two rows, work the decrease, and hook one stitch back up. Then knit on."
+  :missed_yarn_over => "Unknit back to it. Lift the strand two rows down at the gap, and hook the strand above through it to make the missing stitch. Then knit on."
+  :extra_decrease   => "Unknit back to it. Ladder its stitch down two rows to free both loops, and hook each back up by itself. Then knit on."
+  :dropped_stitch   => "Pin the loose loop, and unknit back to the ladder. Hook the loop up through each rung in turn, and knit on."
+  :wrong_lean       => "Ladder down to it from the needle, two rows, and undo it. Restack its loops, and hook both rows back up as charted."
+  :swapped          => "Ladder the two stitches down two rows, and rework them in the chart’s order. Then rework both rows above with their own strands."
+  :miscount         => "Ladder the motif and the knit beside it down two rows, and rework them in the right place. Then rework both rows above with their own strands."
+}
+
 // How to know a slip when you see it.
 pub table sign(cause: Cause) -> Str {
   :extra_yarn_over  => "A slanting strand with nothing under it, where the chart has no hole."
@@ -37,6 +50,17 @@ pub table sign(cause: Cause) -> Str {
   :wrong_lean       => "The decrease is in its place, but the loop in front points the other way."
   :swapped          => "The hole is on the wrong side of its decrease."
   :miscount         => "The motif is whole, but it comes one stitch early or late."
+}
+
+pub table sign_off_needle(cause: Cause) -> Str {
+  :extra_yarn_over  => "A hole that the chart doesn’t have, with a new column growing out of it."
+  :missed_decrease  => "Beside the hole, two columns carry on up where they should have joined."
+  :missed_yarn_over => "Two columns join, with no hole beside them to make up for it."
+  :extra_decrease   => "Two columns join into one, in what should be a plain run."
+  :dropped_stitch   => "A free loop stands at the foot of a ladder that runs up to the needle."
+  :wrong_lean       => "Two columns join in the right place, but the wrong one lies in front."
+  :swapped          => "The finished hole is on the wrong side of its decrease."
+  :miscount         => "The hole and its decrease are both one column to the side."
 }
 
 // A few stitches as charted, and then with the slip in them, in the symbols of patterns.stet.

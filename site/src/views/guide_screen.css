@@ -20,7 +20,8 @@ h3 small { margin-left: auto }
 .stitches h3 small { width: 100% }
 .card button { align-self: start; margin-top: auto }
 
-.before-after { display: grid; grid-template-columns: 1fr 1fr; gap: 0.6rem }
+.before-after, .off-needle { display: grid; grid-template-columns: 1fr 1fr; gap: 0.6rem }
+.off-needle { align-items: center }
 
 figcaption {
   margin-top: 0.2rem;

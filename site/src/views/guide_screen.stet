@@ -3,7 +3,8 @@ import ../drawing/mesh { Mesh }
 import ../rules/advice
 import ../rules/cause { Cause }
 import ../rules/chart { from_symbols }
-import ../rules/stitch { Stitch, used, written }
+import ../rules/next_row { worked_into }
+import ../rules/stitch { Stitch, made, used, written }
 import ../rules/wording
 import ./knitting { Knitting }
 import ./symbol { Symbol }
@@ -53,6 +54,14 @@ view SlipCard(cause: Cause, on.practice) {
     </div>
     <p>{advice.sign(cause)}</p>
     <p class="muted"><b>"To mend it: "</b> {advice.remedy(cause)}</p>
+    <div class="off-needle">
+      <figure>
+        <LaterSwatch charted={from_symbols(@example.0)} worked={from_symbols(@example.1)}/>
+        <figcaption>"Off the needle"</figcaption>
+      </figure>
+      <p>{advice.sign_off_needle(cause)}</p>
+    </div>
+    <p class="muted"><b>"To mend it two rows down: "</b> {advice.remedy_off_needle(cause)}</p>
     <button class="small" aria-label="Practice this: {cause.title}" on.click={on.practice()}>
       "Practice this"
     </button>
@@ -62,5 +71,15 @@ view SlipCard(cause: Cause, on.practice) {
 view Swatch(row: [Stitch], width: F64 = 340.0) {
   <svg class="cloth" viewBox="{-width / 2.0} -62 {width} 150" role="img" aria-label={written(row)}>
     <Knitting mesh={Mesh([List.filled(used(row), Stitch.knit), row])}/>
+  </svg>
+}
+
+// The same stitches, once she has purled back and knitted a plain row over them.
+view LaterSwatch(charted: [Stitch], worked: [Stitch]) {
+  live next = worked_into(List.filled(made(charted), Stitch.knit), made(worked))
+  live label = "{written(worked)}, two rows under the needle"
+
+  <svg class="cloth" viewBox="-180 -62 340 214" role="img" aria-label={@label}>
+    <Knitting mesh={Mesh([List.filled(used(worked), Stitch.knit), worked, @next], rows_down: 1)}/>
   </svg>
 }

@@ -8,7 +8,7 @@
 }
 
 /* The row that's being read is the best lit. */
-.course.last, .live { --body: var(--yarn) }
+.lit, .lit-needle .live, .left-over { --body: var(--yarn) }
 .hidden-loop { --body: var(--shade) }
 .leaning-loop { --body: color-mix(in oklab, var(--yarn) 80%, white) }
 .leaning-loop .legs { stroke-width: 2.2 }
