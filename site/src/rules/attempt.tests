@@ -41,6 +41,14 @@ test "each slip of a pair is timed by itself" {
   expect pair([first, first]).misses == [:too_early]
 }
 
+// A knit left out at the very start would give this same fabric. Only an edited save has such a
+// move.
+test "an answer that's before the row's first stitch is never accepted" {
+  puzzle = deal(Order { pattern: :windows, cause: :swapped, stage: :pair, seed: 4 })
+  expect Attempt(puzzle, [say(-1, :miscount)]).finds == []
+  expect lateness(Attempt(puzzle, [say(0, :miscount)])) == [false]
+}
+
 test "whatever she has tried, being shown ends with accepted answers" (
   order: Order,
   moves: List<Move>,

@@ -189,8 +189,7 @@ spec fn has_pairs_from(
   }
 }
 
-// The positions in the fabric that show one of the slips, where 0 is the first slip. At the edge of
-// the row, one of them may be just outside it.
+// The positions in the fabric that show one of the slips, where 0 is the first slip.
 pub fn Reading.places(self, nth: Int) -> List<Int> {
   require 0 <= nth < @slips().size
   claim never panics
@@ -198,7 +197,7 @@ pub fn Reading.places(self, nth: Int) -> List<Int> {
   slip = @slips()[nth]
   shift = if nth == 0 { 0 } else { @first.worked.size - @first.charted.size }
   (from, to) = slip.marks()
-  List.filled_by(to - from + 1, step => slip.at + shift + from + step)
+  List.filled_by(to - from + 1, step => slip.at + shift + from + step).filter(place => place >= 0)
 }
 
 // Where one of the slips begins in the fabric, where 0 is the first slip.
@@ -215,9 +214,9 @@ pub spec fn Reading.shows_at(self, row: [Stitch], nth: Int, place: Int) -> Bool 
   slip = if nth == 0 { @first } else { @second else @first }
   start = @start(nth)
 
-  // Something that was left out shows on both sides of its gap.
+  // Something that was left out shows on both sides of its gap, unless that starts the row.
   if slip.worked.is_empty() or is_knit_too_few(slip, row) {
-    return place == start - 1 or place == start
+    return place == start - 1 and place >= 0 or place == start
   }
 
   // A knit too many shows in itself, and in the stitch that it pushed along.
