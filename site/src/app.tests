@@ -166,21 +166,25 @@ test "on a phone nothing overflows, and the slip that's shown is brought into vi
   }
 }
 
-test "a slip that's found late comes back with fewer markers, and at last in a pair"
+test "a slip that's found late comes back with fewer markers, off the needle, and at last in a pair"
     with test_tabs {
   set_time_limit(120s)
   tab = open_tab("/")
-  var met = List<(Int, Int)>()
-  while met.size < 4 {
+  var met = List<(Int, Bool, Int)>()
+  while met.size < 5 {
+    is_off_needle = tab.has_text(css("h2"), "Look in row")
     markers = tab.count(css(".marker"))
     while tab.is_visible("Show me") { tab.click("Show me") }
     found = tab.texts(css(".frame"))
     is_partner = tab.texts(css(".outlook")).any(it => it.starts_with("Extra yarn over: here only"))
-    if found.has("Extra yarn over") and not is_partner { met.push((markers, found.size)) }
+    if found.has("Extra yarn over") and not is_partner {
+      met.push((markers, is_off_needle, found.size))
+    }
+
     tab.click("Next row")
   }
 
-  expect met == [(4, 1), (1, 1), (0, 1), (0, 2)]
+  expect met == [(4, false, 1), (1, false, 1), (0, false, 1), (0, true, 1), (0, false, 2)]
 }
 
 test "either of two yarn overs is accepted as the extra one" with test_tabs {

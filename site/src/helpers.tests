@@ -1,6 +1,7 @@
 // What the page tests share, to open a saved drill and play it.
 import test_tabs { BrowserTab, css, open_tab }
 import ./rules/cause { Cause }
+import ./rules/deal { Order, deal }
 import ./rules/patterns { Pattern }
 import ./rules/stage { Stage }
 
@@ -36,4 +37,16 @@ pub fn show_all(tab: BrowserTab) {
 pub fn open_row(pattern: Pattern, seed: Int, cause: Cause, stage: Stage) -> BrowserTab {
   others = Cause.all.filter(other => other != cause).map(other => card(other, :every_repeat))
   open_saved([card(cause, stage)] + others, `"pattern":"` + pattern.name + `","seed":` + "{seed}")
+}
+
+// Off the needle, with this slip at the `nth` stitch of this chart row, counting from 1.
+pub fn open_off_needle(pattern: Pattern, row: Int, nth: Int, cause: Cause) -> BrowserTab {
+  for seed in 0..2000 {
+    puzzle = deal(Order { pattern, cause, stage: :off_needle, seed })
+    if puzzle.row().number == row and puzzle.planted.first.at == nth - 1 {
+      return open_row(pattern, seed, cause, :off_needle)
+    }
+  }
+
+  panic("that slip is never dealt")
 }

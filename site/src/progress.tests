@@ -31,7 +31,7 @@ test "the only slip at the row's stage isn't listed until the row is solved" {
 // one of them is mastered. This gives all that the page says, after each move short of solving it.
 fn said_before_solving(stage: Stage, turn: Size) -> List<Text> {
   others = Cause.all.filter(cause => cause != :wrong_lean)
-  waiting = List.filled_by(7, at => card(others[(at + turn) % 7], Stage.all[at % 4], at < 4))
+  waiting = List.filled_by(7, at => card(others[(at + turn) % 7], Stage.all[at % 5], at < 5))
   tab = open_saved([card(:wrong_lean, stage)] + waiting, `"seed":8`)
   var said: List<Text> = [tab.screen()]
   answer(tab, 0, :swapped)

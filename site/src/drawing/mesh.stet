@@ -43,6 +43,8 @@ pub fn Mesh.edge(self, position: Int) -> F64 { gap_x(@being_read(), position) }
 
 pub fn Mesh.needle_edge(self, position: Int) -> F64 { gap_x(@on_needle(), position) }
 
+pub fn Mesh.needle_end(self) -> F64 { @needle_edge(@on_needle().size) }
+
 fn gap_x(knots: [Knot], position: Int) -> F64 {
   if position == 0 { return knots[0].at.x + stitch_width / 2.0 }
   if position == knots.size { return knots[position - 1].at.x - stitch_width / 2.0 }
@@ -78,10 +80,13 @@ pub fn Mesh.new(charted: [List<Stitch>], rows_down: Size = 0) -> Mesh {
     if level == 0 { List<Join>() } else { joins_between(rows[level - 1], rows[level]) }
   })
 
-  for _ in 0..settling_rounds { settle(edit points, rows, joins) }
+  is_one_left = joins[top].size < rows[top - 1].size
+  for _ in 0..settling_rounds {
+    settle(edit points, rows, joins)
+    if is_one_left { part_needles(edit points) }
+  }
 
   courses = List.filled_by(rows.size, level => course(level, rows, joins[level], points))
-  is_one_left = joins[top].size < rows[top - 1].size
   left_over = if is_one_left { courses[top - 1].knots.last() } else { none }
   Mesh { courses, read_level, left_over }
 }
@@ -176,6 +181,16 @@ fn settle(edit points: List<List<Point>>, rows: [List<Stitch>], joins: [List<Joi
       points[level - 1][join.lower].x += strain * (if shows_lean { 0.6 } else { 0.12 })
     }
   }
+}
+
+// The two needles are held apart, so that the last stitch on one is clear of the first on the
+// other.
+fn part_needles(edit points: List<List<Point>>) {
+  top = points.size - 1
+  (last, left_over) = (points[top].size - 1, points[top - 1].size - 1)
+  pull = (points[top][last].x - points[top - 1][left_over].x - 1.4 * stitch_width) * 0.3
+  points[top][last].x -= pull * 0.3
+  points[top - 1][left_over].x += pull
 }
 
 fn spacing(right: Stitch, left: Stitch) -> F64 { stitch_width * (width(right) + width(left)) / 2.0 }

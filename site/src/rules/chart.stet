@@ -70,6 +70,11 @@ pub proof fn every_row_fits(chart: Chart, at: Int) {
   claim used(chart.rows[at].stitches()) == made(chart.rows[at - 1].stitches())
 }
 
+// Each row ends with a knit, so one that's a loop short leaves just that stitch unmade.
+pub fn has_plain_edge(chart: Chart) -> Bool {
+  chart.rows.all(row => row.stitches().last() == some(:knit))
+}
+
 // Reads stitches that are drawn as on a chart, and so go from right to left.
 pub fn from_symbols(symbols: Str) -> List<Stitch> {
   symbols.bytes.reversed().filter(symbol => symbol != ' ').map(stitch_for)

@@ -10,7 +10,7 @@ fn first_difference(fabric: [Stitch], row: [Stitch]) -> Int {
 }
 
 // These hold whatever the rules say about each kind of slip.
-fn expect_fair(puzzle: Puzzle) {
+pub fn expect_fair(puzzle: Puzzle) {
   departs = first_difference(puzzle.fabric, puzzle.charted)
   places = puzzle.places_after([])
   expect places.has(departs)

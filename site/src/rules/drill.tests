@@ -13,27 +13,28 @@ fn finish_row(edit drill: Drill, is_late: Bool, seed: u32) {
   drill.advance(seed)
 }
 
-test "a slip that's always late returns with 4 markers, then 1, then none, then in a pair" {
-  var drill = Drill(), met = List<(Int, Int)>()
-  for row in 0..16 {
+test "a slip that's always late returns with 4 markers, 1, none, off the needle, then in a pair" {
+  var drill = Drill(), met = List<(Int, Int, Int)>()
+  for row in 0..20 {
     is_late = drill.order().cause == :extra_yarn_over
     puzzle = deal(drill.order())
     if is_late {
-      met.push((puzzle.marked_sections().size - 1, puzzle.slip_count()))
+      rows_down = puzzle.needle_row().number - puzzle.row().number
+      met.push((puzzle.marked_sections().size - 1, rows_down, puzzle.slip_count()))
     }
 
     finish_row(edit drill, is_late, u32(row * 7919))
   }
 
-  expect met[..4] == [(4, 1), (1, 1), (0, 1), (0, 2)]
+  expect met[..5] == [(4, 0, 1), (1, 0, 1), (0, 0, 1), (0, 2, 1), (0, 0, 2)]
 }
 
 test "a knitter who's never late masters every slip" {
   set_time_limit(120s)
   var drill = Drill()
-  for row in 0..70 { finish_row(edit drill, false, u32(row * 7919)) }
+  for row in 0..86 { finish_row(edit drill, false, u32(row * 7919)) }
   expect drill.schedule.cards.all(card => card.is_mastered())
-  expect drill.tally == Tally { rows: 70, on_time: 70 }
+  expect drill.tally == Tally { rows: 86, on_time: 86 }
 }
 
 test "a knitter who's always late still meets every slip" {
@@ -133,8 +134,8 @@ test "when she's always late, every slip comes by row 16, and then within every 
     expect turns.any(turn => turn.cause == cause and turn.row <= 16)
     expect waits(turns, cause).all(((_, rows)) => rows <= 10)
     stages = turns.filter(turn => turn.cause == cause).map(turn => turn.stage)
-    expect stages[..4] == [:every_repeat, :one_marker, :no_markers, :pair]
-    expect stages[4..].all(stage => stage == :pair)
+    expect stages[..5] == [:every_repeat, :one_marker, :no_markers, :off_needle, :pair]
+    expect stages[5..].all(stage => stage == :pair)
   }
 }
 

@@ -4,7 +4,7 @@
 // It's more generous than the program: it lets any decrease be missed, added or leaned in any way.
 // So these tests also show that a wider idea of the eight kinds would accept no other answer.
 import ./cause { Cause }
-import ./deal { expect_fair_pair, fair_slips, plantable_pairs }
+import ./deal { expect_fair, expect_fair_pair, fair_slips, plantable_pairs }
 import ./patterns { Pattern }
 import ./puzzle { Answer, Puzzle, rows_below }
 import ./reading { Reading }
@@ -161,6 +161,20 @@ test "every single slip that can be planted accepts just the model's answers" {
     right = model(chart.rows[at].stitches(), 1)
     for first in fair_slips(chart.rows[at]) {
       puzzle = Puzzle(chart, at, :no_markers, Reading { first })
+      expect_same(accepted(puzzle, []), right[puzzle.fabric])
+      expect_planted_causes(puzzle, right[puzzle.fabric])
+    }
+  }
+}
+
+test "off the needle, every slip that can be planted accepts just the model's answers" {
+  set_time_limit(120s)
+  chart = Pattern.all[each(0..Pattern.all.size)].chart()
+  for at in rows_below - 1..chart.rows.size - 1 {
+    right = model(chart.rows[at].stitches(), 1)
+    for first in fair_slips(chart.rows[at]) {
+      puzzle = Puzzle(chart, at, :off_needle, Reading { first })
+      expect_fair(puzzle)
       expect_same(accepted(puzzle, []), right[puzzle.fabric])
       expect_planted_causes(puzzle, right[puzzle.fabric])
     }

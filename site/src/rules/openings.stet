@@ -1,7 +1,8 @@
 // Shows that every order can be dealt, by finding a row for each when the page is built.
 part of deal
 
-// A row of the pattern in which a slip with this cause can be planted, even in a pair.
+// A row of the pattern in which a slip with this cause can be planted, even in a pair. It isn't the
+// top row, so it can be off the needle too.
 type Opening { pattern: Pattern, cause: Cause, at: Size }
   claim is_opening(@pattern.chart(), @cause, @at)
 
@@ -31,7 +32,7 @@ fn find_opening(pattern: Pattern, cause: Cause) -> Opening {
   claim result.pattern == pattern and result.cause == cause
 
   chart = pattern.chart()
-  for at in rows_below..chart.rows.size {
+  for at in rows_below..chart.rows.size - 1 {
     (stitches, slips) = (chart.rows[at].stitches(), fair_slips(chart.rows[at]))
     if slips.any(
       slip => slip.cause == cause and slips.any(other => can_pair(stitches, slip, other))
@@ -44,7 +45,7 @@ fn find_opening(pattern: Pattern, cause: Cause) -> Opening {
 }
 
 spec fn is_opening(chart: Chart, cause: Cause, at: Size) -> Bool {
-  rows_below <= at < chart.rows.size
+  rows_below <= at < chart.rows.size - 1
     and has_pair(chart.rows[at].stitches(), fair_slips(chart.rows[at]), cause)
 }
 

@@ -3,7 +3,7 @@
 //     .  knit        /  k2tog      ^  centered double decrease
 //     o  yarn over   \  ssk        <  sk2p
 import json { Json }
-import ./chart { Chart, from_drawing }
+import ./chart { Chart, from_drawing, has_plain_edge }
 
 pub table Pattern | title: Str        | times: Size {
   chevron         | "Chevron"         | 3
@@ -17,12 +17,24 @@ pub table Pattern | title: Str        | times: Size {
 
 pub Pattern is Json
 
-pub fn Pattern.chart(self) -> read Chart { charts[Int(self)] }
+pub fn Pattern.chart(self) -> read Chart {
+  claim has_plain_edge(result)
+
+  charts[Int(self)].chart
+}
+
+type Edged { chart: Chart }
+  claim has_plain_edge(@chart)
 
 // This is worked out at build time, so a chart with a row that doesn't fit stops the build.
-const charts: List<Chart> = Pattern.all.map(pattern => {
-  from_drawing(drawing(pattern), pattern.times) else panic("a row doesn't fit the row below it")
-})
+const charts: List<Edged> = Pattern.all.map(chart_of)
+
+fn chart_of(pattern: Pattern) -> Edged {
+  chart =
+    from_drawing(drawing(pattern), pattern.times) else panic("a row doesn't fit the row below it")
+  if not has_plain_edge(chart) { panic("a row doesn't end with a knit") }
+  Edged { chart }
+}
 
 fn drawing(pattern: Pattern) -> List<Str> {
   match pattern {

@@ -1,7 +1,8 @@
 // A row with a slip or two planted in it, and the answers that it accepts.
 import json { Json }
 import ./cause { Cause }
-import ./chart { Chart, ChartRow, every_row_fits }
+import ./chart { Chart, ChartRow, every_row_fits, has_plain_edge }
+import ./next_row { worked_into }
 import ./reading {
   Reading, has_every_pair, has_every_single, paired_readings, places_show_the_slip,
   single_is_unmistakable, single_readings,
@@ -13,6 +14,7 @@ import ./stitch { Stitch, made, used }
 pub const rows_below = 3
 
 // `charted` is what row `at` of the chart asks for, and `fabric` is what was knitted onto `below`.
+// That's the row with the slip in it. Off the needle, the chart's next row is on top of it.
 pub type Puzzle {
   pub readonly chart: Chart,
   pub readonly at: Size,
@@ -24,6 +26,7 @@ pub type Puzzle {
   readings: List<Reading>,
 }
   claim 1 <= @at < @chart.rows.size and @charted == @chart.rows[@at].stitches()
+  claim @at + @stage.rows_down < @chart.rows.size and has_plain_edge(@chart)
   claim @below == @chart.rows[@at - 1].stitches()
   claim @planted.explains(@charted, @fabric) and @planted.is_possible(@charted, @fabric)
 
@@ -57,6 +60,7 @@ pub spec fn is_between_markers(planted: Reading, markers: [Int]) -> Bool {
 
 pub fn Puzzle.new(chart: Chart, at: Size, stage: Stage, planted: Reading) -> Puzzle {
   require 1 <= at < chart.rows.size and planted.fits(chart.rows[at].stitches())
+  require at + stage.rows_down < chart.rows.size and has_plain_edge(chart)
   require (planted.second is not none) == (stage == :pair)
   require if stage == :pair { planted.count_change() == 0 }
   proved require planted.can_happen(chart.rows[at].stitches())
@@ -81,8 +85,42 @@ fn readings_of(charted: [Stitch], fabric: [Stitch], stage: Stage) -> List<Readin
 
 pub fn Puzzle.row(self) -> read ChartRow { @chart.rows[@at] }
 
+pub fn Puzzle.needle_row(self) -> read ChartRow { @chart.rows[@at + @stage.rows_down] }
+
 // The rows that are drawn, from the bottom up to the one on the needle.
-pub fn Puzzle.shown_rows(self) -> [ChartRow] { @chart.rows[max(@at - rows_below, 0)..@at + 1] }
+pub fn Puzzle.shown_rows(self) -> [ChartRow] {
+  top = @at + @stage.rows_down
+  @chart.rows[max(top - rows_below, 0)..top + 1]
+}
+
+// Those same rows as they were knitted.
+pub fn Puzzle.knitted_rows(self) -> List<List<Stitch>> {
+  var rows = @shown_rows().map(row => row.stitches())
+  rows[rows.size - 1 - @stage.rows_down] = @fabric
+  rows[rows.size - 1] = @on_needle()
+  rows
+}
+
+pub fn Puzzle.on_needle(self) -> List<Stitch> {
+  claim if @stage != :off_needle { result == @fabric }
+
+  // Off the needle, it's the chart's next row in order. Only a lost stitch leaves any of it unmade,
+  // and then just the last.
+  claim if @stage == :off_needle {
+    next = @chart.rows[@at + 1].stitches()
+    result == if @planted.count_change() < 0 { next[..next.size - 1] } else { next }
+  }
+
+  // It uses every loop that the spoiled row made, but for one that's left over if the slip added
+  // it.
+  claim if @stage == :off_needle {
+    used(result) + (if @planted.count_change() > 0 { 1 } else { 0 }) == made(@fabric)
+  }
+
+  if @stage != :off_needle { return @fabric }
+  proof every_row_fits(@chart, @at + 1)
+  worked_into(@needle_row().stitches(), made(@fabric))
+}
 
 pub fn Puzzle.slip_count(self) -> Int {
   if @stage == :pair { 2 } else { 1 }
@@ -190,7 +228,7 @@ pub fn Puzzle.solution(self, answers: [Answer]) -> Answer {
   claim @is_right(answers + [result])
 
   reading = @reading_after(answers)
-  place = max(reading.places(answers.size)[0], 0)
+  place = reading.places(answers.size)[0]
   prove reading.shows_at(@charted, answers.size, place)
   Answer { place, cause: reading.slips()[answers.size].cause }
 }
@@ -208,11 +246,11 @@ pub fn Puzzle.hint_span(self, answers: [Answer]) -> (Size, Size) {
 // A stretch of the fabric, from position `from` up to `to`, and how many stitches it has.
 pub data Section { from: Int, to: Int, count: Int, chart_count: Int }
 
-// The stretches between the markers on the needle.
+// The stretches between the markers, in the row that has the slip.
 pub fn Puzzle.marked_sections(self) -> List<Section> {
   spec ends = [0] + @stage.markers(@row()) + [@charted.size]
 
-  // They cover the needle, and no stitch is in two.
+  // They cover the row, and no stitch is in two.
   claim result.size == ends.size - 1
   claim result[0].from == 0 and result[result.size - 1].to == @fabric.size
   claim every nth in 1..result.size { result[nth].from == result[nth - 1].to }

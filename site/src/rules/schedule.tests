@@ -12,18 +12,21 @@ fn stages_after(lateness: [Bool]) -> List<Stage> {
   })
 }
 
-test "each late find takes markers away, and then come the pairs" {
-  expect stages_after([true, true, true, true]) == [:one_marker, :no_markers, :pair, :pair]
+test "each late find takes markers away, then the slip goes off the needle, and then come the pairs" {
+  expect stages_after([true, true, true, true, true])
+    == [:one_marker, :no_markers, :off_needle, :pair, :pair]
 }
 
 test "a slip that's on time keeps its markers, until it's on time twice running" {
-  expect stages_after([false, false, false, true, false, false])
-    == [:every_repeat, :one_marker, :one_marker, :no_markers, :no_markers, :pair]
+  expect stages_after([false, false, false, true, false, false, false, false]) == [
+    :every_repeat, :one_marker, :one_marker, :no_markers, :no_markers, :off_needle, :off_needle,
+    :pair,
+  ]
 }
 
 test "a slip is mastered once it's on time in a pair, and until it's late again" {
   var schedule = Schedule()
-  for _ in 0..3 { play_swapped(edit schedule, true) }
+  for _ in 0..4 { play_swapped(edit schedule, true) }
   expect not schedule.card(:swapped).is_mastered()
   play_swapped(edit schedule, false)
   expect schedule.card(:swapped).is_mastered()

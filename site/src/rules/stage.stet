@@ -1,12 +1,14 @@
-// The four stages that a slip goes through, each with less help than the one before.
+// The five stages that a slip goes through, each with less help than the one before.
 import json { Json }
 import ./chart { ChartRow }
 
-pub table Stage | title: Str       | phrase: Str {
-  every_repeat  | "All markers"    | "with every repeat marked"
-  one_marker    | "One marker"     | "with only one marker"
-  no_markers    | "No markers"     | "with no markers"
-  pair          | "Canceling pair" | "in a pair whose counts cancel"
+// The slip is `rows_down` chart rows under the one on the needle.
+pub table Stage | title: Str       | rows_down: Size | phrase: Str {
+  every_repeat  | "All markers"    | 0               | "with every repeat marked"
+  one_marker    | "One marker"     | 0               | "with only one marker"
+  no_markers    | "No markers"     | 0               | "with no markers"
+  off_needle    | "Off the needle" | 1               | "off the needle"
+  pair          | "Canceling pair" | 0               | "in a pair whose counts cancel"
 }
 
 pub Stage is Json
@@ -14,6 +16,7 @@ pub Stage is Json
 pub table Stage.next(self) -> Stage {
   :every_repeat => :one_marker
   :one_marker   => :no_markers
+  :no_markers   => :off_needle
   else          => :pair
 }
 
@@ -37,16 +40,17 @@ pub fn Stage.markers(self, row: ChartRow) -> List<Int> {
   match self {
     :every_repeat => row.boundaries()
     :one_marker => [row.boundaries()[(row.times + 1) / 2]]
-    :no_markers | :pair => []
+    :no_markers | :off_needle | :pair => []
   }
 }
 
 // Each stage has fewer markers than the last, even on another chart, until there are none to take
-// away. Only then do the pairs come.
+// away. Only then does the slip go off the needle, and only after that do the pairs come.
 pub proof fn next_has_fewer_markers(stage: Stage, row: ChartRow, later_row: ChartRow) {
   require row.times >= 1
 
   spec markers = stage.markers(row).size
   claim if markers > 0 { stage.next().markers(later_row).size < markers }
-  claim (stage.next() == :pair) == (markers == 0)
+  claim (stage.next() is :off_needle | :pair) == (markers == 0)
+  claim (stage.next() == :pair) == (stage is :off_needle | :pair)
 }

@@ -7,11 +7,12 @@ import ./reading { Reading }
 import ./stitch { made, used }
 
 pub fn headline(puzzle: Puzzle, is_mended: Bool) -> Text {
-  (count, wanted) = (made(puzzle.fabric), made(puzzle.charted))
+  (count, wanted) = (made(puzzle.on_needle()), made(puzzle.needle_row().stitches()))
   if is_mended {
     return "Mended: {wanted} stitches, just as the chart has them."
   }
 
+  if puzzle.stage == :off_needle { return off_needle_headline(puzzle) }
   if count > wanted {
     return "One stitch too many: you have {count}, and the chart makes {wanted}."
   }
@@ -27,6 +28,15 @@ pub fn headline(puzzle: Puzzle, is_mended: Bool) -> Text {
   "All {count} stitches are there, but something is wrong."
 }
 
+fn off_needle_headline(puzzle: Puzzle) -> Text {
+  (needle, spoiled) = (puzzle.needle_row().number, puzzle.row().number)
+  match puzzle.planted.count_change() {
+    1 => "Row {needle} is done, and one stitch is left over. Look in row {spoiled}."
+    -1 => "You ran out one stitch before the end of row {needle}. Look in row {spoiled}."
+    else => "Row {needle} came out even, but something is wrong in row {spoiled}."
+  }
+}
+
 pub table count_effect(change: Int) -> Str {
   1    => "Adds a stitch"
   -1   => "Loses a stitch"
@@ -34,10 +44,17 @@ pub table count_effect(change: Int) -> Str {
 }
 
 // What she should do next.
-pub fn task(attempt: Attempt, has_pin: Bool) -> Str {
+pub fn task(puzzle: Puzzle, attempt: Attempt, has_pin: Bool) -> Text {
   if has_pin { return "What went wrong there?" }
-  if attempt.finds.is_empty() { return "Tap the stitch where the row first leaves the chart" }
-  "Now tap the second slip"
+  if not attempt.finds.is_empty() { return "Now tap the second slip" }
+  row = if puzzle.stage == :off_needle { "row {puzzle.row().number}" } else { "the row" }
+  "Tap the stitch where {row} first leaves the chart"
+}
+
+// She named a cause with no pin.
+pub fn reminder(puzzle: Puzzle) -> Text {
+  row = if puzzle.stage == :off_needle { "in row {puzzle.row().number}" } else { "on the needle" }
+  "First tap a stitch {row}, to show where it happened."
 }
 
 // What her last answer tells her, or where to begin if she hasn't given one.
@@ -73,7 +90,7 @@ fn opening(puzzle: Puzzle, attempt: Attempt) -> Text {
     return "Counting won’t find this one. Start at the right, and check each hole and each lean."
   }
 
-  if puzzle.stage == :no_markers {
+  if puzzle.stage is :no_markers | :off_needle {
     return "With no markers, start at the right and check one repeat at a time."
   }
 

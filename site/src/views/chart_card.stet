@@ -5,19 +5,18 @@ import ./symbol { Square, Symbol }
 
 const square = 24.0
 
-// The rows go from the bottom up, and the last is the one that was just knitted. The key has
-// their stitches, and any others that are `explained` beside the chart.
-pub view ChartCard(title: Str, rows: [ChartRow], explained: [Stitch]) {
-  live current = rows[rows.size - 1]
+// The rows go from the bottom up, and `current` is the one that she's checking. The key has their
+// stitches, and any others that are `explained` beside the chart.
+pub view ChartCard(title: Str, rows: [ChartRow], current: ChartRow, explained: [Stitch]) {
   live in_key = Stitch.all.filter(stitch => {
     explained.has(stitch) or rows.any(row => row.stitches().has(stitch))
   })
 
   <section id="chart" class="chart card" aria-label="The chart">
     <h3>{title} <small>"Read from right to left. The rows between are purled."</small></h3>
-    <Grid rows={rows}/>
-    <p class="instructions"><b>"Row {@current.number}: "</b> {@current.instructions()}</p>
-    if written(@current.repeat).contains("yo, yo") {
+    <Grid rows={rows} current={current.number}/>
+    <p class="instructions"><b>"Row {current.number}: "</b> {current.instructions()}</p>
+    if written(current.repeat).contains("yo, yo") {
       <p class="instructions muted">"On the way back, work p1, k1 into each double yarn over."</p>
     }
     <ul class="key">
@@ -37,11 +36,11 @@ pub view ChartCard(title: Str, rows: [ChartRow], explained: [Stitch]) {
 
 // The repeat's right side is at x = 0, so that edges which grow stay lined up with it. Only the
 // squares have a viewBox, so the labels keep their size when the chart shrinks.
-view Grid(rows: [ChartRow]) {
-  live current = rows[rows.size - 1]
-  live repeat_width = F64(@current.repeat.size) * square
-  live right = F64(@current.right_edge.size) * square
-  live left = -@repeat_width - F64(@current.left_edge.size) * square
+view Grid(rows: [ChartRow], current: Int) {
+  live top = rows[rows.size - 1]
+  live repeat_width = F64(@top.repeat.size) * square
+  live right = F64(@top.right_edge.size) * square
+  live left = -@repeat_width - F64(@top.left_edge.size) * square
   live height = F64(rows.size) * square
   live width = @right - @left
   live box = "{@left} 0 {@width} {@height}"
@@ -52,11 +51,11 @@ view Grid(rows: [ChartRow]) {
       style.aspect-ratio="{@width / @height}"
       style.min-height="{F64(rows.size) * 1.25}em"
       role="img"
-      aria-label="Rows {rows[0].number} to {@current.number} of the chart"
+      aria-label="Rows {rows[0].number} to {@top.number} of the chart"
     >
       for level, row in rows key row.number {
         y = @height - F64(level + 1) * square
-        <g class="chart-row" class.current={level == rows.size - 1}>
+        <g class="chart-row" class.current={row.number == current}>
           <svg viewBox={@box} preserveAspectRatio="none">
             for at, stitch in row.right_edge + row.repeat + row.left_edge key at {
               <Square stitch={stitch} x={F64(row.right_edge.size - at - 1) * square} y={y}/>
@@ -69,7 +68,7 @@ view Grid(rows: [ChartRow]) {
         <rect class="repeat" x={-@repeat_width} y="0" width={@repeat_width} height={@height}/>
       </svg>
       <text class="times" x="{(-@repeat_width / 2.0 - @left) / @width * 100.0}%" y="100%" dy="1em">
-        "{@current.times} times"
+        "{@top.times} times"
       </text>
     </svg>
   </div>

@@ -11,6 +11,8 @@ svg {
   -webkit-tap-highlight-color: transparent;
 }
 
+.row-number { fill: var(--pin); font-size: 22px; font-weight: 700; text-anchor: middle }
+
 .swipe {
   display: none;
   margin: 0;

@@ -1,7 +1,8 @@
 // The knitting that's being read, on a dark cloth that shows its holes.
 import ../drawing/mesh { Mesh }
 import ../rules/attempt { Attempt, most_hints }
-import ../rules/puzzle { Puzzle }
+import ../rules/puzzle { Puzzle, Section }
+import ../rules/stitch { made }
 import ./knitting { Knitting }
 import ./markers { Markers }
 import ./places { Frame, Places, tag_middle, tag_width }
@@ -16,11 +17,13 @@ const least_scale = 0.66
 
 pub view Fabric(puzzle: Puzzle, attempt: Attempt, is_mended: Bool, pin: Size?, on.pin: Size) {
   live mended = puzzle.shown_rows().map(row => row.stitches())
-  live spoiled = Mesh(@mended[..@mended.size - 1] + [puzzle.fabric])
+  live spoiled = Mesh(puzzle.knitted_rows(), rows_down: puzzle.stage.rows_down)
+  live is_off_needle = puzzle.stage == :off_needle
 
   // The picture keeps its size when the row is mended, so that only the stitches move.
-  live left = @spoiled.edge(puzzle.fabric.size) - 84.0
-  live width = @spoiled.edge(0) + 50.0 - @left
+  live left = min(@spoiled.edge(puzzle.fabric.size), @spoiled.needle_end()) - 84.0
+  live right = max(@spoiled.edge(0), @spoiled.needle_edge(0))
+  live width = @right + 50.0 - @left
   live least_width = @width * least_scale
 
   <div class="fabric">
@@ -31,14 +34,24 @@ pub view Fabric(puzzle: Puzzle, attempt: Attempt, is_mended: Bool, pin: Size?, o
       aria-label="Your knitting"
     >
       if is_mended {
-        <Knitting mesh={Mesh(@mended)}/>
+        <Knitting mesh={Mesh(@mended, rows_down: puzzle.stage.rows_down)}/>
       } else {
         <Knitting mesh={@spoiled}/>
-        <Markers mesh={@spoiled} sections={puzzle.marked_sections()}/>
+        <Markers mesh={@spoiled} sections={needle_sections(puzzle, @spoiled)}/>
         <Findings mesh={@spoiled} puzzle={puzzle} attempt={attempt}/>
         if not attempt.is_solved(puzzle) {
-          <Places mesh={@spoiled} pin={pin} on.pin={on.pin(value)}/>
+          stitches = if @is_off_needle {
+            "Row {puzzle.row().number}’s stitches"
+          } else {
+            "The stitches"
+          }
+          <Places mesh={@spoiled} label={stitches} pin={pin} on.pin={on.pin(value)}/>
         }
+      }
+      if @is_off_needle {
+        <text class="row-number" x={@right + 28.0} y={@spoiled.depth() + 14.0} aria-hidden="true">
+          "{puzzle.row().number}"
+        </text>
       }
     </svg>
   </div>
@@ -51,6 +64,13 @@ pub view Fabric(puzzle: Puzzle, attempt: Attempt, is_mended: Bool, pin: Size?, o
       }
     </p>
   </div>
+}
+
+// Off the needle, the count is that of the whole needle, and not of the row with the slip.
+fn needle_sections(puzzle: Puzzle, mesh: Mesh) -> List<Section> {
+  if puzzle.stage != :off_needle { return puzzle.marked_sections() }
+  (count, chart_count) = (made(puzzle.on_needle()), made(puzzle.needle_row().stitches()))
+  [Section { from: 0, to: mesh.on_needle().size, count, chart_count }]
 }
 
 // The slips that she has found, and any hint about the next. The newest can be scrolled to.

@@ -7,7 +7,7 @@ const bracket_y = -68.0
 
 pub view Markers(mesh: Mesh, sections: [Section]) {
   for at, section in sections key at {
-    (right, left) = (mesh.edge(section.from), mesh.edge(section.to))
+    (right, left) = (mesh.needle_edge(section.from), mesh.needle_edge(section.to))
     <g class="section" class.off={section.count != section.chart_count}>
       <path d="M{left + 6.0} {bracket_y + 7.0}v-7H{right - 6.0}v7"/>
       <text class="count" x={(left + right) / 2.0} y={bracket_y - 10.0}>

@@ -1,32 +1,38 @@
-// The stitches on the needle as things to tap, of which one at a time is pinned.
+// The stitches of the row that's being read as things to tap, of which one at a time is pinned.
 import widgets/list_keys
-import ../drawing/mesh { Mesh }
+import ../drawing/mesh { Mesh, row_height }
 
-const top = -56.0
-const bottom = 46.0
 pub const tag_width = 192.0
 
 // The most that a tag sticks out past an end of the row, which is less than the picture's margin.
 const tag_overhang = 44.0
 
-// The stitches from `from` up to `to`. It's square over the needle and then follows their lean, so
-// that a tap on a decrease doesn't land on the hole beside it.
-fn outline(mesh: Mesh, from: Int, to: Int) -> Text {
-  (right, left) = (mesh.edge(from), mesh.edge(to))
-  "M{left} {top}H{right}V-6L{mesh.foot_edge(from)} {bottom}H{mesh.foot_edge(to)}L{left} -6Z"
+// A stitch takes in the loop that it made, which is on the needle or in the purled row.
+fn top(mesh: Mesh) -> F64 {
+  mesh.depth() - if mesh.depth() == 0.0 { 56.0 } else { row_height }
 }
 
-pub view Places(mesh: Mesh, pin: Size?, on.pin: Size) {
+fn bottom(mesh: Mesh) -> F64 { mesh.depth() + 46.0 }
+
+// The stitches from `from` up to `to`. It's square over their loops and then follows their lean, so
+// that a tap on a decrease doesn't land on the hole beside it.
+fn outline(mesh: Mesh, from: Int, to: Int) -> Text {
+  (right, left, waist) = (mesh.edge(from), mesh.edge(to), mesh.depth() - 6.0)
+  "M{left} {top(mesh)}H{right}V{waist}L{mesh.foot_edge(from)} {bottom(mesh)}"
+    + "H{mesh.foot_edge(to)}L{left} {waist}Z"
+}
+
+pub view Places(mesh: Mesh, label: Str, pin: Size?, on.pin: Size) {
   fn press(key: KeyEvent, from: Size) {
     move = list_keys.move_for(key.key, :right_to_left_row) else return
     key.prevent_default()
-    place = list_keys.item_after(move, from, mesh.on_needle().size, :stop, _ => true) else return
+    place = list_keys.item_after(move, from, mesh.being_read().size, :stop, _ => true) else return
     on.pin(place)
     Window.focus("place-{place}")
   }
 
-  <g role="radiogroup" aria-label="The stitches, from right to left">
-    for place, knot in mesh.on_needle() key place {
+  <g role="radiogroup" aria-label="{label}, from right to left">
+    for place, knot in mesh.being_read() key place {
       <path
         id="place-{place}"
         class="place"
@@ -50,7 +56,7 @@ fn foot_middle(mesh: Mesh, from: Int, to: Int) -> F64 {
 // The middle of the tag for these stitches.
 pub fn tag_middle(mesh: Mesh, from: Int, to: Int) -> F64 {
   inset = tag_width / 2.0 - tag_overhang
-  foot_middle(mesh, from, to).clamp(mesh.edge(mesh.on_needle().size) + inset, mesh.edge(0) - inset)
+  foot_middle(mesh, from, to).clamp(mesh.edge(mesh.being_read().size) + inset, mesh.edge(0) - inset)
 }
 
 // A frame round the stitches from `from` up to `to`, with a tag beneath it. The second tag of a
@@ -61,7 +67,7 @@ pub view Frame(mesh: Mesh, from: Int, to: Int, caption: Str, nth: Int) {
 
   <g class="frame">
     <path d={outline(mesh, from, to)}/>
-    <g transform="translate({@middle} {bottom + @drop})">
+    <g transform="translate({@middle} {bottom(mesh) + @drop})">
       <path d="M{foot_middle(mesh, from, to) - @middle} 0V{-@drop}"/>
       <rect class="tag" x={-tag_width / 2.0} y="-17" width={tag_width} height="34" rx="17"/>
       <text y="7">{caption}</text>

@@ -35,8 +35,8 @@ pub view Progress(standing: Standing, on.reset) {
     }
     <p class="muted">
       "A slip is found late if it takes a wrong answer or a hint. It then returns soon with fewer "
-      "markers, and at last in a pair whose counts cancel. Find it on time twice running, and it "
-      "moves on too."
+      "markers, then off the needle, and at last in a pair whose counts cancel. Find it on time "
+      "twice running, and it moves on too."
     </p>
   </section>
 }

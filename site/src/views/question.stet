@@ -14,7 +14,7 @@ pub view Question(puzzle: Puzzle, attempt: Attempt, has_pin: Bool, on.name: Caus
   }
 
   <section class="question card" aria-label="Your answer">
-    <h3>{wording.task(attempt, has_pin)}</h3>
+    <h3>{wording.task(puzzle, attempt, has_pin)}</h3>
     <div class="causes" class.waiting={not has_pin}>
       for change in [1, -1, 0] {
         <div role="group" aria-label={wording.count_effect(change)}>
@@ -33,7 +33,7 @@ pub view Question(puzzle: Puzzle, attempt: Attempt, has_pin: Bool, on.name: Caus
     </div>
     <p role="status" class.missed={not attempt.misses.is_empty()}>
       if @reminded_at == some(attempt.finds.size) and not has_pin {
-        "First tap a stitch on the needle, to show where it happened."
+        {wording.reminder(puzzle)}
       } else {
         // The key plays the nudge again, even when two wrong answers get the same words.
         <span key={attempt.misses.size}>{wording.feedback(puzzle, attempt)}</span>

@@ -11,8 +11,8 @@ pub view Spotlight(mesh: Mesh, from: Size, to: Size, spells_out: Bool) {
   if spells_out {
     <g class="spelled" aria-hidden="true" transform="scale(1.4)">
       for place in from..to {
-        knot = mesh.on_needle()[place]
-        <Square stitch={knot.stitch} x={knot.at.x / 1.4 - 12.0} y={42.0}/>
+        knot = mesh.being_read()[place]
+        <Square stitch={knot.stitch} x={knot.at.x / 1.4 - 12.0} y={42.0 + mesh.depth() / 1.4}/>
       }
     </g>
   }

@@ -63,7 +63,7 @@ pub view Workbench(
             "Show it mended"
           </label>
         } else {
-          <p class="setting">"Row {@puzzle.row().number} · {order.stage.title}"</p>
+          <p class="setting">"Row {@puzzle.needle_row().number} · {order.stage.title}"</p>
         }
       </header>
       <Fabric
@@ -78,6 +78,7 @@ pub view Workbench(
     <ChartCard
       title={order.pattern.title}
       rows={@puzzle.shown_rows()}
+      current={@puzzle.row()}
       explained={if @is_solved { @puzzle.fabric } else { [] }}
     />
     if @is_solved {

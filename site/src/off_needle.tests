@@ -1,0 +1,157 @@
+// A slip that's one chart row under the needle's. Stitches are counted from the right, from 1.
+import test_tabs { BrowserTab, css }
+import ./helpers { answer, open_off_needle, open_row }
+import ./rules/cause { Cause }
+
+with test_tabs
+
+// Tries this cause at each stitch in turn, going back to the unsolved row after each.
+fn accepted_at(tab: BrowserTab, cause: Cause) -> List<Int> {
+  unsolved = tab.stored(:local, "lace-drill")
+  List.filled_by(tab.count(css(".place")), place => place + 1).filter(nth => {
+    answer(tab, nth - 1, cause)
+    is_accepted = tab.is_visible("Found at first try")
+    tab.store(:local, "lace-drill", unsolved)
+    is_accepted
+  })
+}
+
+fn needles(tab: BrowserTab) -> (Int, Int) {
+  (tab.count(css(".live")), tab.count(css(".left-over")))
+}
+
+test "a missed yarn over leaves the next row's last stitch unmade" {
+  set_time_limit(120s)
+  tab = open_off_needle(:chevron, 5, 14, :missed_yarn_over)
+  expect tab.is_visible("Row 7 · Off the needle")
+  expect tab.is_visible("You ran out one stitch before the end of row 7. Look in row 5.")
+  expect needles(tab) == (28, 0) and tab.count(css(".marker")) == 0
+  expect tab.texts(css(".count")) == ["28, not 29"]
+  expect accepted_at(tab, :missed_yarn_over) == [13, 14]
+}
+
+test "an extra yarn over leaves one loop on the other needle" {
+  tab = open_off_needle(:chevron, 5, 19, :extra_yarn_over)
+  expect tab.is_visible("Row 7 is done, and one stitch is left over. Look in row 5.")
+  expect needles(tab) == (29, 1) and tab.texts(css(".count")) == ["29"]
+  tab.click("19: yarn over")
+  tab.click("Extra yarn over")
+  expect tab.is_visible("Found at first try")
+  tab.click("Show it mended")
+  expect needles(tab) == (29, 0)
+}
+
+test "a wrong lean lets the next row come out even" {
+  set_time_limit(120s)
+  tab = open_off_needle(:chevron, 7, 13, :wrong_lean)
+  expect tab.is_visible("Row 9 came out even, but something is wrong in row 7.")
+  expect needles(tab) == (29, 0) and accepted_at(tab, :wrong_lean) == [13]
+}
+
+test "a dropped stitch has a ladder up to the needle" {
+  set_time_limit(120s)
+  tab = open_off_needle(:chevron, 7, 15, :dropped_stitch)
+  expect needles(tab) == (28, 0) and tab.count(css(".rung")) == 2
+  expect accepted_at(tab, :dropped_stitch) == [15]
+}
+
+test "either half of a double yarn over may be the one that was missed" {
+  set_time_limit(120s)
+  tab = open_off_needle(:windows, 5, each(12, 13), :missed_yarn_over)
+  expect tab.is_visible("Row 7 · Off the needle") and needles(tab) == (27, 0)
+  expect accepted_at(tab, :missed_yarn_over) == [11, 12, 13]
+}
+
+test "in a shawl, the needle holds what its own row makes" {
+  set_time_limit(120s)
+  tab = open_off_needle(:shawl_wing, 9, 16, :missed_decrease)
+  expect tab.is_visible("Row 11 · Off the needle") and needles(tab) == (35, 1)
+  expect accepted_at(tab, :missed_decrease) == [16, 17]
+  tab.click("Show me")
+  tab.click("Show it mended")
+  expect tab.is_visible("Mended: 35 stitches, just as the chart has them.")
+  expect needles(tab) == (35, 0)
+}
+
+test "the chart, the question, the keys and the hints are all about the earlier row" {
+  tab = open_off_needle(:chevron, 5, 14, :missed_yarn_over)
+  expect tab.texts(css(".chart-row text")) == ["1", "3", "5", "7"]
+  expect tab.texts(css(".current text")) == ["5"]
+  expect tab.texts(css(".instructions")) == ["Row 5: k3, [k2, yo, cdd, yo, k3] 3 times, k2"]
+  expect tab.is_visible("Tap the stitch where row 5 first leaves the chart")
+  expect tab.is_visible("With no markers, start at the right and check one repeat at a time.")
+  expect tab.attribute(css("[role=radiogroup]"), "aria-label")
+    == "Row 5’s stitches, from right to left"
+
+  tab.click("Missed yarn over")
+  expect tab.is_visible("First tap a stitch in row 5, to show where it happened.")
+  tab.click("6: yarn over")
+  tab.press("left")
+  expect tab.is_focused("7: centered double decrease")
+  tab.click("Missed yarn over")
+  expect tab.is_visible("The row still follows the chart there. Read on, to the left.")
+
+  tab.click("Narrow it down")
+  tab.click("Spell it out")
+  expect tab.texts(css(".hint")) == ["It’s in the lit stitches, 13 to 18 from the right."]
+  spelled = List.filled_by(6, at => {
+    tab.attribute(css(".spelled > :nth-child({at + 1})"), "data-stitch")
+  })
+
+  expect spelled == ["k", "cdd", "yo", "k", "k", "k"]
+}
+
+test "a reload keeps the row, and its wrong answer" {
+  tab = open_off_needle(:chevron, 5, 14, :missed_yarn_over)
+  answer(tab, 13, :extra_decrease)
+  tab.reload()
+  expect tab.is_visible("You ran out one stitch before the end of row 7. Look in row 5.")
+  expect tab.texts(css(".tried")) == ["Extra decrease"]
+  answer(tab, 13, :missed_yarn_over)
+  expect tab.is_visible("Found it")
+}
+
+fn stage_of(tab: BrowserTab, cause: Cause) -> Text { tab.texts(css(".stage"))[Int(cause)] }
+
+// Shows every other slip until Wrong lean is off the needle, which has to be within `rows`.
+fn go_to_wrong_lean(tab: BrowserTab, rows: Int) {
+  for _ in 0..rows {
+    tab.click("Next row")
+    if tab.has_text(css("h2"), "came out even") and front_card(tab) == "wrong_lean" { return }
+    while tab.is_visible("Show me") { tab.click("Show me") }
+  }
+
+  panic("it didn't come back in time")
+}
+
+fn front_card(tab: BrowserTab) -> Text {
+  saved = tab.stored(:local, "lace-drill") else panic("the drill is saved")
+  saved.split_text(`"cause":"`).list()[1].cut('"').0
+}
+
+fn find_on_time(tab: BrowserTab, cause: Cause) {
+  answer(tab, accepted_at(tab, cause)[0] - 1, cause)
+  expect tab.is_visible("Found at first try")
+}
+
+test "No markers leads off the needle, and that leads to the pairs" {
+  set_time_limit(120s)
+  is_late = each(true, false)
+  tab = open_row(:chevron, 8, :wrong_lean, :no_markers)
+  expect tab.is_visible("Row 7 · No markers")
+  tab.click("Show me")
+  expect stage_of(tab, :wrong_lean) == "Off the needle"
+  expect tab.is_visible("Wrong lean: found late, so it returns soon, off the needle.")
+
+  go_to_wrong_lean(tab, 10)
+  if is_late {
+    tab.click("Show me")
+  } else {
+    find_on_time(tab, :wrong_lean)
+    expect stage_of(tab, :wrong_lean) == "Off the needle"
+    go_to_wrong_lean(tab, 16)
+    find_on_time(tab, :wrong_lean)
+  }
+
+  expect stage_of(tab, :wrong_lean) == "Canceling pair"
+}
