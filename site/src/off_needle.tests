@@ -1,5 +1,5 @@
 // A slip that's one chart row under the needle's. Stitches are counted from the right, from 1.
-import test_tabs { BrowserTab, css }
+import test_tabs { BoundingBox, BrowserTab, css }
 import ./helpers { answer, open_off_needle, open_row }
 import ./rules/cause { Cause }
 
@@ -99,6 +99,42 @@ test "the chart, the question, the keys and the hints are all about the earlier 
   })
 
   expect spelled == ["k", "cdd", "yo", "k", "k", "k"]
+}
+
+const wrong_row = "Row 7 follows its chart. Look in row 5."
+
+// Presses whatever is on top at the middle of this part of the drawing.
+fn press_over(tab: BrowserTab, part: BoundingBox) {
+  cloth = tab.bounding_box(css(".cloth"))
+  (x, y) = (part.x + part.width / 2.0, part.y + part.height / 2.0)
+  tab.point_at(css(".cloth"), x - cloth.x, y - cloth.y)
+  tab.pointer_down()
+  tab.pointer_up()
+}
+
+test "a tap on the needle's row says where to look, leaves the pin, and isn't a wrong answer" {
+  tab = open_off_needle(:chevron, 5, 19, :extra_yarn_over)
+  part = tab.bounding_boxes(css(each(".live", ".last .leaning-loop", ".left-over")))[0]
+  press_over(tab, part)
+  expect tab.is_visible(wrong_row) and tab.count(css("[aria-checked=true]")) == 0
+
+  tab.click("19: yarn over")
+  expect not tab.is_visible(wrong_row)
+  press_over(tab, part)
+  expect tab.is_visible(wrong_row) and tab.attribute("19: yarn over", "aria-checked") == "true"
+  tab.click("Extra yarn over")
+  expect tab.is_visible("Found at first try") and not tab.is_visible(wrong_row)
+}
+
+test "a tap on the body of one of the earlier row's decreases pins that decrease" {
+  set_time_limit(120s)
+  tab = open_off_needle(:chevron, 7, 13, :wrong_lean)
+  pinned = tab.bounding_boxes(css(".lit .leaning-loop")).map(body => {
+    press_over(tab, body)
+    tab.attribute(css("[aria-checked=true]"), "id")
+  })
+
+  expect pinned == [4, 8, 12, 16, 20, 24].map(place => some("place-{place}"))
 }
 
 test "a reload keeps the row, and its wrong answer" {

@@ -57,6 +57,11 @@ pub fn reminder(puzzle: Puzzle) -> Text {
   "First tap a stitch {row}, to show where it happened."
 }
 
+// She tapped the needle's row, when the slip is off the needle.
+pub fn wrong_row(puzzle: Puzzle) -> Text {
+  "Row {puzzle.needle_row().number} follows its chart. Look in row {puzzle.row().number}."
+}
+
 // What her last answer tells her, or where to begin if she hasn't given one.
 pub fn feedback(puzzle: Puzzle, attempt: Attempt) -> Text {
   miss = attempt.misses.last() else return opening(puzzle, attempt)

@@ -5,7 +5,7 @@ import ../rules/puzzle { Puzzle, Section }
 import ../rules/stitch { made }
 import ./knitting { Knitting }
 import ./markers { Markers }
-import ./places { Frame, Places, tag_middle, tag_width }
+import ./places { Frame, NeedleRow, Places, tag_middle, tag_width }
 import ./spotlight { Spotlight }
 
 // The picture's top and height, in the units of the mesh.
@@ -15,7 +15,7 @@ const height = 312.0
 // Any smaller than this, and a stitch is too narrow for a finger, so the fabric scrolls instead.
 const least_scale = 0.66
 
-pub view Fabric(puzzle: Puzzle, attempt: Attempt, is_mended: Bool, pin: Size?, on.pin: Size) {
+pub view Fabric(puzzle: Puzzle, attempt: Attempt, is_mended: Bool, pin: Size?, on.pin: Size, on.tap_needle) {
   live mended = puzzle.shown_rows().map(row => row.stitches())
   live spoiled = Mesh(puzzle.knitted_rows(), rows_down: puzzle.stage.rows_down)
   live is_off_needle = puzzle.stage == :off_needle
@@ -44,6 +44,9 @@ pub view Fabric(puzzle: Puzzle, attempt: Attempt, is_mended: Bool, pin: Size?, o
             "Row {puzzle.row().number}’s stitches"
           } else {
             "The stitches"
+          }
+          if @is_off_needle {
+            <NeedleRow mesh={@spoiled} left={@left} width={@width} on.tap={on.tap_needle()}/>
           }
           <Places mesh={@spoiled} label={stitches} pin={pin} on.pin={on.pin(value)}/>
         }

@@ -12,6 +12,8 @@ path { stroke-linejoin: round }
   .place:hover:not([aria-checked="true"]) { fill: #ffffff26; stroke: #ffffff70 }
 }
 
+.needle-row { fill: transparent }
+
 .frame { pointer-events: none }
 
 @media (prefers-reduced-motion: no-preference) {

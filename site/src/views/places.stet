@@ -2,6 +2,7 @@
 import widgets/list_keys
 import ../drawing/mesh { Mesh, row_height }
 
+const needle_top = -56.0
 pub const tag_width = 192.0
 
 // The most that a tag sticks out past an end of the row, which is less than the picture's margin.
@@ -9,7 +10,7 @@ const tag_overhang = 44.0
 
 // A stitch takes in the loop that it made, which is on the needle or in the purled row.
 fn top(mesh: Mesh) -> F64 {
-  mesh.depth() - if mesh.depth() == 0.0 { 56.0 } else { row_height }
+  if mesh.depth() == 0.0 { needle_top } else { mesh.depth() - row_height }
 }
 
 fn bottom(mesh: Mesh) -> F64 { mesh.depth() + 46.0 }
@@ -47,6 +48,20 @@ pub view Places(mesh: Mesh, label: Str, pin: Size?, on.pin: Size) {
       />
     }
   </g>
+}
+
+// Everything above the row that's being read, from x = `left`, as one thing to tap. The keys stay
+// in the row that's being read, so they have no need of it.
+pub view NeedleRow(mesh: Mesh, left: F64, width: F64, on.tap) {
+  <rect
+    class="needle-row"
+    x={left}
+    y={needle_top}
+    width={width}
+    height={top(mesh) - needle_top}
+    role="presentation"
+    on.click={on.tap()}
+  />
 }
 
 fn foot_middle(mesh: Mesh, from: Int, to: Int) -> F64 {

@@ -13,6 +13,19 @@ header {
 h2 { margin: 0; font: 500 1.5rem var(--font-heading); color: inherit; outline: none }
 .setting { margin: 0; color: #b9bfde; font-size: 0.9rem }
 
+/* It lies over the foot of the knitting, so that nothing moves under her finger. */
+.wrong-row { position: relative; pointer-events: none }
+
+.wrong-row p {
+  position: absolute;
+  inset: auto 0 0;
+  margin: 0;
+  padding: 0.3rem 1rem;
+  text-align: center;
+  background: var(--pin);
+  color: var(--cloth);
+}
+
 @media (max-width: 860px) {
   .workbench { grid-template-columns: minmax(0, 1fr); gap: 0.75rem }
   header { padding: 0.8rem 1rem 0 }

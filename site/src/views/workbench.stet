@@ -25,6 +25,7 @@ pub view Workbench(
 ) {
   var pin: Pin? = none
   var shows_mended = false
+  var has_tapped_needle = false
 
   live puzzle = deal(order)
   live attempt = Attempt(@puzzle, moves)
@@ -35,12 +36,18 @@ pub view Workbench(
   fn play(move: Move) {
     after = Attempt(@puzzle, moves + [move])
     is_right = move is :answer(_) and after.finds.size > @attempt.finds.size
+    @has_tapped_needle = false
     on.move(move)
     if move == :hint or is_right { Window.scroll_into_view("latest-mark") }
     if after.is_solved(@puzzle) { Window.focus("outcome") }
 
     // Where there isn't room for both, what she asked to be shown comes before the explanation.
     if move == :give_up { Window.scroll_into_view("latest-mark") }
+  }
+
+  fn move_pin(place: Size) {
+    @pin = Pin { nth_slip: @attempt.finds.size, place }
+    @has_tapped_needle = false
   }
 
   fn name(cause: Cause) {
@@ -71,8 +78,13 @@ pub view Workbench(
         attempt={@attempt}
         is_mended={@shows_mended}
         pin={@place}
-        on.pin={@pin = Pin { nth_slip: @attempt.finds.size, place: value }}
+        on.pin={move_pin(value)}
+        on.tap_needle={@has_tapped_needle = true}
       />
+      // It's here and not with the question, which on a phone may be off the screen as she taps.
+      <div class="wrong-row" role="status">
+        if @has_tapped_needle and not @is_solved { <p>{wording.wrong_row(@puzzle)}</p> }
+      </div>
       children()
     </section>
     <ChartCard
