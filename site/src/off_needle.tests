@@ -20,6 +20,15 @@ fn needles(tab: BrowserTab) -> (Int, Int) {
   (tab.count(css(".live")), tab.count(css(".left-over")))
 }
 
+// She's told of this many stitches to unknit, and just so many are marked.
+fn expect_unknit(tab: BrowserTab, count: Int, left: Int) {
+  expect tab.texts(css(".unknit"))
+    == ["Unknit {count} stitches, as marked, which leaves {left} on the needle."]
+  expect tab.count(css(".to-unknit")) == count and tab.texts(css(".count")) == ["Unknit {count}"]
+}
+
+fn ledger(tab: BrowserTab) -> Text { tab.texts(css(".ledger"))[0] }
+
 test "a missed yarn over leaves the next row's last stitch unmade" {
   set_time_limit(120s)
   tab = open_off_needle(:chevron, 5, 14, :missed_yarn_over)
@@ -28,6 +37,13 @@ test "a missed yarn over leaves the next row's last stitch unmade" {
   expect needles(tab) == (28, 0) and tab.count(css(".marker")) == 0
   expect tab.texts(css(".count")) == ["28, not 29"]
   expect accepted_at(tab, :missed_yarn_over) == [13, 14]
+  expect tab.count(css(".unknit, .to-unknit")) == 0
+
+  tab.click("Show me")
+  expect ledger(tab)
+    == "Row 5 used 29 of the 29 stitches below, and made 29 − 1 = 28. "
+      + "Row 7 needs 29. It used all 28, and the needle holds 28."
+  expect_unknit(tab, 15, 13)
 }
 
 test "an extra yarn over leaves one loop on the other needle" {
@@ -37,8 +53,14 @@ test "an extra yarn over leaves one loop on the other needle" {
   tab.click("19: yarn over")
   tab.click("Extra yarn over")
   expect tab.is_visible("Found at first try")
+  expect ledger(tab)
+    == "Row 5 used 29 of the 29 stitches below, and made 29 + 1 = 30. "
+      + "Row 7 used 29 of them, the needle holds 29, and one is left over."
+  expect_unknit(tab, 11, 18)
+  expect tab.has_text(css(".slip .muted"), "let it run down two rows")
+
   tab.click("Show it mended")
-  expect needles(tab) == (29, 0)
+  expect needles(tab) == (29, 0) and tab.count(css(".to-unknit")) == 0
 }
 
 test "a wrong lean lets the next row come out even" {
@@ -46,6 +68,11 @@ test "a wrong lean lets the next row come out even" {
   tab = open_off_needle(:chevron, 7, 13, :wrong_lean)
   expect tab.is_visible("Row 9 came out even, but something is wrong in row 7.")
   expect needles(tab) == (29, 0) and accepted_at(tab, :wrong_lean) == [13]
+  tab.click("Show me")
+  expect ledger(tab)
+    == "Row 7 used 29 of the 29 stitches below, and made 29 + 0 = 29. "
+      + "Row 9 used all 29, and the needle holds 29."
+  expect not tab.screen().lower_ascii().contains("unknit") and tab.count(css(".to-unknit")) == 0
 }
 
 test "a dropped stitch has a ladder up to the needle" {
@@ -53,6 +80,10 @@ test "a dropped stitch has a ladder up to the needle" {
   tab = open_off_needle(:chevron, 7, 15, :dropped_stitch)
   expect needles(tab) == (28, 0) and tab.count(css(".rung")) == 2
   expect accepted_at(tab, :dropped_stitch) == [15]
+  tab.click("Show me")
+  expect_unknit(tab, 14, 14)
+  tab.click("Show it mended")
+  expect needles(tab) == (29, 0) and tab.count(css(".rung")) == 0
 }
 
 test "either half of a double yarn over may be the one that was missed" {
@@ -60,6 +91,8 @@ test "either half of a double yarn over may be the one that was missed" {
   tab = open_off_needle(:windows, 5, each(12, 13), :missed_yarn_over)
   expect tab.is_visible("Row 7 · Off the needle") and needles(tab) == (27, 0)
   expect accepted_at(tab, :missed_yarn_over) == [11, 12, 13]
+  tab.click("Show me")
+  expect_unknit(tab, 15, 12)
 }
 
 test "in a shawl, the needle holds what its own row makes" {
@@ -68,6 +101,10 @@ test "in a shawl, the needle holds what its own row makes" {
   expect tab.is_visible("Row 11 · Off the needle") and needles(tab) == (35, 1)
   expect accepted_at(tab, :missed_decrease) == [16, 17]
   tab.click("Show me")
+  expect ledger(tab)
+    == "Row 9 used 31 of the 31 stitches below, and made 33 + 1 = 34. "
+      + "Row 11 used 33 of them, the needle holds 35, and one is left over."
+  expect_unknit(tab, 18, 17)
   tab.click("Show it mended")
   expect tab.is_visible("Mended: 35 stitches, just as the chart has them.")
   expect needles(tab) == (35, 0)
@@ -135,6 +172,15 @@ test "a tap on the body of one of the earlier row's decreases pins that decrease
   })
 
   expect pinned == [4, 8, 12, 16, 20, 24].map(place => some("place-{place}"))
+}
+
+test "the marks are on the last stitches of the needle, and skip a ladder's rung" {
+  (row, nth, cause) = each((5, 19, Cause.extra_yarn_over), (7, 15, Cause.dropped_stitch))
+  tab = open_off_needle(:chevron, row, nth, cause)
+  tab.click("Show me")
+  (loops, marks) = (tab.bounding_boxes(css(".live")), tab.bounding_boxes(css(".to-unknit")))
+  middles = loops.map(box => box.x + box.width / 2.0).sorted_by(x => x.to_int_clamped(0, 9999))
+  for at, mark in marks.reversed() { expect (mark.x + mark.width / 2.0 - middles[at]).abs() < 2.0 }
 }
 
 test "a reload keeps the row, and its wrong answer" {

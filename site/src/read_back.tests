@@ -36,7 +36,7 @@ fn attribute(tab: BrowserTab, selector: Str, name: Str) -> Text {
   tab.attribute(css(selector), name) else panic("{selector} has no {name}")
 }
 
-fn on_needle(tab: BrowserTab) -> List<Text> {
+fn being_read(tab: BrowserTab) -> List<Text> {
   List.filled_by(tab.count(css(".place")), place => {
     abbreviation(attribute(tab, "#place-{place}", "aria-label").split_text(": ").list()[1])
   })
@@ -117,7 +117,7 @@ test "each slip is drawn as it's described, and is found where the row first dep
   tab = practice(patterns[each(0..patterns.size)], "All markers")
   for slip in slips {
     tab.type("Slip", slip)
-    (knitted, wanted) = (on_needle(tab), charted(tab))
+    (knitted, wanted) = (being_read(tab), charted(tab))
     expect_chart_matches_words(tab)
     expect_drawing_matches(tab, knitted)
 
@@ -142,6 +142,34 @@ test "each slip is drawn as it's described, and is found where the row first dep
   }
 }
 
+test "each slip off the needle is found where the written row first departs, and its sums add up" {
+  set_time_limit(120s)
+  tab = practice(patterns[each(0..patterns.size)], "Off the needle")
+  for slip in slips {
+    tab.type("Slip", slip)
+    (knitted, wanted) = (being_read(tab), charted(tab))
+    expect_chart_matches_words(tab)
+    number = tab.texts(css(".current text"))[0].to_int() else panic("a row has a number")
+    expect tab.is_visible("Row {number + 2} · Off the needle") and tab.count(css(".marker")) == 0
+
+    count = knitted.count(stitch => stitch != "dropped")
+    (held, left_over) = (tab.count(css(".live")), tab.count(css(".left-over")))
+    expect left_over == max(count - wanted.size, 0)
+
+    tab.click(css("#place-{first_difference(knitted, wanted)}"))
+    tab.click(slip)
+    expect tab.is_visible("Found at first try") and tab.texts(css(".frame")) == [slip]
+    ledger = tab.texts(css(".ledger"))[0]
+    expect ledger.contains(" = {count}. Row {number + 2} ") and ledger.contains("holds {held}")
+    expect ledger.contains(" {count - left_over}{if left_over == 1 { " of them" } else { "," }}")
+    expect (tab.count(css(".to-unknit")) > 0) == (count != wanted.size)
+
+    tab.click("Show it mended")
+    expect tab.count(css(".live")) == held + max(wanted.size - count, 0)
+    expect tab.count(css(".left-over, .rung")) == 0
+  }
+}
+
 // Taps a stitch and tries each cause, until one more slip is framed.
 fn find_slip_at(tab: BrowserTab, place: Int) {
   found = tab.count(css(".frame"))
@@ -159,7 +187,7 @@ test "a pair leaves the count right, and both of its slips have to be found" {
   set_time_limit(120s)
   tab = practice(patterns[each(0..patterns.size)], "Canceling pair")
   tab.type("Slip", "Missed yarn over")
-  (knitted, wanted) = (on_needle(tab), charted(tab))
+  (knitted, wanted) = (being_read(tab), charted(tab))
   expect_drawing_matches(tab, knitted)
   expect tab.texts(css("h2")) == ["All {wanted.size} stitches are there, but two slips are hiding."]
   expect tab.count(css(".live")) == wanted.size and tab.count(css(".marker")) == 0
@@ -186,7 +214,7 @@ test "the key has just the symbols of the chart and the explanation, and the gui
   var met = Set<Text>()
   for slip in slips {
     tab.type("Slip", slip)
-    for stitch in on_needle(tab) { met.add(stitch) }
+    for stitch in being_read(tab) { met.add(stitch) }
     tab.click("Narrow it down")
     tab.click("Spell it out")
     while tab.is_visible("Show me") {

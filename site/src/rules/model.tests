@@ -167,7 +167,35 @@ test "every single slip that can be planted accepts just the model's answers" {
   }
 }
 
-test "off the needle, every slip that can be planted accepts just the model's answers" {
+// Knits the next row a stitch at a time, for as long as there are loops. This gives each stitch
+// with the loops that it took, and then those that are left. A loop is the place of the stitch that
+// made it.
+fn knit_on(spoiled: [Stitch], next: [Stitch]) -> (List<(Stitch, List<Int>)>, List<Int>) {
+  var loops = List.filled_by(spoiled.size, at => at).filter(at => spoiled[at] != :dropped)
+  var needle = List<(Stitch, List<Int>)>()
+  for stitch in next {
+    if loops.size < stitch.uses { break }
+    needle.push((stitch, List.filled_by(stitch.uses, _ => loops.remove(0))))
+  }
+
+  (needle, loops)
+}
+
+// Takes stitches back one at a time, until none is through a loop beyond the sound start.
+fn expect_same_needle(puzzle: Puzzle) {
+  (needle, left_over) = knit_on(puzzle.fabric, puzzle.chart.rows[puzzle.at + 1].stitches())
+  change = puzzle.planted.first.cause.count_change
+  expect puzzle.on_needle() == needle.map(((stitch, _)) => stitch)
+  expect left_over.size == max(change, 0)
+
+  var sound = 0, kept = needle.size
+  while puzzle.fabric[sound] == puzzle.charted[sound] { sound += 1 }
+  while needle[..kept].any(((_, loops)) => loops.any(it => it >= sound)) { kept -= 1 }
+  expect kept < needle.size
+  expect puzzle.to_unknit() == if change == 0 { none } else { some(needle.size - kept) }
+}
+
+test "off the needle, every slip has the model's answers, needle and number to unknit" {
   set_time_limit(120s)
   chart = Pattern.all[each(0..Pattern.all.size)].chart()
   for at in rows_below - 1..chart.rows.size - 1 {
@@ -175,6 +203,7 @@ test "off the needle, every slip that can be planted accepts just the model's an
     for first in fair_slips(chart.rows[at]) {
       puzzle = Puzzle(chart, at, :off_needle, Reading { first })
       expect_fair(puzzle)
+      expect_same_needle(puzzle)
       expect_same(accepted(puzzle, []), right[puzzle.fabric])
       expect_planted_causes(puzzle, right[puzzle.fabric])
     }

@@ -2,7 +2,7 @@
 import json { Json }
 import ./cause { Cause }
 import ./chart { Chart, ChartRow, every_row_fits, has_plain_edge }
-import ./next_row { worked_into }
+import ./next_row { is_just_enough, sound_start, to_unknit, worked_into }
 import ./reading {
   Reading, has_every_pair, has_every_single, paired_readings, places_show_the_slip,
   single_is_unmistakable, single_readings,
@@ -120,6 +120,17 @@ pub fn Puzzle.on_needle(self) -> List<Stitch> {
   if @stage != :off_needle { return @fabric }
   proof every_row_fits(@chart, @at + 1)
   worked_into(@needle_row().stitches(), made(@fabric))
+}
+
+// How many stitches have to come off the needle, if the slip put them a loop out.
+pub fn Puzzle.to_unknit(self) -> Size? {
+  claim (result is not none) == (@stage == :off_needle and made(@fabric) != made(@charted))
+  claim if result is some(count) {
+    is_just_enough(count, @on_needle(), made(sound_start(@charted, @fabric)))
+  }
+
+  if @stage != :off_needle or @planted.count_change() == 0 { return none }
+  to_unknit(@on_needle(), made(sound_start(@charted, @fabric)))
 }
 
 pub fn Puzzle.slip_count(self) -> Int {

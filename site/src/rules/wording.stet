@@ -129,11 +129,28 @@ pub fn outcome(attempt: Attempt) -> Str {
   if is_pair { "Both found at first try" } else { "Found at first try" }
 }
 
-// Accounts for every stitch that the row used and made.
+// Accounts for every stitch that the row used and made, and off the needle, the next row too.
 pub fn ledger(puzzle: Puzzle, reading: Reading) -> Text {
   changes = reading.slips().map(slip => signed(slip.cause.count_change)).join(" ")
   sum = "{made(puzzle.charted)} {changes} = {made(puzzle.fabric)}"
-  "The row used {used(puzzle.fabric)} of the {made(puzzle.below)} stitches below, and made {sum}."
+  account = "used {used(puzzle.fabric)} of the {made(puzzle.below)} stitches below, and made {sum}"
+  if puzzle.stage != :off_needle { return "The row {account}." }
+  "Row {puzzle.row().number} {account}. {next_row_ledger(puzzle)}"
+}
+
+fn next_row_ledger(puzzle: Puzzle) -> Text {
+  (row, needle) = (puzzle.needle_row(), puzzle.on_needle())
+  holds = "the needle holds {made(needle)}"
+  match puzzle.planted.count_change() {
+    1 => "Row {row.number} used {used(needle)} of them, {holds}, and one is left over."
+    -1 => "Row {row.number} needs {used(row.stitches())}. It used all {used(needle)}, and {holds}."
+    else => "Row {row.number} used all {used(needle)}, and {holds}."
+  }
+}
+
+pub fn unknitting(puzzle: Puzzle, count: Size) -> Text {
+  stitches = count.with_noun("stitch", "stitches")
+  "Unknit {stitches}, as marked, which leaves {made(puzzle.on_needle()) - count} on the needle."
 }
 
 fn signed(change: Int) -> Text {

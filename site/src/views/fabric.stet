@@ -4,7 +4,7 @@ import ../rules/attempt { Attempt, most_hints }
 import ../rules/puzzle { Puzzle, Section }
 import ../rules/stitch { made }
 import ./knitting { Knitting }
-import ./markers { Markers }
+import ./markers { Markers, Unknit }
 import ./places { Frame, NeedleRow, Places, tag_middle, tag_width }
 import ./spotlight { Spotlight }
 
@@ -15,7 +15,14 @@ const height = 312.0
 // Any smaller than this, and a stitch is too narrow for a finger, so the fabric scrolls instead.
 const least_scale = 0.66
 
-pub view Fabric(puzzle: Puzzle, attempt: Attempt, is_mended: Bool, pin: Size?, on.pin: Size, on.tap_needle) {
+pub view Fabric(
+  puzzle: Puzzle,
+  attempt: Attempt,
+  is_mended: Bool,
+  pin: Size?,
+  on.pin: Size,
+  on.tap_needle,
+) {
   live mended = puzzle.shown_rows().map(row => row.stitches())
   live spoiled = Mesh(puzzle.knitted_rows(), rows_down: puzzle.stage.rows_down)
   live is_off_needle = puzzle.stage == :off_needle
@@ -37,7 +44,11 @@ pub view Fabric(puzzle: Puzzle, attempt: Attempt, is_mended: Bool, pin: Size?, o
         <Knitting mesh={Mesh(@mended, rows_down: puzzle.stage.rows_down)}/>
       } else {
         <Knitting mesh={@spoiled}/>
-        <Markers mesh={@spoiled} sections={needle_sections(puzzle, @spoiled)}/>
+        if attempt.is_solved(puzzle) and puzzle.to_unknit() is some(count) {
+          <Unknit mesh={@spoiled} count={count}/>
+        } else {
+          <Markers mesh={@spoiled} sections={needle_sections(puzzle, @spoiled)}/>
+        }
         <Findings mesh={@spoiled} puzzle={puzzle} attempt={attempt}/>
         if not attempt.is_solved(puzzle) {
           stitches = if @is_off_needle {

@@ -1,6 +1,6 @@
 // The stitch markers on the needle, and the count between each and the next.
 import ../drawing/mesh { Mesh }
-import ../drawing/yarn { needle_y }
+import ../drawing/yarn { needle_y, over_needle }
 import ../rules/puzzle { Section }
 
 const bracket_y = -68.0
@@ -9,13 +9,29 @@ pub view Markers(mesh: Mesh, sections: [Section]) {
   for at, section in sections key at {
     (right, left) = (mesh.needle_edge(section.from), mesh.needle_edge(section.to))
     <g class="section" class.off={section.count != section.chart_count}>
-      <path d="M{left + 6.0} {bracket_y + 7.0}v-7H{right - 6.0}v7"/>
+      <path d={bracket(left, right)}/>
       <text class="count" x={(left + right) / 2.0} y={bracket_y - 10.0}>
         {count_label(section)}
       </text>
     </g>
     if at > 0 { <Marker x={right}/> }
   }
+}
+
+fn bracket(left: F64, right: F64) -> Text { "M{left + 6.0} {bracket_y + 7.0}v-7H{right - 6.0}v7" }
+
+// The last `count` stitches on the needle. The label is at the end that's nearest the slip.
+pub view Unknit(mesh: Mesh, count: Size) {
+  live knots = mesh.on_needle()
+  live loops = List.filled_by(@knots.size, at => at).filter(at => @knots[at].stitch != :dropped)
+  live marked = @loops[@loops.size - count..]
+  live right = mesh.needle_edge(@marked[0])
+
+  <g class="section off">
+    <path d={bracket(mesh.needle_end(), @right)}/>
+    <text class="count unknit-count" x={@right - 6.0} y={bracket_y - 10.0}>"Unknit {count}"</text>
+  </g>
+  for at in @marked { <path class="to-unknit" d={over_needle(@knots[at])}/> }
 }
 
 fn count_label(section: Section) -> Text {

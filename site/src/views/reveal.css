@@ -22,4 +22,5 @@ dt, .sums { font-size: 0.85rem; color: var(--muted-foreground) }
 .changed { --square: light-dark(#fdefb8, #5a4a1c); min-width: 4px }
 .changed:empty { background: var(--primary-text) }
 
+.unknit { font-weight: 600 }
 .ledger { padding: 0.55rem 0.8rem; border-radius: var(--radius); background: var(--muted) }

@@ -22,7 +22,7 @@ pub view Reveal(puzzle: Puzzle, attempt: Attempt, results: [Result], on.next) {
     <div class="slips">
       for slip in @reading.slips() key slip.at {
         graded = results.first_where(it => it.card.cause == slip.cause)
-        <Comparison row={puzzle.charted} slip={slip} graded={graded}/>
+        <Comparison puzzle={puzzle} slip={slip} graded={graded}/>
       }
     </div>
     <p class="ledger">{wording.ledger(puzzle, @reading)}</p>
@@ -32,15 +32,24 @@ pub view Reveal(puzzle: Puzzle, attempt: Attempt, results: [Result], on.next) {
   </section>
 }
 
-view Comparison(row: [Stitch], slip: Slip, graded: Result?) {
+view Comparison(puzzle: Puzzle, slip: Slip, graded: Result?) {
+  live remedy = if puzzle.stage == :off_needle {
+    advice.remedy_off_needle(slip.cause)
+  } else {
+    advice.remedy(slip.cause)
+  }
+
   <article class="slip">
     <h4>{slip.cause.title}</h4>
     <dl>
-      <Strip label="Chart" row={row} slip={slip} stitches={slip.charted}/>
-      <Strip label="Yours" row={row} slip={slip} stitches={slip.worked}/>
+      <Strip label="Chart" row={puzzle.charted} slip={slip} stitches={slip.charted}/>
+      <Strip label="Yours" row={puzzle.charted} slip={slip} stitches={slip.worked}/>
     </dl>
     <p class="account">{advice.account(slip)}</p>
-    <p class="muted"><b>"To mend it: "</b> {advice.remedy(slip.cause)}</p>
+    if puzzle.to_unknit() is some(count) {
+      <p class="unknit">{wording.unknitting(puzzle, count)}</p>
+    }
+    <p class="muted"><b>"To mend it: "</b> {@remedy}</p>
     if graded is some(result) { <p class="outlook">{wording.outlook(result)}</p> }
   </article>
 }
