@@ -1,7 +1,8 @@
 // A slip that's one chart row under the needle's. Stitches are counted from the right, from 1.
 import test_tabs { BoundingBox, BrowserTab, css }
-import ./helpers { answer, open_off_needle, open_row }
+import ./helpers { answer, card, open_off_needle, open_row, open_saved }
 import ./rules/cause { Cause }
+import ./rules/deal { Order, deal }
 
 with test_tabs
 
@@ -195,11 +196,11 @@ test "a reload keeps the row, and its wrong answer" {
 
 fn stage_of(tab: BrowserTab, cause: Cause) -> Text { tab.texts(css(".stage"))[Int(cause)] }
 
-// Shows every other slip until Wrong lean is off the needle, which has to be within `rows`.
+// Shows every other slip until it's Wrong lean's turn, which has to be within `rows`.
 fn go_to_wrong_lean(tab: BrowserTab, rows: Int) {
   for _ in 0..rows {
     tab.click("Next row")
-    if tab.has_text(css("h2"), "came out even") and front_card(tab) == "wrong_lean" { return }
+    if front_card(tab) == "wrong_lean" { return }
     while tab.is_visible("Show me") { tab.click("Show me") }
   }
 
@@ -226,6 +227,7 @@ test "No markers leads off the needle, and that leads to the pairs" {
   expect tab.is_visible("Wrong lean: found late, so it returns soon, off the needle.")
 
   go_to_wrong_lean(tab, 10)
+  expect tab.has_text(css("h2"), "came out even")
   if is_late {
     tab.click("Show me")
   } else {
@@ -236,4 +238,44 @@ test "No markers leads off the needle, and that leads to the pairs" {
   }
 
   expect stage_of(tab, :wrong_lean) == "Canceling pair"
+}
+
+// As the page saved it before there was this stage, with Wrong lean's turn at No markers.
+fn open_old_save(moves: Str, was_on_time: Bool = false) -> BrowserTab {
+  others = Cause.all.filter(it => it != :wrong_lean).map(it => card(it, :every_repeat))
+  open_saved([card(:wrong_lean, :no_markers, was_on_time)] + others, `"seed":8,"moves":` + moves)
+}
+
+fn old_answer(place: Int) -> Text { `[{"answer":{"cause":"wrong_lean","place":` + "{place}}}]" }
+
+fn wrong_lean_place() -> Int {
+  deal(Order { pattern: :chevron, cause: :wrong_lean, stage: :no_markers, seed: 8 })
+    .solution([]).place
+}
+
+test "a slip that an old save's solved row had just sent to the pairs stays there" {
+  is_late = each(true, false)
+  moves: Text = if is_late { `["give_up"]` } else { old_answer(wrong_lean_place()) }
+  tab = open_old_save(moves, was_on_time: not is_late)
+  expect stage_of(tab, :wrong_lean) == "Canceling pair"
+  tab.click("Next row")
+  tab.reload()
+  tab.click("Show me")
+  expect stage_of(tab, :wrong_lean) == "Canceling pair"
+}
+
+test "an old save's row that isn't solved yet leads off the needle, even after a reload" {
+  tab = open_old_save(each(Text("[]"), Text(`["hint"]`), old_answer(0)))
+  tab.click("Show me")
+  tab.reload()
+  expect stage_of(tab, :wrong_lean) == "Off the needle"
+}
+
+test "a slip that an old save's solved row left at No markers still has this stage to come" {
+  set_time_limit(120s)
+  tab = open_old_save(old_answer(wrong_lean_place()))
+  expect stage_of(tab, :wrong_lean) == "No markers"
+  go_to_wrong_lean(tab, 16)
+  tab.click("Show me")
+  expect stage_of(tab, :wrong_lean) == "Off the needle"
 }

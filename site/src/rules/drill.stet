@@ -16,6 +16,9 @@ pub type Drill {
   pattern: Pattern = :chevron,
   seed: u32 = 1,
   pub readonly moves: List<Move> = [],
+  // Whether her last move, if she has made one, came before there was a stage off the needle. A
+  // solved row is graded again whenever it's opened, and has to come out as she was told.
+  is_old: Bool = true,
 }
   // Nothing changes the queue or the row on the needle, except going on from a solved row.
   claim every method {
@@ -25,7 +28,7 @@ pub type Drill {
 Tally is Json
 pub Drill is Json
 
-pub fn Drill.new(seed: u32 = 1) -> Drill { Drill { seed } }
+pub fn Drill.new(seed: u32 = 1) -> Drill { Drill { seed, is_old: false } }
 
 pub fn Drill.order(self) -> Order {
   claim result.cause == @schedule.cards[0].cause and result.stage == @schedule.cards[0].stage
@@ -35,9 +38,11 @@ pub fn Drill.order(self) -> Order {
 }
 
 pub fn Drill.play(edit self, move: Move) {
-  claim identical(self, Drill { ..old self, moves: @moves }) and @moves == old @moves + [move]
+  claim identical(self, Drill { ..old self, moves: @moves, is_old: false })
+  claim @moves == old @moves + [move]
 
   @moves.push(move)
+  @is_old = false
 }
 
 // How one slip of a solved row went, and its card as it now stands.
@@ -47,11 +52,14 @@ pub data Result { card: Card, is_late: Bool, is_turn: Bool }
 pub data Standing { schedule: Schedule, tally: Tally, results: List<Result> = [] }
 
 pub fn Drill.standing(self) -> Standing {
-  // A slip is graded only in a row that's dealt at its own stage, and never skips a stage.
+  // A slip is graded only in a row that's dealt at its own stage, and never skips a stage,
+  // unless the row was solved before that stage was added.
   claim every card in @schedule.cards {
     now = result.schedule.card(card.cause)
     if card.stage == @order().stage {
-      now.stage == card.stage or now.stage == card.stage.next()
+      now.stage == card.stage
+        or now.stage == card.stage.next()
+        or @is_old and card.stage == :no_markers and now.stage == :pair
     } else {
       now.stage == card.stage and now.was_on_time == card.was_on_time
     }
@@ -62,7 +70,7 @@ pub fn Drill.standing(self) -> Standing {
     every card in @schedule.cards {
       now = result.schedule.card(card.cause)
       now == Card { ..card, due_in: card.due_in - 1 } or any it in result.results {
-        it.is_turn and it.card == now and is_graded(card, it.is_late, now)
+        it.is_turn and it.card == now and is_graded(card, it.is_late, now, @is_old)
       }
     }
   }
@@ -74,7 +82,7 @@ pub fn Drill.standing(self) -> Standing {
   claim if result.results.is_empty() {
     result.schedule == @schedule and result.tally == @tally
   } else {
-    is_row_graded(@schedule, dealt, finds, result.schedule)
+    is_row_graded(@schedule, dealt, finds, result.schedule, @is_old)
   }
 
   // She's told how each slip went, and the row counts as first try only if none was late.
@@ -115,6 +123,7 @@ pub fn Drill.standing(self) -> Standing {
   own = outcomes.first_where(it => it.cause == ordered)
     else panic("a row has the slip that was ordered")
   standing.schedule.record(own.is_late, outcomes.first_where(it => it.cause != ordered), @seed)
+  if @is_old and puzzle.stage == :no_markers { standing.schedule.skip_off_needle(ordered) }
   standing.results = outcomes.map(it => Result {
     card: standing.schedule.card(it.cause),
     is_late: it.is_late,
@@ -139,12 +148,13 @@ pub spec fn is_row_graded(
   puzzle: Puzzle,
   finds: [Find],
   after: Schedule,
+  is_old: Bool,
 ) -> Bool {
   finds.size == puzzle.slip_count() and every card in before.cards {
     now = after.card(card.cause)
     if has_turn(card, puzzle) {
       find = if puzzle.planted.first.cause == card.cause { finds[0] } else { finds[finds.size - 1] }
-      is_graded(card, find.is_late, now)
+      is_graded(card, find.is_late, now, is_old)
     } else {
       now == Card { ..card, due_in: card.due_in - 1 }
     }
@@ -167,7 +177,7 @@ pub fn Drill.advance(edit self, seed: u32) {
   // The schedule uses the seed's remainders by 2 and 3, so the pattern uses the rest of it.
   others = Pattern.all.filter(pattern => pattern != @pattern)
   pattern = others[Int(seed / 6) % others.size]
-  self = Drill { schedule: standing.schedule, tally: standing.tally, pattern, seed }
+  self = Drill { schedule: standing.schedule, tally: standing.tally, pattern, seed, is_old: false }
 }
 
 // The row that was dealt has been solved, and the queue is as that left it.
@@ -176,7 +186,13 @@ pub spec fn is_next_row(before: Drill, after: Drill) -> Bool {
   if not (deal(before.order()) returns _) { return false }
   puzzle = deal(before.order())
   Attempt(puzzle, before.moves) returns _
-    and is_row_graded(before.schedule, puzzle, Attempt(puzzle, before.moves).finds, after.schedule)
+    and is_row_graded(
+      before.schedule,
+      puzzle,
+      Attempt(puzzle, before.moves).finds,
+      after.schedule,
+      before.is_old,
+    )
 }
 
 pub spec fn is_dealt(card: Card, drill: Drill) -> Bool {

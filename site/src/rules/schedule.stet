@@ -96,9 +96,9 @@ pub fn Schedule.record(edit self, is_late: Bool, partner: Outcome?, luck: Size) 
   claim every card in old @cards {
     now = @card(card.cause)
     if card.cause == old @cards[0].cause {
-      is_graded(card, is_late, now)
+      is_graded(card, is_late, now, false)
     } else if partner is some(other) and other.cause == card.cause and old @is_turn(card.cause) {
-      is_graded(card, other.is_late, now)
+      is_graded(card, other.is_late, now, false)
     } else {
       now == Card { ..card, due_in: card.due_in - 1 }
     }
@@ -109,6 +109,19 @@ pub fn Schedule.record(edit self, is_late: Bool, partner: Outcome?, luck: Size) 
   @grade_front(is_late, luck)
   proof cards_are_found(self)
   if partner is some(other) and is_partners_turn { @grade_partner(other, luck) }
+  proof cards_are_found(self)
+}
+
+// Takes a slip that has just left No markers on to the pairs, where it used to go.
+pub fn Schedule.skip_off_needle(edit self, cause: Cause) {
+  claim every card in old @cards {
+    is_moved = card.cause == cause and card.stage == :off_needle
+    @card(card.cause) == if is_moved { Card { ..card, stage: :pair } } else { card }
+  }
+
+  proof cards_are_found(self)
+  at = @position(cause)
+  if @cards[at].stage == :off_needle { @cards[at].stage = :pair }
   proof cards_are_found(self)
 }
 
@@ -137,10 +150,12 @@ fn Schedule.grade_partner(edit self, partner: Outcome, luck: Size) {
 
 // A late slip is at its next stage, and due within 10 rows. One that's on time is due within 16,
 // and moves on only if it was on time at this stage before. At the pairs, being on time masters it.
-pub spec fn is_graded(before: Card, is_late: Bool, after: Card) -> Bool {
+// `is_old` is for a row that was solved back when No markers led straight to the pairs.
+pub spec fn is_graded(before: Card, is_late: Bool, after: Card, is_old: Bool) -> Bool {
   moves_on = is_late or before.was_on_time and before.stage != :pair
+  next = if is_old and before.stage == :no_markers { Stage.pair } else { before.stage.next() }
   after.cause == before.cause
-    and after.stage == (if moves_on { before.stage.next() } else { before.stage })
+    and after.stage == (if moves_on { next } else { before.stage })
     and after.was_on_time == not moves_on
     and after.due_in == if is_late { 10 } else { 16 }
 }
