@@ -1,9 +1,10 @@
 // These tests measure the page in Chromium, to check that what she needs is in sight.
 import test_tabs { BoundingBox, BrowserTab, css, wait }
-import ./helpers { answer, open_pair, open_row, show_all }
+import ./helpers { answer, open_off_needle, open_pair, open_row, show_all }
 import ./rules/cause { Cause }
 import ./rules/deal { Order, deal }
 import ./rules/patterns { Pattern }
+import ./rules/stage { Stage }
 
 with test_tabs
 
@@ -37,6 +38,21 @@ test "at any width, every stitch is in sight, or else the row scrolls and the cu
   }
 }
 
+test "at any width, the loop that's left over is in sight, or else the cue to swipe shows" {
+  set_time_limit(120s)
+  (pattern, row, nth, cause) = each(
+    (Pattern.shawl_wing, 9, 16, Cause.missed_decrease),
+    (Pattern.chevron, 5, 19, Cause.extra_yarn_over),
+  )
+  tab = open_off_needle(pattern, row, nth, cause)
+  expect tab.count(css(".left-over")) == 1
+  for width in 320..1400 by 18 {
+    tab.resize(width, 800)
+    expect is_in_sight(tab, ".left-over, .live, .place") or tab.is_visible(cue)
+    expect tab.is_visible(cue) == tab.overflows_horizontally(css(".fabric"))
+  }
+}
+
 test "on a phone, the whole tag of the slip that's shown is in sight" {
   tab = open_pair(:pair)
   tab.resize(390, 800)
@@ -48,9 +64,9 @@ test "on a phone, the whole tag of the slip that's shown is in sight" {
 }
 
 // Of many rows of this pattern, those whose frame is furthest right, furthest left and widest.
-fn extreme_rows(pattern: Pattern) -> List<(Order, List<Int>)> {
+fn extreme_rows(pattern: Pattern, stage: Stage) -> List<(Order, List<Int>)> {
   rows = List.filled_by(40 * Cause.all.size, seed => {
-    order = Order { pattern, cause: Cause.all[seed / 40], stage: :every_repeat, seed }
+    order = Order { pattern, cause: Cause.all[seed / 40], stage, seed }
     (order, deal(order).places_after([]))
   })
 
@@ -63,8 +79,17 @@ fn extreme_rows(pattern: Pattern) -> List<(Order, List<Int>)> {
 
 test "wherever a slip is, its whole tag is in sight once she has found it or been shown it" {
   set_time_limit(120s)
-  rows = extreme_rows(Pattern.all[each(0..Pattern.all.size)])
+  rows = extreme_rows(Pattern.all[each(0..Pattern.all.size)], :every_repeat)
   (width, is_shown) = each((320, true), (320, false), (1280, true))
+  expect_tags_in_sight(rows, width, is_shown)
+}
+
+test "off the needle too, a slip's whole tag is in sight once she has been shown it" {
+  set_time_limit(120s)
+  expect_tags_in_sight(extreme_rows(Pattern.all[each(0..Pattern.all.size)], :off_needle), 320, true)
+}
+
+fn expect_tags_in_sight(rows: [(Order, List<Int>)], width: Int, is_shown: Bool) {
   for (order, places) in rows {
     tab = open_row(order.pattern, order.seed, order.cause, order.stage)
     tab.resize(width, 800)
@@ -157,4 +182,49 @@ test "on a phone of any height, Show me ends with the tag in sight, even when it
   }
 
   expect tab.is_focused(css("#outcome"))
+}
+
+// The knitting, the row in words and each of the question's buttons are on a screen that's 800
+// high, and the cloth covers no button.
+fn expect_all_on_screen(tab: BrowserTab) {
+  cloth = tab.bounding_box(css(".cloth"))
+  expect cloth.y >= 0.0 and is_in_sight(tab, ".row-in-words")
+  expect tab.texts(css(".row-in-words")) == tab.texts(css(".instructions"))[..1]
+  for box in tab.bounding_boxes(css(".question button")) {
+    expect cloth.y + cloth.height <= box.y and box.y + box.height <= 800.5
+  }
+}
+
+test "on a phone, the row can still be read once she has pressed both hints" {
+  words = "Row 7: k3, [k2, yo, cdd, yo, k3] 3 times, k2"
+  tab = open_row(:diamonds, 5, :miscount, :no_markers)
+  expect not tab.is_visible(css(".row-in-words"))
+  tab.resize(390, 800)
+  tab.click("Narrow it down")
+  tab.click("Spell it out")
+  wait(1s)
+  expect tab.is_visible(css(".row-in-words", text: words))
+  expect_all_on_screen(tab)
+}
+
+// The shawl has the longest row to write out, and a wrong answer brings some of the longest words.
+test "on a phone, at every stage, the row is in sight with the knitting and all the buttons" {
+  set_time_limit(120s)
+  stage = Stage.all[each(0..Stage.all.size)]
+  order = Order { pattern: :shawl_wing, cause: :missed_yarn_over, stage, seed: 2 }
+  tab = open_row(order.pattern, order.seed, order.cause, order.stage)
+  tab.resize(390, 800)
+  tab.hover("Show me")
+  expect_all_on_screen(tab)
+
+  answer(tab, deal(order).solution([]).place, :swapped)
+  tab.click("Narrow it down")
+  tab.click("Spell it out")
+  wait(1s)
+  expect_all_on_screen(tab)
+
+  // Nor does the taller cloth cover what comes next.
+  show_all(tab)
+  wait(1s)
+  expect not tab.bounding_box(css(".cloth")).overlaps(tab.bounding_box(css("#outcome")))
 }

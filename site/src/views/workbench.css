@@ -26,14 +26,25 @@ h2 { margin: 0; font: 500 1.5rem var(--font-heading); color: inherit; outline: n
   color: var(--cloth);
 }
 
+.row-in-words {
+  display: none;
+  margin: 0;
+  padding: 0.35rem 1rem 0.45rem;
+  font-size: 0.9rem;
+  line-height: 1.3;
+  background: color-mix(in srgb, white 10%, var(--cloth));
+}
+
 @media (max-width: 860px) {
   .workbench { grid-template-columns: minmax(0, 1fr); gap: 0.75rem }
   header { padding: 0.8rem 1rem 0 }
   h2 { font-size: 1.2rem }
 }
 
-/* In one column the causes are a long way down, so the knitting stays in sight if there's room. */
+/* In one column the causes are a long way down, so the knitting stays in sight if there's room.
+   It then covers the chart, so it has the row that she's checking with it. */
 @media (max-width: 860px) and (min-height: 680px) {
-  .workbench { --stuck-height: 21rem }
+  .workbench { --stuck-height: 25rem }
+  .row-in-words { display: block }
   .cloth { position: sticky; top: 0; z-index: 1 }
 }

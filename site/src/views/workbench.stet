@@ -85,6 +85,7 @@ pub view Workbench(
       <div class="wrong-row" role="status">
         if @has_tapped_needle and not @is_solved { <p>{wording.wrong_row(@puzzle)}</p> }
       </div>
+      <p class="row-in-words"><b>"Row {@puzzle.row().number}: "</b> {@puzzle.row().instructions()}</p>
       children()
     </section>
     <ChartCard
