@@ -53,6 +53,15 @@ test "at any width, the loop that's left over is in sight, or else the cue to sw
   }
 }
 
+test "what she's told on tapping the needle's row is on the screen, and doesn't cover the cue" {
+  tab = open_off_needle(:chevron, 5, 19, :extra_yarn_over)
+  tab.resize(390, 800)
+  tab.click(css(".needle-row"))
+  told = tab.bounding_box(css(".wrong-row p"))
+  expect 0.0 <= told.y and told.y + told.height <= tab.bounding_box(css(".swipe")).y + 0.5
+  expect told.y + told.height <= 800.0
+}
+
 test "on a phone, the whole tag of the slip that's shown is in sight" {
   tab = open_pair(:pair)
   tab.resize(390, 800)

@@ -15,6 +15,7 @@ const height = 312.0
 // Any smaller than this, and a stitch is too narrow for a finger, so the fabric scrolls instead.
 const least_scale = 0.66
 
+// Its children go just under the picture, above the cue to swipe.
 pub view Fabric(
   puzzle: Puzzle,
   attempt: Attempt,
@@ -22,6 +23,7 @@ pub view Fabric(
   pin: Size?,
   on.pin: Size,
   on.tap_needle,
+  children: view(),
 ) {
   live mended = puzzle.shown_rows().map(row => row.stitches())
   live spoiled = Mesh(puzzle.knitted_rows(), rows_down: puzzle.stage.rows_down)
@@ -69,6 +71,7 @@ pub view Fabric(
       }
     </svg>
   </div>
+  children()
   <div class="room" style.font-size="{@least_width}px">
     <p class="swipe">
       if attempt.is_solved(puzzle) {

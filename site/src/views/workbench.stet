@@ -80,12 +80,15 @@ pub view Workbench(
         pin={@place}
         on.pin={move_pin(value)}
         on.tap_needle={@has_tapped_needle = true}
-      />
-      // It's here and not with the question, which on a phone may be off the screen as she taps.
-      <div class="wrong-row" role="status">
-        if @has_tapped_needle and not @is_solved { <p>{wording.wrong_row(@puzzle)}</p> }
-      </div>
-      <p class="row-in-words"><b>"Row {@puzzle.row().number}: "</b> {@puzzle.row().instructions()}</p>
+      >
+        // It's here and not with the question, which on a phone may be off the screen as she taps.
+        <div class="wrong-row" role="status">
+          if @has_tapped_needle and not @is_solved { <p>{wording.wrong_row(@puzzle)}</p> }
+        </div>
+      </Fabric>
+      <p class="row-in-words">
+        <b>"Row {@puzzle.row().number}: "</b> {@puzzle.row().instructions()}
+      </p>
       children()
     </section>
     <ChartCard
