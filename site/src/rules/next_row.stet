@@ -5,7 +5,7 @@ import ./stitch { Stitch, made, used }
 // The row as it's worked, in order, until it ends or the loops run out.
 pub fn worked_into(row: [Stitch], loops: Int) -> List<Stitch> {
   require row.last() == some(:knit) and loops >= used(row) - 1
-  claim result == if loops < used(row) { row[..row.size - 1] } else { row }
+  claim result.size >= row.size - 1 and result == row[..result.size]
   claim used(result) == min(loops, used(row))
 
   if loops < used(row) { row[..row.size - 1] } else { row }

@@ -49,7 +49,7 @@ view OtherNeedle(knot: Knot) {
 
   <g transform="translate({knot.at.x} {knot.at.y}) rotate(-32)">
     <Strand path={yarn.behind_needle(@origin)} is_behind={true}/>
-    <g class="other-needle" transform="scale(-1 1)">
+    <g transform="scale(-1 1)">
       <path class="needle" d={yarn.needle(-36.0, 900.0)}/>
       <path class="needle-shine" d="M4 {yarn.needle_y - 4.0}H900"/>
     </g>
