@@ -35,8 +35,9 @@ It's written in Stet, whose pages are experimental, and it has only been tried i
 - **Where the count changed, she's told how many stitches to unknit,** and they're marked: the first
   on the needle that uses a loop beyond the earlier row's sound start, and all that follow. The
   sound start is the stitches before the first that differs from the chart.
-- **Once it's solved,** the sum accounts for both rows, the advice is for a stitch two rows down, and
-  Show it mended redraws both rows. The Field guide shows each slip both on the needle and off it.
+- **Once it's solved,** the sum accounts for both rows, the advice is for a stitch two rows down,
+  and Show it mended redraws both rows. The Field guide shows each slip both on the needle and off
+  it.
 - **A drill that was saved before this stage** keeps its row, stages and waits. If it was left on a
   solved row that had just sent a slip to the pairs, that slip stays at the pairs, as she was told.
 
@@ -99,24 +100,37 @@ never to panic. That playing a move and grading a row don't is only tested.
 
 **Every unspoiled chart row fits the row below it.** Proved: in any chart that the program can
 hold, each row uses exactly the stitches that the one below made. A pattern that doesn't fit stops
-the build.
+the build, and so does one with a row that doesn't end in a knit.
 
 **Stitches used and made always add up, including the slip.** Proved: the spoiled row is the chart's
 row, stitch for stitch, apart from its slips. It uses exactly the stitches below it, and makes the
 chart's count plus what its slips add or lose. In a pair, it makes exactly the chart's count. These
 rest on the table of what each stitch uses and makes, in stitch.stet, which is only tested.
 
-**The counts between markers lead to the slip.** Proved: the stretches cover the needle, and no
-stitch is in two. Each count is that of the stretch's own stitches, beside the chart's count for the
-same stretch. No slip crosses a marker, and every marker stays over the loops that it was put
-between. The stretch with the slip is off by just what the slip adds or loses, and every other is
-knitted as charted.
+**Off the needle, the needle's row is its chart's row, and uses each loop once.** Proved: it's the
+chart's next row in order, and lacks its last stitch just when the slip lost one. It uses as many
+loops as the spoiled row made, less the one that's left over when the slip added one. That the
+drawing joins each loop to just one stitch, in order, is only tested, for every slip that can be
+planted.
+
+**Unknitting as she's told is just enough.** Proved: there's a number to unknit just when the slip
+is off the needle and changed the count. The stitches that stay use no loop beyond the sound start,
+and with any fewer unknitted, one would. The sound start ends at the first stitch that differs from
+the chart. For every slip that can be planted, the number is also compared with a model that follows
+each loop. That the page gives that number, and marks those stitches, is only tested.
+
+**The counts between markers lead to the slip.** Proved, for a slip on the needle: the stretches
+cover the needle, and no stitch is in two. Each count is that of the stretch's own stitches, beside
+the chart's count for the same stretch. No slip crosses a marker, and every marker stays over the
+loops that it was put between. The stretch with the slip is off by just what the slip adds or loses,
+and every other is knitted as charted. Off the needle there's one count, which is only tested.
 
 **Any place that gives the same fabric is accepted.** Proved: answers are accepted just when they
 point out and name a slip of the eight kinds that would knit this same fabric, or at the last stage
 a pair of them, whichever was planted. What Show me gives is such an answer too. The proof stops at
 two definitions: what the eight kinds are (`can_happen` in slip.stet), and which stitches show one
-(`shows_at` in reading.stet). Those are tested on every fabric that can be dealt, pairs included:
+(`shows_at` in reading.stet). Those are tested on every fabric that can be dealt, including pairs
+and slips off the needle:
 
 - The accepted answers are just those of a separate model, which allows more ways to miss, add or
   lean a decrease.
@@ -127,16 +141,19 @@ two definitions: what the eight kinds are (`can_happen` in slip.stet), and which
 **The row has the slip that was ordered.** Proved, for any seed: it's of the pattern and at the
 stage that were ordered, and has that slip in it. At the pairs it has a partner with another cause
 that cancels it. A pattern with no place for some slip stops the build. The drill orders the slip at
-the front of its queue, at that slip's own stage.
+the front of its queue, at that slip's own stage. Only tested: that the four older stages deal the
+rows that they always did.
 
-**Late slips return with fewer markers, and then in pairs.** Proved, from the moves that she made: a
-find is late just when its own search took a wrong answer or a hint, or ended with Show me. The
+**Late slips return with fewer markers, off the needle, and then in pairs.** Proved, from her moves:
+a find is late just when its own search took a wrong answer or a hint, or ended with Show me. The
 slips that are graded are the ones that she named or was shown, each by its own find. A slip that's
 late on its turn goes to its next stage. One that's on time moves on only if it's the second such
-find running at that stage. Each stage has fewer markers than the last until there are none, and
-only then come the pairs. A slip whose turn it isn't keeps its stage and its run of finds on time. A
-row counts once it's solved, and as first try just when no find was late. Only tested: that each
-button makes the right move, and when a slip is called mastered.
+find running at that stage. Each stage has fewer markers than the last until there are none. Then
+the slip goes off the needle, and only then come the pairs. The one exception is a row that was
+solved before that stage was added, which is graded as it was then. A slip whose turn it isn't keeps
+its stage and its run of finds on time. A row counts once it's solved, and as first try just when no
+find was late. Only tested: that each button makes the right move, and when a slip is called
+mastered.
 
 **A late slip is back within 10 rows, and none is away for more than 16.** Proved: a slip that's
 late on its turn is due within 10 rows, and no slip is ever due more than 16 rows off. Over any run
@@ -147,21 +164,24 @@ read. Checked at run time: a saved queue is used only if it has each slip once, 
 come in time. Only tested: that a reload gives back the drill that was saved, that late slips come
 back sooner on average, and that the order varies after a new drill's opening rows.
 
-**What's drawn and said is only tested.** With every single slip that can be planted, the stitches
-stay apart and each decrease leans its own way. Page tests read back the needle, the chart, the
-counts and the sums for each pattern and kind of slip, and try reloads, two tabs, bad saved data and
-a phone's screen. No knitter has checked the advice on mending.
+**What's drawn and said is only tested.** With every single slip that can be planted, on the needle
+or off it, the stitches stay apart and each decrease leans its own way. Page tests read back the
+needle, the chart, the counts and the sums for each pattern and kind of slip, and try reloads, two
+tabs, old and bad saved data, and a phone's screen. No knitter has checked the advice on mending.
 
 **What the page shows, and when, is only tested.** An unsolved row's page is compared between drills
 whose other slips are at different stages. Each of the question's buttons is double clicked and
 double tapped, the taps being simulated. For every pattern, the key is read back for each kind of
-slip, and the cue, the chart's labels and the outermost tags are measured at a range of widths.
+slip, and the cue, the chart's labels and the outermost tags are measured at a range of widths. So
+is the loop that's left over, in two patterns. The phone's screen is measured at each stage, with
+the longest row.
 
 ## The code
 
 - site/src/rules has the knitting and the drill, with no vars or views. Read stitch, chart, slip,
-  reading and puzzle first, and then deal, attempt, schedule and drill. A `spec fn` there, and the
-  model in model.tests, say a rule a second time on purpose, so don't merge them with the code.
+  reading, next_row and puzzle first, and then deal, attempt, schedule and drill. A `spec fn` there,
+  and the model in model.tests, say a rule a second time on purpose, so don't merge them with the
+  code.
 - site/src/drawing settles the stitches on springs, and turns them into yarn.
 - site/src/views has the page, each view with its own styles.
 
