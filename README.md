@@ -10,9 +10,9 @@ and you find out why.
 
 At the stage Off the needle, the slip is one chart row down, and that's the row to read and tap.
 
-There are seven patterns and eight kinds of slip. **Drill** chooses the rows, and remembers your
-progress in the browser. **Free practice** lets you choose, and **Field guide** shows how each
-stitch and each slip looks.
+There are seven patterns and eight kinds of slip. **Drill** chooses the slips, in any pattern or in
+the one that you pick, and remembers your progress in the browser. **Free practice** lets you choose
+the slip and its stage too, and **Field guide** shows how each stitch and each slip looks.
 
 It's written in Stet, whose pages are experimental, and it has only been tried in Chromium.
 
@@ -20,6 +20,23 @@ It's written in Stet, whose pages are experimental, and it has only been tried i
     stet prove --thorough              # proves the claims
     stet test --thorough --scripts     # runs the tests
     stet release                       # writes the site to site/dist
+
+## Drilling on one pattern
+
+- **Drill's Pattern menu** has Any pattern and the seven. While a pattern is chosen, Next row always
+  brings a row of it. With Any pattern, each next row is of another pattern than the last.
+- **Choosing a pattern deals the row again at once,** from the same seed, for the same slip at the
+  same stage, and with no pin. At the pairs, the partner may differ. Choosing Any pattern, or the
+  row's own, leaves the row as it is. The menu keeps the focus.
+- **Choosing never counts as a row read, and never takes back a result.** So a solved row stays,
+  with its grade and its place in the tally. So does a pair once she has answered or asked for help,
+  since the slip that she was looking for might not be in the new pair. She's then told, beside the
+  menu, that the pattern starts with the next row.
+- **A wrong answer or a hint still makes the slip late** after its row is dealt again, and the
+  question says so. The hints start afresh.
+- **The choice is saved with the drill.** A reload keeps it, and so does Start over, whose first row
+  is in that pattern. A first visit and an older save have Any pattern.
+- **Free practice has its own menu,** and neither changes the other.
 
 ## Off the needle
 
@@ -64,7 +81,7 @@ It's written in Stet, whose pages are experimental, and it has only been tried i
   only a slip makes. The key has just the chart's stitches until the row is solved, and then also
   any other symbol that the explanation uses.
 - **She's told when her saved drill can't be read,** just under the knitting, until her first move
-  in the new one. The old text is kept in the browser, and that move copies it to
+  or choice of pattern in the new one. The old text is kept in the browser, and is then copied to
   "lace-drill.unread". A first visit, a good save and Start over bring no notice.
 
 ## Where the brief was silent
