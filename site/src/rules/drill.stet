@@ -14,21 +14,30 @@ pub type Drill {
   schedule: Schedule = Schedule(),
   tally: Tally = Tally {},
   pattern: Pattern = :chevron,
+  // The pattern that she wants her rows in. The row on the needle may still be in another.
+  pub readonly chosen: Pattern? = none,
   seed: u32 = 1,
   pub readonly moves: List<Move> = [],
   // Whether her last move, if she has made one, came before there was a stage off the needle. A
   // solved row is graded again whenever it's opened, and has to come out as she was told.
   is_old: Bool = true,
 }
-  // Nothing changes the queue or the row on the needle, except going on from a solved row.
+  // Nothing changes the queue or the row on the needle, except going on from a solved row, or
+  // dealing the same slip again in the pattern that she has chosen.
   claim every method {
-    @schedule == old @schedule and @order() == old @order() or is_next_row(old self, self)
+    @schedule == old @schedule and @order() == old @order()
+      or is_next_row(old self, self)
+      or is_dealt_again(old self, self)
   }
 
 Tally is Json
 pub Drill is Json
 
-pub fn Drill.new(seed: u32 = 1) -> Drill { Drill { seed, is_old: false } }
+pub fn Drill.new(seed: u32 = 1, chosen: Pattern? = none) -> Drill {
+  claim result.chosen == chosen and if chosen is some(pattern) { result.order().pattern == pattern }
+
+  Drill { pattern: chosen else :chevron, chosen, seed, is_old: false }
+}
 
 pub fn Drill.order(self) -> Order {
   claim result.cause == @schedule.cards[0].cause and result.stage == @schedule.cards[0].stage
@@ -43,6 +52,29 @@ pub fn Drill.play(edit self, move: Move) {
 
   @moves.push(move)
   @is_old = false
+}
+
+// Deals the row again in the pattern that she chose, unless she has begun on it.
+pub fn Drill.choose(edit self, chosen: Pattern?) {
+  claim @chosen == chosen
+  claim if chosen is some(pattern) and pattern != old @pattern and old @moves.is_empty() {
+    is_dealt_again(old self, self)
+  } else {
+    identical(self, Drill { ..old self, chosen })
+  }
+
+  @chosen = chosen
+  if chosen is some(pattern) and @moves.is_empty() { @pattern = pattern }
+}
+
+// The row is now in her pattern, from the same seed, and for the same slip at the same stage.
+spec fn is_dealt_again(before: Drill, after: Drill) -> Bool {
+  after.chosen == after.pattern
+    and after.order() == Order { ..before.order(), pattern: after.pattern }
+    and after.schedule == before.schedule
+    and after.tally == before.tally
+    and before.moves.is_empty()
+    and after.moves.is_empty()
 }
 
 // How one slip of a solved row went, and its card as it now stands.
@@ -161,8 +193,8 @@ pub spec fn is_row_graded(
   }
 }
 
-// Moves on to a row of another pattern. Nothing happens unless this one is solved, so a second
-// press of the button can't skip a row.
+// Moves on to a row of the chosen pattern, or else of another than this one's. Nothing happens
+// unless this row is solved, so a second press of the button can't skip a row.
 pub fn Drill.advance(edit self, seed: u32) {
   spec was = old @standing()
   claim if was.results.is_empty() {
@@ -171,13 +203,25 @@ pub fn Drill.advance(edit self, seed: u32) {
     is_next_row(old self, self) and @moves.is_empty() and @tally == was.tally
   }
 
+  claim @chosen == old @chosen
+  claim if not was.results.is_empty() {
+    now = @order().pattern
+    if @chosen is some(chosen) { now == chosen } else { now != old @order().pattern }
+  }
+
   standing = @standing()
   if standing.results.is_empty() { return }
 
   // The schedule uses the seed's remainders by 2 and 3, so the pattern uses the rest of it.
   others = Pattern.all.filter(pattern => pattern != @pattern)
-  pattern = others[Int(seed / 6) % others.size]
-  self = Drill { schedule: standing.schedule, tally: standing.tally, pattern, seed, is_old: false }
+  self = Drill {
+    schedule: standing.schedule,
+    tally: standing.tally,
+    pattern: @chosen else others[Int(seed / 6) % others.size],
+    chosen: @chosen,
+    seed,
+    is_old: false,
+  }
 }
 
 // The row that was dealt has been solved, and the queue is as that left it.

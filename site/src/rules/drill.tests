@@ -69,6 +69,29 @@ test "each slip of a pair goes back into the queue on its own merits" {
   expect standing.tally.on_time == 0
 }
 
+test "a chosen pattern lasts through saves, and changes neither the queue nor the tally" {
+  pattern = Pattern.all[each(0..Pattern.all.size)]
+  var drill = Drill(), mixed = Drill()
+  drill.choose(pattern)
+  for row in 0..5 {
+    expect drill.order() == Order { ..mixed.order(), pattern }
+    finish_row(edit drill, row % 2 == 0, u32(row * 7919))
+    finish_row(edit mixed, row % 2 == 0, u32(row * 7919))
+    drill = json.decode<Drill>(json.encode(drill))
+    expect drill.schedule == mixed.schedule and drill.tally == mixed.tally
+  }
+}
+
+test "a solved row stays when she chooses a pattern, and counts once" {
+  var drill = Drill()
+  drill.play(:give_up)
+  solved = drill.standing()
+  drill.choose(:horseshoe)
+  expect drill.order() == Drill().order() and drill.standing() == solved
+  drill.advance(5)
+  expect drill.order().pattern == :horseshoe and drill.tally == Tally { rows: 1, on_time: 0 }
+}
+
 // A slip that was dealt at the stage which the page had last promised for it.
 data Turn { row: Int, cause: Cause, stage: Stage, is_late: Bool }
 
