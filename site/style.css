@@ -37,6 +37,19 @@ html, body { background: light-dark(#f7f2ea, #141217) }
 .masthead p { margin: 0; color: var(--muted-foreground) }
 [role="tabpanel"] { padding: 0; margin: 0 }
 
+/* The menus above the knitting, in Drill and in Free practice. */
+.choices {
+  display: flex;
+  flex-wrap: wrap;
+  align-items: center;
+  gap: 0.5rem 1.2rem;
+  margin-bottom: 0.8rem;
+}
+
+.choices label { display: flex; align-items: center; gap: 0.5rem }
+.choices select { width: auto }
+.choices p { margin: 0 0 0 auto }
+
 h3 { font-family: var(--font-heading) }
 .card h3 { margin: 0; font-size: 1.3rem }
 .card h3 small { display: block; font: 0.85rem var(--font-sans); color: var(--muted-foreground) }
@@ -54,4 +67,6 @@ h3 { font-family: var(--font-heading) }
 @media (max-width: 600px) {
   .page { padding-inline: 0.6rem; gap: 0.75rem }
   .masthead h1 { font-size: 1.5rem }
+  .choices label { display: grid; grid-template-columns: 4rem 1fr; width: 100% }
+  .choices p { margin: 0 }
 }

@@ -29,6 +29,17 @@ pub fn answer(tab: BrowserTab, place: Int, cause: Cause) {
   tab.click(cause.title)
 }
 
+// Tries this cause at each stitch in turn, going back to the unsolved row after each.
+pub fn accepted_at(tab: BrowserTab, cause: Cause) -> List<Int> {
+  unsolved = tab.stored(:local, "lace-drill")
+  List.filled_by(tab.count(css(".place")), place => place + 1).filter(nth => {
+    answer(tab, nth - 1, cause)
+    is_accepted = tab.is_visible("Found at first try")
+    tab.store(:local, "lace-drill", unsolved)
+    is_accepted
+  })
+}
+
 pub fn show_all(tab: BrowserTab) {
   while tab.is_visible("Show me") { tab.click("Show me") }
 }

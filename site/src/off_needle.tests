@@ -1,21 +1,10 @@
 // A slip that's one chart row under the needle's. Stitches are counted from the right, from 1.
 import test_tabs { BoundingBox, BrowserTab, css }
-import ./helpers { answer, card, open_off_needle, open_row, open_saved }
+import ./helpers { accepted_at, answer, card, open_off_needle, open_row, open_saved }
 import ./rules/cause { Cause }
 import ./rules/deal { Order, deal }
 
 with test_tabs
-
-// Tries this cause at each stitch in turn, going back to the unsolved row after each.
-fn accepted_at(tab: BrowserTab, cause: Cause) -> List<Int> {
-  unsolved = tab.stored(:local, "lace-drill")
-  List.filled_by(tab.count(css(".place")), place => place + 1).filter(nth => {
-    answer(tab, nth - 1, cause)
-    is_accepted = tab.is_visible("Found at first try")
-    tab.store(:local, "lace-drill", unsolved)
-    is_accepted
-  })
-}
 
 fn needles(tab: BrowserTab) -> (Int, Int) {
   (tab.count(css(".live")), tab.count(css(".left-over")))

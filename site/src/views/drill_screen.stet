@@ -3,6 +3,8 @@ import storage
 import widgets/dialog
 import ../rules/attempt { Move }
 import ../rules/drill { Drill }
+import ../rules/patterns { Pattern }
+import ./pattern_menu { PatternMenu }
 import ./progress { Progress }
 import ./workbench { Workbench }
 
@@ -11,6 +13,8 @@ live saved = storage.slot("lace-drill", Drill())
 fn new_seed() -> u32 { u32(Random.below(1 << 32)) }
 
 fn play(move: Move) { @saved.change(drill => drill.play(move)) }
+
+fn choose(pattern: Pattern?) { @saved.change(drill => drill.choose(pattern)) }
 
 fn advance() {
   seed = new_seed()
@@ -27,7 +31,7 @@ action start_over() {
     accept: "Forget my progress",
     is_destructive: true,
   ) {
-    @saved.set(Drill(seed: new_seed()))
+    @saved.set(Drill(seed: new_seed(), chosen: @saved.value.chosen))
     Window.focus("headline")
   }
 }
@@ -36,6 +40,9 @@ pub view DrillScreen() {
   live order = @saved.value.order()
   live standing = @saved.value.standing()
 
+  <div class="choices">
+    <PatternMenu chosen={@saved.value.chosen} on.choose={choose(value)}/>
+  </div>
   <Workbench
     key={@order}
     order={@order}

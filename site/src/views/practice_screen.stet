@@ -4,6 +4,7 @@ import ../rules/cause { Cause }
 import ../rules/deal { Order }
 import ../rules/patterns { Pattern }
 import ../rules/stage { Stage }
+import ./pattern_menu { PatternMenu }
 import ./workbench { Workbench }
 
 // Where she has chosen no pattern or no cause, each row has one at random.
@@ -28,6 +29,11 @@ fn deal_again() {
   @moves = []
 }
 
+fn choose_pattern(chosen: Pattern?) {
+  @pattern = chosen
+  deal_again()
+}
+
 pub fn choose(chosen: Cause) {
   @cause = chosen
   deal_again()
@@ -35,13 +41,7 @@ pub fn choose(chosen: Cause) {
 
 pub view PracticeScreen() {
   <div class="choices">
-    <label>
-      "Pattern"
-      <select value={edit @pattern} on.change={deal_again()}>
-        <option value="">"Any pattern"</option>
-        for choice in Pattern.all { <option value={choice.name}>{choice.title}</option> }
-      </select>
-    </label>
+    <PatternMenu chosen={@pattern} on.choose={choose_pattern(value)}/>
     <label>
       "Slip"
       <select value={edit @cause} on.change={deal_again()}>
