@@ -139,6 +139,30 @@ test "choosing the row's own pattern, or Any pattern, leaves even its pin and it
   }
 }
 
+test "a wrong answer or a hint still makes the slip late, in another pattern or back in the first" {
+  tab = open_wrong_lean()
+  if each(true, false) { tab.click("Narrow it down") } else { answer(tab, 20, :swapped) }
+  tab.type("Pattern", "Horseshoe")
+  tab.reload()
+  expect row_in_words(tab) == horseshoe_row and tab.count(css(".shade, .tried")) == 0
+  expect tab.is_visible("This slip has already taken a wrong answer or a hint, so it’s still late.")
+
+  goes_back = each(true, false)
+  if goes_back { tab.type("Pattern", "Chevron") }
+  answer(tab, if goes_back { 20 } else { 6 }, :wrong_lean)
+  expect tab.is_visible("Found it") and tab.is_visible("1 row read, 0 at first try")
+  expect tab.texts(css(".outlook"))
+    == ["Wrong lean: found late, so it returns soon, off the needle."]
+}
+
+test "an answer that was wrong doesn't solve the row in a pattern where it would be right" {
+  tab = open_wrong_lean()
+  answer(tab, 6, :wrong_lean)
+  tab.type("Pattern", "Horseshoe")
+  expect row_in_words(tab) == horseshoe_row
+  expect tab.is_visible("Show me") and tab.count(css(".tally")) == 0
+}
+
 test "she can step through the patterns with the arrow keys" {
   tab = open_wrong_lean()
   tab.focus("Pattern")

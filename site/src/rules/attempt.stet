@@ -3,7 +3,9 @@ import json { Json }
 import ./cause { Cause }
 import ./puzzle { Answer, Puzzle }
 
-pub type Move = answer(Answer) | hint | give_up
+// `tried_before` stands for the wrong answers and hints that this slip took in another pattern,
+// before its row was dealt again.
+pub type Move = answer(Answer) | hint | give_up | tried_before
 pub Move is Json
 
 // The first hint points out the part of the row, and the second spells out its stitches.
@@ -13,8 +15,9 @@ pub const most_hints = 2
 pub data Find { answer: Answer, is_late: Bool, was_shown: Bool = false }
 
 // Why an answer was wrong. She tapped before the slip or after it, or tapped the second slip of a
-// pair before finding the first, or had the place and not the cause.
-pub type Miss = too_early | too_far | second_first | wrong_cause(Cause)
+// pair before finding the first, or had the place and not the cause. Or else what she missed was in
+// another pattern's row.
+pub type Miss = too_early | too_far | second_first | wrong_cause(Cause) | in_other_pattern
 
 // The misses and hints are those for the slip that she's looking for now.
 pub type Attempt {
@@ -99,6 +102,7 @@ fn Attempt.play(edit self, puzzle: Puzzle, move: Move) {
   if @is_solved(puzzle) { return }
   match move {
     :hint => @hints = min(@hints + 1, most_hints)
+    :tried_before => @misses.push(:in_other_pattern)
     :give_up => @add(Find { answer: puzzle.solution(@answers()), is_late: true, was_shown: true })
     :answer(answer) => {
       if puzzle.accepts(@answers() + [answer]) {

@@ -54,27 +54,37 @@ pub fn Drill.play(edit self, move: Move) {
   @is_old = false
 }
 
-// Deals the row again in the pattern that she chose, unless she has begun on it.
+// Deals the row again in the pattern that she chose, unless it has to stay.
 pub fn Drill.choose(edit self, chosen: Pattern?) {
   claim @chosen == chosen
-  claim if chosen is some(pattern) and pattern != old @pattern and old @moves.is_empty() {
+  claim if chosen is some(pattern) and pattern != old @pattern and not old @must_stay() {
     is_dealt_again(old self, self)
   } else {
     identical(self, Drill { ..old self, chosen })
   }
 
+  if chosen is some(pattern) and pattern != @pattern and not @must_stay() {
+    @pattern = pattern
+    if not @moves.is_empty() { @moves = [:tried_before] }
+  }
+
   @chosen = chosen
-  if chosen is some(pattern) and @moves.is_empty() { @pattern = pattern }
 }
 
-// The row is now in her pattern, from the same seed, and for the same slip at the same stage.
+// A solved row has been graded and counted. In a pair that she has begun, the slip that she was
+// slow on may be the partner, which another pattern's pair might not have.
+fn Drill.must_stay(self) -> Bool {
+  if @order().stage == :pair { not @moves.is_empty() } else { not @standing().results.is_empty() }
+}
+
+// The row is now in her pattern, from the same seed, and for the same slip at the same stage. Any
+// wrong answer or hint that the slip took is remembered.
 spec fn is_dealt_again(before: Drill, after: Drill) -> Bool {
   after.chosen == after.pattern
     and after.order() == Order { ..before.order(), pattern: after.pattern }
     and after.schedule == before.schedule
     and after.tally == before.tally
-    and before.moves.is_empty()
-    and after.moves.is_empty()
+    and if before.moves.is_empty() { after.moves == [] } else { after.moves == [:tried_before] }
 }
 
 // How one slip of a solved row went, and its card as it now stands.

@@ -5,7 +5,7 @@ import ./stage { Stage }
 
 fn finish_row(edit drill: Drill, is_late: Bool, seed: u32) {
   puzzle = deal(drill.order())
-  for _ in 0..puzzle.slip_count() {
+  for _ in Attempt(puzzle, drill.moves).finds.size..puzzle.slip_count() {
     if is_late { drill.play(:hint) }
     drill.play(:answer(puzzle.solution(Attempt(puzzle, drill.moves).answers())))
   }
@@ -90,6 +90,30 @@ test "a solved row stays when she chooses a pattern, and counts once" {
   expect drill.order() == Drill().order() and drill.standing() == solved
   drill.advance(5)
   expect drill.order().pattern == :horseshoe and drill.tally == Tally { rows: 1, on_time: 0 }
+}
+
+test "whatever she has done, choosing patterns changes no grade, and forgives no late slip" (
+  stage: Stage,
+  moves: List<Move>,
+  choices: [Pattern?; 3],
+  seed: u32,
+) {
+  set_time_limit(120s)
+  cards = Cause.all.map(cause => json.fill(`{"cause":?,"stage":?}`, cause, stage))
+  var drill =
+    json.decode<Drill>(`{"schedule":{"cards":[` + cards.join(",") + `]},"seed":` + "{seed}}")
+  for move in moves[..min(moves.size, 2)] { drill.play(move) }
+
+  var unchosen = copy drill
+  for choice in choices {
+    drill.choose(choice)
+    expect drill.standing() == unchosen.standing()
+  }
+
+  finish_row(edit drill, false, 0)
+  finish_row(edit unchosen, false, 0)
+  expect drill.tally == unchosen.tally
+  expect drill.schedule.card(Cause.all[0]) == unchosen.schedule.card(Cause.all[0])
 }
 
 // A slip that was dealt at the stage which the page had last promised for it.

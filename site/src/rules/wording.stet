@@ -72,6 +72,7 @@ pub fn feedback(puzzle: Puzzle, attempt: Attempt) -> Text {
     :too_far => "There’s a slip before that stitch. Go back, to the right."
     :second_first => "That’s the second slip. The row leaves the chart earlier, to the right."
     :wrong_cause(cause) => "That’s the place. {why_not(puzzle, cause)}"
+    :in_other_pattern => "This slip has already taken a wrong answer or a hint, so it’s still late."
   }
 }
 
