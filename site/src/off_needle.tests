@@ -253,6 +253,13 @@ test "a slip that an old save's solved row had just sent to the pairs stays ther
   expect stage_of(tab, :wrong_lean) == "Canceling pair"
 }
 
+test "choosing a pattern doesn't take that slip back from the pairs" {
+  tab = open_old_save(`["give_up"]`)
+  tab.type("Pattern", "Horseshoe")
+  tab.reload()
+  expect stage_of(tab, :wrong_lean) == "Canceling pair"
+}
+
 test "an old save's row that isn't solved yet leads off the needle, even after a reload" {
   tab = open_old_save(each(Text("[]"), Text(`["hint"]`), old_answer(0)))
   tab.click("Show me")

@@ -1,6 +1,6 @@
 // Drill's Pattern menu. Stitches are counted from the right, from 1.
 import test_tabs { BrowserTab, css, open_tab }
-import ./helpers { accepted_at, answer, open_row, show_all }
+import ./helpers { accepted_at, answer, open_pair, open_row, show_all }
 import ./rules/patterns { Pattern }
 
 with test_tabs
@@ -15,6 +15,8 @@ fn row_in_words(tab: BrowserTab) -> Text { tab.texts(css(".instructions"))[0] }
 fn is_in(tab: BrowserTab, pattern: Pattern) -> Bool {
   tab.has_text(css(".chart h3"), pattern.title)
 }
+
+fn beside_menu(tab: BrowserTab) -> Text { tab.texts(css(".choices [role=status]"))[0] }
 
 fn pins(tab: BrowserTab) -> Int { tab.count(css("[aria-checked=true]")) }
 
@@ -42,7 +44,7 @@ test "choosing a pattern deals the same slip in it at once" {
   tab.type("Pattern", "Horseshoe")
   expect tab.is_visible("All 33 stitches are there, but something is wrong.")
   expect tab.is_visible("Row 7 · No markers") and row_in_words(tab) == horseshoe_row
-  expect tab.is_focused("Pattern") and tab.count(css(".tally")) == 0
+  expect tab.is_focused("Pattern") and tab.count(css(".tally")) == 0 and beside_menu(tab) == ""
 
   answer(tab, 6, :wrong_lean)
   expect tab.is_visible("Found at first try") and tab.is_visible("1 row read, 1 at first try")
@@ -161,6 +163,39 @@ test "an answer that was wrong doesn't solve the row in a pattern where it would
   tab.type("Pattern", "Horseshoe")
   expect row_in_words(tab) == horseshoe_row
   expect tab.is_visible("Show me") and tab.count(css(".tally")) == 0
+}
+
+test "a solved row stays, with its grade, and she's told that the pattern starts with the next" {
+  tab = open_wrong_lean()
+  is_late = each(true, false)
+  if is_late { tab.click("Show me") } else { answer(tab, 20, :wrong_lean) }
+  solved = tab.texts(css(".workbench, .progress"))
+  tab.type("Pattern", "Horseshoe")
+  tab.reload()
+  expect tab.texts(css(".workbench, .progress")) == solved
+  expect beside_menu(tab) == "This row stays. Horseshoe starts with the next one."
+
+  tab.click("Next row")
+  expect is_in(tab, :horseshoe) and beside_menu(tab) == ""
+  expect tab.is_visible("1 row read, {if is_late { 0 } else { 1 }} at first try")
+}
+
+test "a pair that she has begun stays, so both of its slips are graded as she found them" {
+  tab = open_pair(:pair, was_on_time: true)
+  answer(tab, 13, :extra_yarn_over)
+  tab.click("Narrow it down")
+  row = workbench(tab)
+  tab.type("Pattern", "Horseshoe")
+  expect workbench(tab) == row
+  expect beside_menu(tab) == "This row stays. Horseshoe starts with the next one."
+
+  answer(tab, 24, :dropped_stitch)
+  expect tab.texts(css(".outlook")) == [
+    "Extra yarn over: mastered. It will still turn up now and then.",
+    "Dropped stitch: found late, so it returns soon, in a pair whose counts cancel.",
+  ]
+  tab.click("Next row")
+  expect is_in(tab, :horseshoe)
 }
 
 test "she can step through the patterns with the arrow keys" {

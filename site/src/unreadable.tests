@@ -34,6 +34,13 @@ test "a first visit, a good save and Start over bring no notice" {
   expect not tab.is_visible(notice) and tab.count(css(".tally")) == 0
 }
 
+test "choosing a pattern ends the notice too, and the old text is kept" {
+  tab = open_with("nonsense")
+  expect tab.is_visible(notice)
+  tab.type("Pattern", "Horseshoe")
+  expect not tab.is_visible(notice) and tab.stored(:local, "lace-drill.unread") == "nonsense"
+}
+
 // Each is a save that the page made, after one kind of damage.
 fn damaged_saves() -> List<Text> {
   tab = open_row(:horseshoe, 0, :wrong_lean, :one_marker)

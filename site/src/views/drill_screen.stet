@@ -42,6 +42,11 @@ pub view DrillScreen() {
 
   <div class="choices">
     <PatternMenu chosen={@saved.value.chosen} on.choose={choose(value)}/>
+    <p class="muted" role="status">
+      if @saved.value.chosen is some(chosen) and chosen != @order.pattern {
+        "This row stays. {chosen.title} starts with the next one."
+      }
+    </p>
   </div>
   <Workbench
     key={@order}
