@@ -23,11 +23,11 @@ pub type Drill {
   is_old: Bool = true,
 }
   // Nothing changes the queue or the row on the needle, except going on from a solved row, or
-  // dealing the same slip again in the pattern that she has chosen.
+  // dealing an unsolved row's slip again in the pattern that she has chosen.
   claim every method {
     @schedule == old @schedule and @order() == old @order()
       or is_next_row(old self, self)
-      or is_dealt_again(old self, self)
+      or not old @must_stay() and is_dealt_again(old self, self)
   }
 
 Tally is Json
@@ -63,6 +63,9 @@ pub fn Drill.choose(edit self, chosen: Pattern?) {
     identical(self, Drill { ..old self, chosen })
   }
 
+  // Choosing never counts as a row read, and never takes back a row or a grade.
+  claim if @standing() returns now { now == old @standing() }
+
   if chosen is some(pattern) and pattern != @pattern and not @must_stay() {
     @pattern = pattern
     if not @moves.is_empty() { @moves = [:tried_before] }
@@ -74,6 +77,8 @@ pub fn Drill.choose(edit self, chosen: Pattern?) {
 // A solved row has been graded and counted. In a pair that she has begun, the slip that she was
 // slow on may be the partner, which another pattern's pair might not have.
 fn Drill.must_stay(self) -> Bool {
+  claim result == (not @standing().results.is_empty() or @order().stage == :pair and @moves != [])
+
   if @order().stage == :pair { not @moves.is_empty() } else { not @standing().results.is_empty() }
 }
 
@@ -85,6 +90,17 @@ spec fn is_dealt_again(before: Drill, after: Drill) -> Bool {
     and after.schedule == before.schedule
     and after.tally == before.tally
     and if before.moves.is_empty() { after.moves == [] } else { after.moves == [:tried_before] }
+}
+
+// If a row had taken a wrong answer or a hint when it was dealt again, she can't find its slip on
+// time, whatever moves she goes on to make.
+pub proof fn choosing_forgives_nothing(before: Drill, after: Drill, moves: [Move]) {
+  require is_dealt_again(before, after) and not before.moves.is_empty()
+  require moves.size >= after.moves.size and moves[..after.moves.size] == after.moves
+
+  claim if Attempt(deal(after.order()), moves) returns attempt and attempt.finds.size > 0 {
+    attempt.finds[0].is_late
+  }
 }
 
 // How one slip of a solved row went, and its card as it now stands.
