@@ -162,24 +162,36 @@ the front of its queue, at that slip's own stage. Only tested: that the four old
 rows that they always did.
 
 **Late slips return with fewer markers, off the needle, and then in pairs.** Proved, from her moves:
-a find is late just when its own search took a wrong answer or a hint, or ended with Show me. The
-slips that are graded are the ones that she named or was shown, each by its own find. A slip that's
-late on its turn goes to its next stage. One that's on time moves on only if it's the second such
-find running at that stage. Each stage has fewer markers than the last until there are none. Then
-the slip goes off the needle, and only then come the pairs. The one exception is a row that was
-solved before that stage was added, which is graded as it was then. A slip whose turn it isn't keeps
-its stage and its run of finds on time. A row counts once it's solved, and as first try just when no
-find was late. Only tested: that each button makes the right move, and when a slip is called
-mastered.
+a find is late just when its own search took a wrong answer or a hint, in this pattern or an earlier
+one, or ended with Show me. The slips that are graded are the ones that she named or was shown, each
+by its own find. A slip that's late on its turn goes to its next stage. One that's on time moves on
+only if it's the second such find running at that stage. Each stage has fewer markers than the last
+until there are none. Then the slip goes off the needle, and only then come the pairs. The one
+exception is a row that was solved before that stage was added, which is graded as it was then. A
+slip whose turn it isn't keeps its stage and its run of finds on time. A row counts once it's
+solved, and as first try just when no find was late. Only tested: that each button makes the right
+move, and when a slip is called mastered.
 
 **A late slip is back within 10 rows, and none is away for more than 16.** Proved: a slip that's
 late on its turn is due within 10 rows, and no slip is ever due more than 16 rows off. Over any run
 of rows, whatever she answers, each slip is dealt by the row that it's due, at the stage that it was
-waiting at. Nothing in a drill changes the queue or the row, except going on from a solved row. The
-proof stops at the page, where Start over replaces the drill, and so does saved text that can't be
-read. Checked at run time: a saved queue is used only if it has each slip once, and each can still
-come in time. Only tested: that a reload gives back the drill that was saved, that late slips come
-back sooner on average, and that the order varies after a new drill's opening rows.
+waiting at. Nothing in a drill changes the queue, except going on from a solved row. Only that, or
+choosing a pattern before the row is solved, changes the row. The proof stops at the page, where
+Start over replaces the drill, and so does saved text that can't be read. Checked at run time: a
+saved queue is used only if it has each slip once, and each can still come in time. Only tested:
+that a reload gives back the drill that was saved, that late slips come back sooner on average, and
+that the order varies after a new drill's opening rows.
+
+**While a pattern is chosen, Next row brings a row of it.** Proved: going on from a solved row keeps
+the choice, and the next row is in that pattern, or with Any pattern, in another than the last. A
+new drill that's given a pattern starts in it. Only tested: that the menu makes the choice, and that
+a reload and Start over keep it.
+
+**Choosing a pattern never counts as a row read.** Proved: the tally, the queue and any grades are
+the same after a choice as before it. Choosing another pattern deals the same slip again, at the
+same stage and from the same seed, unless the row is solved or is a pair that she has begun. Any
+other choice changes nothing but the choice. A slip that had taken a wrong answer or a hint can't
+then be found on time. The pin, the focus and what she's told are only tested.
 
 **What's drawn and said is only tested.** With every single slip that can be planted, on the needle
 or off it, the stitches stay apart and each decrease leans its own way. Page tests read back the
@@ -207,4 +219,5 @@ It uses Stet's look, tabs, dialog, icons and list_keys. It leaves out these part
 - extra/data_table, since the chart is a picture with ragged edges, and there's no table of records.
 - extra/zoomable, since a row is read along one line at one size. On a phone it just scrolls.
 - Toasts and tooltips, since feedback has to stay beside the question, and work without a pointer.
+- Combobox, since a menu has at most nine choices, which a plain select shows at once.
 - Shortcuts, since the only keys are the arrows along the row.
