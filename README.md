@@ -112,42 +112,46 @@ It's written in Stet, whose pages are experimental, and it has only been tried i
 
 ## The rules, and how they're kept
 
-The proofs are about the code in site/src/rules, and about calls that return. Dealing is proved
-never to panic. That playing a move and grading a row don't is only tested.
+The proofs are about the rules in site/src/rules. They all leave these things to the tests:
 
-**Every unspoiled chart row fits the row below it.** Proved: in any chart that the program can
-hold, each row uses exactly the stitches that the one below made. A pattern that doesn't fit stops
-the build, and so does one with a row that doesn't end in a knit.
+- **The page:** that it draws and says what the rules worked out, and that each tap, button and menu
+  makes the right move.
+- **The knitting facts:** how many loops each stitch uses and makes, and which chart belongs to each
+  pattern's name.
+- **Crashes:** dealing a row is proved never to crash, but playing a move and grading a row aren't.
+
+**Every unspoiled chart row fits the row below it.** Proved: each row of every chart uses exactly
+the stitches that the one below made. A pattern that doesn't fit stops the build, and so does one
+with a row that doesn't end in a knit.
 
 **Stitches used and made always add up, including the slip.** Proved: the spoiled row is the chart's
 row, stitch for stitch, apart from its slips. It uses exactly the stitches below it, and makes the
-chart's count plus what its slips add or lose. In a pair, it makes exactly the chart's count. These
-rest on the table of what each stitch uses and makes, in stitch.stet, which is only tested.
+chart's count plus what its slips add or lose. In a pair, it makes exactly the chart's count.
 
-**Off the needle, the needle's row is its chart's row, and uses each loop once.** Proved: it's the
-chart's next row in order, and lacks its last stitch just when the slip lost one. It uses as many
-loops as the spoiled row made, less the one that's left over when the slip added one. That the
-drawing joins each loop to just one stitch, in order, is only tested, for every slip that can be
-planted.
+**Off the needle, the needle's row follows its chart, and uses each loop once.** Proved: it's the
+chart's next row, stitch for stitch. If the slip lost a stitch, the row's last stitch is unmade, and
+if the slip added one, a loop is left over. The row uses as many loops as the spoiled row made,
+apart from that one. Only tested, for every slip that can be planted: that the drawing joins each
+loop to just one stitch, in order.
 
 **Unknitting as she's told is just enough.** Proved: there's a number to unknit just when the slip
-is off the needle and changed the count. The stitches that stay use no loop beyond the sound start,
-and with any fewer unknitted, one would. The sound start ends at the first stitch that differs from
-the chart. For every slip that can be planted, the number is also compared with a model that follows
-each loop. That the page gives that number, and marks those stitches, is only tested.
+is off the needle and changed the count. The stitches that stay were all worked into loops from
+before the earlier row first left its chart, and that wouldn't be so if she unknitted any fewer. For
+every slip that can be planted, a test also checks the number by following each loop.
 
-**The counts between markers lead to the slip.** Proved, for a slip on the needle: the stretches
-cover the needle, and no stitch is in two. Each count is that of the stretch's own stitches, beside
-the chart's count for the same stretch. No slip crosses a marker, and every marker stays over the
-loops that it was put between. The stretch with the slip is off by just what the slip adds or loses,
-and every other is knitted as charted. Off the needle there's one count, which is only tested.
+**The counts between markers lead to the slip.** Proved, for a slip on the needle: each stitch is in
+just one stretch between markers, and each stretch has its true count beside the chart's. No slip
+crosses a marker, and every marker stays over the loops that it was put between. The stretch with
+the slip is off by just what the slip adds or loses, and every other is knitted as charted. Off the
+needle there's one count, which is only tested.
 
-**Any place that gives the same fabric is accepted.** Proved: answers are accepted just when they
-point out and name a slip of the eight kinds that would knit this same fabric, or at the last stage
-a pair of them, whichever was planted. What Show me gives is such an answer too. The proof stops at
-two definitions: what the eight kinds are (`can_happen` in slip.stet), and which stitches show one
-(`shows_at` in reading.stet). Those are tested on every fabric that can be dealt, including pairs
-and slips off the needle:
+**Any place that gives the same fabric is accepted.** The same fabric means the same stitches in the
+same order. Proved: an answer is accepted just when it points out and names a slip that would knit
+this fabric, whether or not that's the one that was planted. The same goes for a pair, and for what
+Show me gives. The proof takes two definitions on trust: what the eight kinds of slip are
+(`can_happen` in slip.stet), and which stitches count as pointing one out (`shows_at` in
+reading.stet). Those are tested on every fabric that can be dealt, including pairs and slips off the
+needle:
 
 - The accepted answers are just those of a separate model, which allows more ways to miss, add or
   lean a decrease.
@@ -155,43 +159,45 @@ and slips off the needle:
   first slip of a pair.
 - The places that are framed are one stretch, and the hint lights all of it.
 
-**The row has the slip that was ordered.** Proved, for any seed: it's of the pattern and at the
-stage that were ordered, and has that slip in it. At the pairs it has a partner with another cause
-that cancels it. A pattern with no place for some slip stops the build. The drill orders the slip at
-the front of its queue, at that slip's own stage. Only tested: that the four older stages deal the
-rows that they always did.
+**A row has the pattern, slip and stage that were asked for.** Proved, for every row that's dealt.
+At the pairs, the slip has a partner with another cause that cancels it. The drill asks for the slip
+at the front of its queue, at that slip's own stage. A pattern with no place for some slip stops the
+build. Only tested: that the stages other than Off the needle deal the rows that they always did.
 
-**Late slips return with fewer markers, off the needle, and then in pairs.** Proved, from her moves:
-a find is late just when its own search took a wrong answer or a hint, in this pattern or an earlier
-one, or ended with Show me. The slips that are graded are the ones that she named or was shown, each
-by its own find. A slip that's late on its turn goes to its next stage. One that's on time moves on
-only if it's the second such find running at that stage. Each stage has fewer markers than the last
-until there are none. Then the slip goes off the needle, and only then come the pairs. The one
-exception is a row that was solved before that stage was added, which is graded as it was then. A
-slip whose turn it isn't keeps its stage and its run of finds on time. A row counts once it's
-solved, and as first try just when no find was late. Only tested: that each button makes the right
-move, and when a slip is called mastered.
+**Late slips return with fewer markers, off the needle, and then in pairs.** This is for a slip on
+its turn. A partner that hasn't reached the pairs isn't graded, so finding it late doesn't move it
+on or bring it back sooner. Proved:
 
-**A late slip is back within 10 rows, and none is away for more than 16.** Proved: a slip that's
-late on its turn is due within 10 rows, and no slip is ever due more than 16 rows off. Over any run
-of rows, whatever she answers, each slip is dealt by the row that it's due, at the stage that it was
-waiting at. Nothing in a drill changes the queue, except going on from a solved row. Only that, or
-choosing a pattern before the row is solved, changes the row. The proof stops at the page, where
-Start over replaces the drill, and so does saved text that can't be read. Checked at run time: a
-saved queue is used only if it has each slip once, and each can still come in time. Only tested:
-that a reload gives back the drill that was saved, that late slips come back sooner on average, and
-that the order varies after a new drill's opening rows.
+- A slip is late just when it took a wrong answer or a hint, even before a change of pattern, or
+  when she pressed Show me for it.
+- She's graded on the slips that she named or was shown, and each of a pair is graded by itself.
+- A late slip goes to its next stage, or stays at the pairs if it's there. One that's on time moves
+  on only when that has happened twice running at its stage.
+- Each stage has fewer markers than the last until there are none. Then the slip goes off the
+  needle, and only then come the pairs. The one exception is a saved row that was solved before Off
+  the needle was added, which is graded as it was then.
+- A row counts once it's solved, and as first try just when none of its slips was late.
+
+Only tested: when a slip is called mastered.
+
+**A slip that's late on its turn is back within 10 rows, and none is away for more than 16.** Proved
+for any run of rows, whatever she answers, and the slip comes at the stage that it was waiting at.
+Only going on from a solved row changes the queue. Only that, or choosing a pattern before the row
+is solved, changes the row. Start over begins the waits afresh, and so does a save that can't be
+read. Checked whenever a save is opened: it's used only if its queue has each slip once, and each
+can still come in time. Only tested: that a reload gives back the drill that was saved, that late
+slips come back sooner on average, and that the order varies after a new drill's opening rows.
 
 **While a pattern is chosen, Next row brings a row of it.** Proved: going on from a solved row keeps
-the choice, and the next row is in that pattern, or with Any pattern, in another than the last. A
-new drill that's given a pattern starts in it. Only tested: that the menu makes the choice, and that
-a reload and Start over keep it.
+the choice, and the next row is in that pattern. With Any pattern, it's in another than the last. A
+new drill that's given a pattern starts in it. Only tested: that a reload and Start over keep the
+choice.
 
 **Choosing a pattern never counts as a row read.** Proved: the tally, the queue and any grades are
 the same after a choice as before it. Choosing another pattern deals the same slip again, at the
-same stage and from the same seed, unless the row is solved or is a pair that she has begun. Any
-other choice changes nothing but the choice. A slip that had taken a wrong answer or a hint can't
-then be found on time. The pin, the focus and what she's told are only tested.
+same stage and from the same seed, unless the row is solved or is a pair that she has begun. A slip
+that had taken a wrong answer or a hint is then still late. Any other choice leaves the row as it
+is. The pin and the focus are only tested.
 
 **What's drawn and said is only tested.** With every single slip that can be planted, on the needle
 or off it, the stitches stay apart and each decrease leans its own way. Page tests read back the
