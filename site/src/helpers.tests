@@ -1,9 +1,10 @@
 // What the page tests share, to open a saved drill and play it.
-import test_tabs { BrowserTab, css, open_tab }
+import test_tabs { BoundingBox, BrowserTab, css, open_tab }
 import ./rules/cause { Cause }
 import ./rules/deal { Order, deal }
 import ./rules/patterns { Pattern }
 import ./rules/stage { Stage }
+import ./rules/stitch { Stitch, written }
 
 pub fn card(cause: Cause, stage: Stage, was_on_time: Bool = false) -> Text {
   `{"cause":"` + cause.name + `","stage":"` + stage.name + `","was_on_time":` + "{was_on_time}}"
@@ -60,4 +61,27 @@ pub fn open_off_needle(pattern: Pattern, row: Int, nth: Int, cause: Cause) -> Br
   }
 
   panic("that slip is never dealt")
+}
+
+// Half a pixel is allowed for rounding.
+pub fn is_inside(box: BoundingBox, outer: BoundingBox) -> Bool {
+  outer.x - 0.5 <= box.x
+    and box.x + box.width <= outer.x + outer.width + 0.5
+    and outer.y - 0.5 <= box.y
+    and box.y + box.height <= outer.y + outer.height + 0.5
+}
+
+// The symbols that are drawn in the `nth` match, from right to left, as a pattern would write them.
+pub fn read_symbols(tab: BrowserTab, selector: Str, nth: Int = 0) -> Text {
+  area = tab.bounding_boxes(css(selector))[nth]
+  var symbols = List<(Int, Stitch)>()
+  for stitch in Stitch.all {
+    squares = css("{selector} [data-stitch={stitch.short}]")
+    if tab.count(squares) == 0 { continue }
+    for box in tab.bounding_boxes(squares) {
+      if is_inside(box, area) { symbols.push((box.x.to_int_clamped(-9999, 9999), stitch)) }
+    }
+  }
+
+  written(symbols.sorted_by(((x, _)) => -x).map(((_, stitch)) => stitch))
 }
