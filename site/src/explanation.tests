@@ -1,6 +1,11 @@
 // The explanation of a solved row has to be readable and true.
-import test_tabs { BoundingBox, BrowserTab, css }
-import ./helpers { answer, is_inside, open_row, read_symbols }
+import test_tabs { BrowserTab, css }
+import ./helpers {
+  answer, is_inside, longest_miscount, open_answered, open_row, read_symbols, show_all,
+}
+import ./rules/cause { Cause }
+import ./rules/patterns { Pattern }
+import ./rules/stage { Stage }
 
 with test_tabs
 
@@ -11,6 +16,9 @@ fn strips(tab: BrowserTab, nth: Int) -> (Text, Text) {
 
 // Two lines of the smallest text are higher than this.
 const one_line = 26.0
+
+// A symbol is never smaller than a line of that text.
+const least_square = 13.0
 
 // Each part of each explanation is inside its own column of the card, and clear of the others.
 fn expect_readable(tab: BrowserTab) {
@@ -26,6 +34,15 @@ fn expect_readable(tab: BrowserTab) {
   }
 
   for box in tab.bounding_boxes(css(".sums")) { expect box.height < one_line }
+  for box in tab.bounding_boxes(css(".strip .square")) { expect box.width >= least_square }
+
+  // Chart is just above Yours, and they start at the same place, so that she can compare them.
+  starts = tab.bounding_boxes(css(".strip > :first-child"))
+  for nth in 0..columns.size {
+    (chart, yours) = (starts[2 * nth], starts[2 * nth + 1])
+    expect (chart.x + chart.width - yours.x - yours.width).abs() < 0.5
+    expect 0.0 <= yours.y - chart.y - chart.height < chart.height
+  }
 }
 
 test "a long miscount's explanation is clear of its partner's" {
@@ -46,5 +63,35 @@ test "a long miscount's explanation fits a phone, whichever stitch she taps" {
   for width in [320, 360, 390, 412] {
     tab.resize(width, 800)
     expect_readable(tab)
+  }
+}
+
+// An explanation is narrowest on the smallest phone, just after its card gets its own column, and
+// just after a pair's two go side by side.
+fn expect_readable_at_any_width(tab: BrowserTab) {
+  for width in [320, 390, 600, 652, 860, 861, 1104, 1280] {
+    tab.resize(width, 800)
+    expect_readable(tab)
+  }
+
+  tab.close()
+}
+
+test "at any width, each pattern's longest strips are readable, alone or in a pair" {
+  set_time_limit(120s)
+  pattern = Pattern.all[each(0..Pattern.all.size)]
+  for stage in [Stage.every_repeat, :pair] {
+    (order, answers) = longest_miscount(pattern, stage)
+    expect_readable_at_any_width(open_answered(order, answers))
+  }
+}
+
+test "at any width, each kind of slip's explanation is readable, off the needle or in a pair" {
+  set_time_limit(120s)
+  cause = Cause.all[each(0..Cause.all.size)]
+  for stage in [Stage.off_needle, :pair] {
+    tab = open_row(:horseshoe, 1, cause, stage)
+    show_all(tab)
+    expect_readable_at_any_width(tab)
   }
 }

@@ -3,6 +3,7 @@ import test_tabs { BoundingBox, BrowserTab, css, open_tab }
 import ./rules/cause { Cause }
 import ./rules/deal { Order, deal }
 import ./rules/patterns { Pattern }
+import ./rules/puzzle { Answer, Puzzle }
 import ./rules/stage { Stage }
 import ./rules/stitch { Stitch, written }
 
@@ -61,6 +62,40 @@ pub fn open_off_needle(pattern: Pattern, row: Int, nth: Int, cause: Cause) -> Br
   }
 
   panic("that slip is never dealt")
+}
+
+// Every list of answers that solves the row.
+pub fn solutions(puzzle: Puzzle) -> List<List<Answer>> {
+  var all: List<List<Answer>> = [[]]
+  for slip in puzzle.planted.slips() {
+    all = all.flat_map(found => {
+      puzzle.places_after(found).map(place => found + [Answer { place, cause: slip.cause }])
+    })
+  }
+
+  all
+}
+
+// Of this pattern's first few miscounts, the row and the answers that bring the longest strips.
+pub fn longest_miscount(pattern: Pattern, stage: Stage) -> (Order, List<Answer>) {
+  var plays = List<(Size, Order, List<Answer>)>()
+  for seed in 0..16 {
+    order = Order { pattern, cause: :miscount, stage, seed }
+    puzzle = deal(order)
+    for answers in solutions(puzzle) {
+      length = puzzle.reading_after(answers).slips().sum(slip => slip.charted.size)
+      plays.push((length, order, answers))
+    }
+  }
+
+  (_, order, answers) = plays.max_by(play => play.0) else panic("there are rows")
+  (order, answers)
+}
+
+pub fn open_answered(order: Order, answers: [Answer]) -> BrowserTab {
+  tab = open_row(order.pattern, order.seed, order.cause, order.stage)
+  for given in answers { answer(tab, given.place, given.cause) }
+  tab
 }
 
 // Half a pixel is allowed for rounding.
