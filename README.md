@@ -76,6 +76,9 @@ It's written in Stet, whose pages are experimental, and it has only been tried i
   and her own last answer on the explanation.
 - **A chart's row numbers and "3 times" keep their size at any width.** In a narrow card, a wide
   chart's squares are taller than they're wide, to leave room for the numbers.
+- **At any width from 320, each explanation stays inside its card,** with nothing drawn over
+  anything else. Its strips keep every stitch, with Chart just above Yours, and their symbols shrink
+  if they must. Each sum is on one line: beside its strip, or else above Chart and below Yours.
 - **The line on when a slip returns** is under that slip's own explanation.
 - **Every stitch that she can meet is explained.** The Field guide has each one, even k3tog, which
   only a slip makes. The key has just the chart's stitches until the row is solved, and then also

@@ -251,8 +251,8 @@ test "the spelled hint and the comparison show the right symbols" with test_tabs
   tab.click("Spell it out")
   expect stitches_in(tab, ".spelled", "") == ["k2tog", "yo", "yo", "k", "k", "k"]
   tab.click("Show me")
-  expect stitches_in(tab, "dd:nth-of-type(1) .changed", " .square") == []
-  expect stitches_in(tab, "dd:nth-of-type(3) .changed", " .square") == ["yo"]
+  expect stitches_in(tab, "dl > :first-child .changed", " .square") == []
+  expect stitches_in(tab, "dl > :last-child .changed", " .square") == ["yo"]
 }
 
 test "the markers and the frame are drawn at their stitches" with test_tabs {

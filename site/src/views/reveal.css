@@ -6,7 +6,7 @@ p, dl, dd { margin: 0 }
 
 .slips {
   display: grid;
-  grid-template-columns: repeat(auto-fit, minmax(17rem, 1fr));
+  grid-template-columns: repeat(auto-fit, minmax(min(17rem, 100%), 1fr));
   gap: 0.8rem 1.5rem;
 }
 
@@ -14,11 +14,23 @@ p, dl, dd { margin: 0 }
 .slips { direction: rtl }
 .slip { direction: ltr; display: grid; gap: 0.35rem; align-content: start }
 
-dl { display: grid; grid-template-columns: auto auto 1fr; align-items: center; gap: 0.15rem 0.6rem }
-dt, .sums { font-size: 0.85rem; color: var(--muted-foreground) }
+dl { display: grid; gap: 0.15rem; container-type: inline-size }
+dt, .sums { font-size: 0.85rem; color: var(--muted-foreground); white-space: nowrap }
+dt { width: 2.4rem }
+
+/* Sums that don't fit beside the strips go above Chart and below Yours, and not between them. */
+dl > div { display: flex; flex-wrap: wrap; align-items: center; gap: 0 0.6rem }
+dl > div:first-child { flex-wrap: wrap-reverse }
 
 /* Like the chart, a strip is read from the right. */
-.strip, .changed { display: flex; direction: rtl; font-size: 1.1rem }
+.strip, .changed { display: flex; direction: rtl }
+
+/* Both strips are as wide as the longer, whose symbols shrink if they must to fit by its label. */
+.strip {
+  --symbol-size: min(1.5rem, (100cqi - 3.1rem) / var(--squares));
+  width: calc(var(--squares) * var(--symbol-size));
+}
+
 .changed { --square: light-dark(#fdefb8, #5a4a1c); min-width: 4px }
 .changed:empty { background: var(--primary-text) }
 

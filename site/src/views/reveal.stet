@@ -41,7 +41,7 @@ view Comparison(puzzle: Puzzle, slip: Slip, graded: Result?) {
 
   <article class="slip">
     <h4>{slip.cause.title}</h4>
-    <dl>
+    <dl style.--squares="{max(slip.charted.size, slip.worked.size) + 2}">
       <Strip label="Chart" row={puzzle.charted} slip={slip} stitches={slip.charted}/>
       <Strip label="Yours" row={puzzle.charted} slip={slip} stitches={slip.worked}/>
     </dl>
@@ -56,13 +56,15 @@ view Comparison(puzzle: Puzzle, slip: Slip, graded: Result?) {
 
 // The stitches in the slip's place, with a neighbor on each side to find them by.
 view Strip(label: Str, row: [Stitch], slip: Slip, stitches: [Stitch]) {
-  <dt>{label}</dt>
-  <dd class="strip">
-    if slip.at > 0 { <Symbol stitch={row[slip.at - 1]}/> }
-    <span class="changed">
-      for at, stitch in stitches key at { <Symbol stitch={stitch}/> }
-    </span>
-    if row.get(slip.end()) is some(after) { <Symbol stitch={after}/> }
-  </dd>
-  <dd class="sums">"uses {used(stitches)}, makes {made(stitches)}"</dd>
+  <div>
+    <dt>{label}</dt>
+    <dd class="strip">
+      if slip.at > 0 { <Symbol stitch={row[slip.at - 1]}/> }
+      <span class="changed">
+        for at, stitch in stitches key at { <Symbol stitch={stitch}/> }
+      </span>
+      if row.get(slip.end()) is some(after) { <Symbol stitch={after}/> }
+    </dd>
+    <dd class="sums">"uses {used(stitches)}, makes {made(stitches)}"</dd>
+  </div>
 }

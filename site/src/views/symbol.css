@@ -12,4 +12,4 @@ path {
   stroke-linejoin: round;
 }
 
-.symbol { width: 1.35em; height: 1.35em; flex: none }
+.symbol { width: var(--symbol-size, 1.35em); height: var(--symbol-size, 1.35em); flex: none }
