@@ -2,7 +2,9 @@
 import test_tabs { BrowserTab, css, wait }
 import ./helpers { is_inside, open_row, read_symbols }
 import ./rules/cause { Cause }
+import ./rules/deal { Order, deal }
 import ./rules/patterns { Pattern }
+import ./rules/stage { Stage }
 
 with test_tabs
 
@@ -37,4 +39,48 @@ test "the first slip's tag and the symbols for the second can all be read" {
   expect read_symbols(tab, ".spelled") == symbols and tab.texts(css(".frame")) == [cause.title]
   expect is_inside(tab.bounding_box(css(".tag")), tab.bounding_box(css(".fabric")))
   expect_uncovered(tab)
+}
+
+// Of many pairs, the one whose second hint is nearest the first slip, and the one where it's
+// widest.
+fn extreme_pairs(pattern: Pattern) -> List<Order> {
+  rows = List.filled_by(4 * Cause.all.size, seed => {
+    order = Order { pattern, cause: Cause.all[seed % Cause.all.size], stage: :pair, seed }
+    puzzle = deal(order)
+    first = puzzle.solution([])
+    (from, to) = puzzle.hint_span([first])
+    (order, from - first.place, to - from)
+  })
+
+  [rows.min_by(row => row.1), rows.max_by(row => row.2)].map(
+    row => (row else panic("there are rows")).0
+  )
+}
+
+test "in any pattern, each symbol for a pair's second slip is uncovered and in sight" {
+  set_time_limit(120s)
+  for order in extreme_pairs(Pattern.all[each(0..Pattern.all.size)]) {
+    for width in [320, 1280] {
+      tab = open_row(order.pattern, order.seed, order.cause, order.stage)
+      tab.resize(width, 800)
+      tab.click("Show me")
+      spell_out(tab)
+      expect_uncovered(tab)
+      tab.close()
+    }
+  }
+}
+
+// The stitches are closest together in these two patterns.
+test "for any slip by itself, each symbol is uncovered and in sight on the smallest phone" {
+  set_time_limit(120s)
+  (pattern, stage) =
+    each((Pattern.horseshoe, Stage.no_markers), (Pattern.shawl_wing, Stage.off_needle))
+  for cause in Cause.all {
+    tab = open_row(pattern, 18, cause, stage)
+    tab.resize(320, 568)
+    spell_out(tab)
+    expect_uncovered(tab)
+    tab.close()
+  }
 }
