@@ -74,6 +74,8 @@ It's written in Stet, whose pages are experimental, and it has only been tried i
 - **When she finds a slip or is shown it,** the row scrolls until the whole of its tag is in sight.
   If a screen is too short for both the knitting and the explanation, Show me ends on the knitting,
   and her own last answer on the explanation.
+- **Spell it out's symbols are wholly uncovered,** and the row scrolls until they're all in sight.
+  For the second slip of a pair, they're below the first slip's tag.
 - **A chart's row numbers and "3 times" keep their size at any width.** In a narrow card, a wide
   chart's squares are taller than they're wide, to leave room for the numbers.
 - **At any width from 320, each explanation stays inside its card,** with nothing drawn over

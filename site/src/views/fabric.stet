@@ -96,7 +96,13 @@ view Findings(mesh: Mesh, puzzle: Puzzle, attempt: Attempt) {
 
   if attempt.hints > 0 {
     (from, to) = puzzle.hint_span(@answers)
-    <Spotlight mesh={mesh} from={from} to={to} spells_out={attempt.hints == most_hints}/>
+    <Spotlight
+      mesh={mesh}
+      from={from}
+      to={to}
+      spells_out={attempt.hints == most_hints}
+      has_tag={not @answers.is_empty()}
+    />
     <ScrollTarget mesh={mesh} from={from} to={to}/>
   }
   for nth, answer in @answers key nth {

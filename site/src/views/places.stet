@@ -4,6 +4,10 @@ import ../drawing/mesh { Mesh, row_height }
 
 const needle_top = -56.0
 pub const tag_width = 192.0
+const tag_height = 34.0
+
+// How far under its frame the middle of the first tag hangs.
+const tag_drop = 24.0
 
 // The most that a tag sticks out past an end of the row, which is less than the picture's margin.
 const tag_overhang = 44.0
@@ -74,17 +78,26 @@ pub fn tag_middle(mesh: Mesh, from: Int, to: Int) -> F64 {
   foot_middle(mesh, from, to).clamp(mesh.edge(mesh.being_read().size) + inset, mesh.edge(0) - inset)
 }
 
+pub fn first_tag_bottom(mesh: Mesh) -> F64 { bottom(mesh) + tag_drop + tag_height / 2.0 }
+
 // A frame round the stitches from `from` up to `to`, with a tag beneath it. The second tag of a
 // pair hangs lower, in case the two are close.
 pub view Frame(mesh: Mesh, from: Int, to: Int, caption: Str, nth: Int) {
-  live drop = 24.0 + 38.0 * F64(nth)
+  live drop = tag_drop + 38.0 * F64(nth)
   live middle = tag_middle(mesh, from, to)
 
   <g class="frame">
     <path d={outline(mesh, from, to)}/>
     <g transform="translate({@middle} {bottom(mesh) + @drop})">
       <path d="M{foot_middle(mesh, from, to) - @middle} 0V{-@drop}"/>
-      <rect class="tag" x={-tag_width / 2.0} y="-17" width={tag_width} height="34" rx="17"/>
+      <rect
+        class="tag"
+        x={-tag_width / 2.0}
+        y={-tag_height / 2.0}
+        width={tag_width}
+        height={tag_height}
+        rx={tag_height / 2.0}
+      />
       <text y="7">{caption}</text>
     </g>
   </g>

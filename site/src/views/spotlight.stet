@@ -1,18 +1,24 @@
 // The hints, which light up a few stitches around the slip and then spell them out.
 import ../drawing/mesh { Mesh }
+import ./places { first_tag_bottom }
 import ./symbol { Square }
 
-pub view Spotlight(mesh: Mesh, from: Size, to: Size, spells_out: Bool) {
+// Any larger, and the symbols of the closest stitches would overlap.
+const scale = 1.2
+
+// Once a slip has been found, the symbols go below its tag, which may hang under the lit stitches.
+pub view Spotlight(mesh: Mesh, from: Size, to: Size, spells_out: Bool, has_tag: Bool) {
   live left = mesh.edge(to)
   live right = mesh.edge(from)
+  live symbols_top = if has_tag { first_tag_bottom(mesh) + 6.0 } else { mesh.depth() + 59.0 }
 
   // The shade is far wider than any picture, with a hole in it from `left` to `right`.
   <path class="shade" d="M-3000 -58H{@left}V300H-3000ZM{@right} -58H3000V300H{@right}Z"/>
   if spells_out {
-    <g class="spelled" aria-hidden="true" transform="scale(1.4)">
+    <g id="spelled" class="spelled" aria-hidden="true" transform="scale({scale})">
       for place in from..to {
         knot = mesh.being_read()[place]
-        <Square stitch={knot.stitch} x={knot.at.x / 1.4 - 12.0} y={42.0 + mesh.depth() / 1.4}/>
+        <Square stitch={knot.stitch} x={knot.at.x / scale - 12.0} y={@symbols_top / scale}/>
       }
     </g>
   }

@@ -1,5 +1,5 @@
 // One row to read back: the knitting, the chart that it should have followed, and the question.
-import ../rules/attempt { Attempt, Move }
+import ../rules/attempt { Attempt, Move, most_hints }
 import ../rules/cause { Cause }
 import ../rules/deal { Order, deal }
 import ../rules/drill { Result }
@@ -39,6 +39,9 @@ pub view Workbench(
     @has_tapped_needle = false
     on.move(move)
     if move == :hint or is_right { Window.scroll_into_view("latest-mark") }
+
+    // A long hint's symbols may fit on the screen only without their neighbors.
+    if move == :hint and after.hints == most_hints { Window.scroll_into_view("spelled") }
     if after.is_solved(@puzzle) { Window.focus("outcome") }
 
     // Where there isn't room for both, what she asked to be shown comes before the explanation.
