@@ -1,6 +1,7 @@
 // On a phone, her own last answer ends on the explanation.
-import test_tabs { BoundingBox, BrowserTab, css, wait }
-import ./helpers { is_inside, open_row }
+import test_tabs { BoundingBox, BrowserTab, css, open_tab, wait }
+import ./helpers { is_inside, longest_miscount, open_answered, open_row, show_all }
+import ./rules/stage { Stage }
 
 with test_tabs
 
@@ -51,4 +52,56 @@ test "a tap or a double tap on the right cause ends on what happened" {
   expect tab.is_visible("Found at first try")
   expect tab.texts(css(".account")) == ["The chart’s “ssk” was worked as “k2tog”."]
   expect_explanation_in_sight(tab, width, height)
+}
+
+// Just under the knitting, or the top of the screen if the knitting has scrolled away.
+fn scroll_button_to_top(tab: BrowserTab, label: Str) {
+  scroll_button_to(tab, label, 0.0)
+  (cloth, button) = (tab.bounding_box(css(".cloth")), tab.bounding_box(label))
+  tab.scroll_by(css("main"), 0.0, button.y - max(cloth.y + cloth.height, 0.0))
+  wait(1s)
+}
+
+// The shawl has the tallest cloth, and a long miscount the tallest explanation. They have least
+// room at a height of 680, where the knitting begins to stick.
+test "on any upright phone, and wherever she had scrolled to, she ends on what happened" {
+  set_time_limit(120s)
+  (order, answers) =
+    longest_miscount(:shawl_wing, each(Stage.every_repeat, Stage.off_needle, Stage.pair))
+  (width, height) = each((320, 568), (320, 679), (320, 680), (360, 740), (430, 932))
+  last = answers[answers.size - 1]
+  for is_at_top in [false, true] {
+    tab = open_answered(order, answers[..answers.size - 1])
+    tab.resize(width, height)
+    tab.click(css("#place-{last.place}"))
+    if is_at_top {
+      scroll_button_to_top(tab, last.cause.title)
+    } else {
+      scroll_button_to(tab, last.cause.title, F64(height))
+    }
+
+    tap_in_place(tab, last.cause.title, 2)
+    expect_explanation_in_sight(tab, width, height)
+    tab.close()
+  }
+}
+
+test "in Free practice too, she ends on what happened" {
+  tab = open_tab("/")
+  tab.resize(390, 664)
+  tab.click("Free practice")
+  tab.type("Slip", "Dropped stitch")
+  tab.click(css(`.place[aria-label$="dropped stitch"]`))
+  tab.click(css("button", text: "Dropped stitch"))
+  wait(1s)
+  expect_explanation_in_sight(tab, 390, 664)
+}
+
+test "where there's room for both, Show me ends on the knitting and on what happened" {
+  tab = open_row(:chevron, 8, :wrong_lean, :no_markers)
+  tab.resize(390, 800)
+  show_all(tab)
+  wait(1s)
+  expect_explanation_in_sight(tab, 390, 800)
+  expect tab.bounding_box(css(".cloth")).y >= 0.0
 }
