@@ -74,6 +74,9 @@ It's written in Stet, whose pages are experimental, and it has only been tried i
 - **When she finds a slip or is shown it,** the row scrolls until the whole of its tag is in sight.
   If a screen is too short for both the knitting and the explanation, Show me ends on the knitting,
   and her own last answer on the explanation.
+- **On any upright phone from 320 by 568, her own last answer ends on what happened,** wherever she
+  had scrolled to. The outcome, Next row and the top explanation, as far as its sentence on what
+  happened, are in sight and clear of the knitting.
 - **Spell it out's symbols are wholly uncovered,** and the row scrolls until they're all in sight.
   For the second slip of a pair, they're below the first slip's tag.
 - **A chart's row numbers and "3 times" keep their size at any width.** In a narrow card, a wide

@@ -1,6 +1,6 @@
 .reveal { display: flex; flex-direction: column; gap: 0.6rem }
 header { display: flex; justify-content: space-between; align-items: center; gap: 1rem }
-h3 { outline: none; scroll-margin-top: var(--stuck-height) }
+h3 { outline: none; scroll-margin-top: var(--stuck-height, 1rem) }
 h4 { margin: 0; font-size: 1rem }
 p, dl, dd { margin: 0 }
 
@@ -34,5 +34,6 @@ dl > div:first-child { flex-wrap: wrap-reverse }
 .changed { --square: light-dark(#fdefb8, #5a4a1c); min-width: 4px }
 .changed:empty { background: var(--primary-text) }
 
+.account { scroll-margin-bottom: 0.35rem }
 .unknit { font-weight: 600 }
 .ledger { padding: 0.55rem 0.8rem; border-radius: var(--radius); background: var(--muted) }

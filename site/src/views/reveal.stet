@@ -20,9 +20,9 @@ pub view Reveal(puzzle: Puzzle, attempt: Attempt, results: [Result], on.next) {
       </button>
     </header>
     <div class="slips">
-      for slip in @reading.slips() key slip.at {
+      for nth, slip in @reading.slips() key slip.at {
         graded = results.first_where(it => it.card.cause == slip.cause)
-        <Comparison puzzle={puzzle} slip={slip} graded={graded}/>
+        <Comparison puzzle={puzzle} nth={nth} slip={slip} graded={graded}/>
       }
     </div>
     <p class="ledger">{wording.ledger(puzzle, @reading)}</p>
@@ -32,7 +32,7 @@ pub view Reveal(puzzle: Puzzle, attempt: Attempt, results: [Result], on.next) {
   </section>
 }
 
-view Comparison(puzzle: Puzzle, slip: Slip, graded: Result?) {
+view Comparison(puzzle: Puzzle, nth: Int, slip: Slip, graded: Result?) {
   live remedy = if puzzle.stage == :off_needle {
     advice.remedy_off_needle(slip.cause)
   } else {
@@ -45,7 +45,7 @@ view Comparison(puzzle: Puzzle, slip: Slip, graded: Result?) {
       <Strip label="Chart" row={puzzle.charted} slip={slip} stitches={slip.charted}/>
       <Strip label="Yours" row={puzzle.charted} slip={slip} stitches={slip.worked}/>
     </dl>
-    <p class="account">{advice.account(slip)}</p>
+    <p id="account-{nth}" class="account">{advice.account(slip)}</p>
     if puzzle.to_unknit() is some(count) {
       <p class="unknit">{wording.unknitting(puzzle, count)}</p>
     }

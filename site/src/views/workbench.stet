@@ -42,10 +42,17 @@ pub view Workbench(
 
     // A long hint's symbols may fit on the screen only without their neighbors.
     if move == :hint and after.hints == most_hints { Window.scroll_into_view("spelled") }
-    if after.is_solved(@puzzle) { Window.focus("outcome") }
+    if after.is_solved(@puzzle) { show_explanation() }
 
     // Where there isn't room for both, what she asked to be shown comes before the explanation.
     if move == :give_up { Window.scroll_into_view("latest-mark") }
+  }
+
+  // From the outcome down to the top explanation's sentence, wherever she had scrolled to.
+  fn show_explanation() {
+    Window.focus("outcome")
+    Window.scroll_into_view("outcome")
+    Window.scroll_into_view("account-0")
   }
 
   fn move_pin(place: Size) {
