@@ -95,3 +95,11 @@ test "at any width, each kind of slip's explanation is readable, off the needle 
     expect_readable_at_any_width(tab)
   }
 }
+
+test "where a pair's slips touch, Yours begins with the stitch that she really knitted" {
+  tab = open_row(:chevron, 2, :swapped, :pair)
+  tab.click("Show me")
+  answer(tab, each(16, 17) - 1, :miscount)
+  expect strips(tab, 1) == ("yo, k5, yo, cdd, yo, k1", "cdd, k4, yo, cdd, yo, k2")
+  expect strips(tab, 0).1 == "yo, yo, cdd, k1"
+}
