@@ -4,8 +4,9 @@ import ../rules/advice
 import ../rules/attempt { Attempt }
 import ../rules/drill { Result }
 import ../rules/puzzle { Puzzle }
-import ../rules/slip { Slip }
-import ../rules/stitch { Stitch, made, used }
+import ../rules/reading { Reading }
+import ../rules/stitch { made, used }
+import ../rules/strip { Strip, strips }
 import ../rules/wording
 import ./symbol { Symbol }
 
@@ -22,7 +23,7 @@ pub view Reveal(puzzle: Puzzle, attempt: Attempt, results: [Result], on.next) {
     <div class="slips">
       for nth, slip in @reading.slips() key slip.at {
         graded = results.first_where(it => it.card.cause == slip.cause)
-        <Comparison puzzle={puzzle} nth={nth} slip={slip} graded={graded}/>
+        <Comparison puzzle={puzzle} reading={@reading} nth={nth} graded={graded}/>
       }
     </div>
     <p class="ledger">{wording.ledger(puzzle, @reading)}</p>
@@ -32,20 +33,22 @@ pub view Reveal(puzzle: Puzzle, attempt: Attempt, results: [Result], on.next) {
   </section>
 }
 
-view Comparison(puzzle: Puzzle, nth: Int, slip: Slip, graded: Result?) {
+view Comparison(puzzle: Puzzle, reading: Reading, nth: Int, graded: Result?) {
+  live slip = reading.slips()[nth]
   live remedy = if puzzle.stage == :off_needle {
-    advice.remedy_off_needle(slip.cause)
+    advice.remedy_off_needle(@slip.cause)
   } else {
-    advice.remedy(slip.cause)
+    advice.remedy(@slip.cause)
   }
 
   <article class="slip">
-    <h4>{slip.cause.title}</h4>
-    <dl style.--squares="{max(slip.charted.size, slip.worked.size) + 2}">
-      <Strip label="Chart" row={puzzle.charted} slip={slip} stitches={slip.charted}/>
-      <Strip label="Yours" row={puzzle.charted} slip={slip} stitches={slip.worked}/>
+    <h4>{@slip.cause.title}</h4>
+    (chart, yours) = strips(reading, nth, puzzle.charted, puzzle.fabric)
+    <dl style.--squares="{max(chart.changed.size, yours.changed.size) + 2}">
+      <StripRow label="Chart" shown={chart}/>
+      <StripRow label="Yours" shown={yours}/>
     </dl>
-    <p id="account-{nth}" class="account">{advice.account(slip)}</p>
+    <p id="account-{nth}" class="account">{advice.account(@slip)}</p>
     if puzzle.to_unknit() is some(count) {
       <p class="unknit">{wording.unknitting(puzzle, count)}</p>
     }
@@ -54,17 +57,16 @@ view Comparison(puzzle: Puzzle, nth: Int, slip: Slip, graded: Result?) {
   </article>
 }
 
-// The stitches in the slip's place, with a neighbor on each side to find them by.
-view Strip(label: Str, row: [Stitch], slip: Slip, stitches: [Stitch]) {
+view StripRow(label: Str, shown: Strip) {
   <div>
     <dt>{label}</dt>
     <dd class="strip">
-      if slip.at > 0 { <Symbol stitch={row[slip.at - 1]}/> }
+      if shown.before is some(stitch) { <Symbol stitch={stitch}/> }
       <span class="changed">
-        for at, stitch in stitches key at { <Symbol stitch={stitch}/> }
+        for at, stitch in shown.changed key at { <Symbol stitch={stitch}/> }
       </span>
-      if row.get(slip.end()) is some(after) { <Symbol stitch={after}/> }
+      if shown.after is some(stitch) { <Symbol stitch={stitch}/> }
     </dd>
-    <dd class="sums">"uses {used(stitches)}, makes {made(stitches)}"</dd>
+    <dd class="sums">"uses {used(shown.changed)}, makes {made(shown.changed)}"</dd>
   </div>
 }
