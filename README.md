@@ -167,6 +167,11 @@ needle:
   first slip of a pair.
 - The places that are framed are one stretch, and the hint lights all of it.
 
+**Yours shows only what she knitted, and Chart only what's charted.** Proved, for every slip and
+every pair, even where two slips touch: Yours is the stitches that she made in the slip's place, and
+Chart is the chart's. Each has the true neighbor from its own row at each end, unless the row ends
+there.
+
 **A row has the pattern, slip and stage that were asked for.** Proved, for every row that's dealt.
 At the pairs, the slip has a partner with another cause that cancels it. The drill asks for the slip
 at the front of its queue, at that slip's own stage. A pattern with no place for some slip stops the

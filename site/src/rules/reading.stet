@@ -189,13 +189,18 @@ spec fn has_pairs_from(
   }
 }
 
+// How far along the fabric a slip has been moved by the one before it.
+pub fn Reading.shift(self, nth: Int) -> Int {
+  if nth == 0 { 0 } else { @first.worked.size - @first.charted.size }
+}
+
 // The positions in the fabric that show one of the slips, where 0 is the first slip.
 pub fn Reading.places(self, nth: Int) -> List<Int> {
   require 0 <= nth < @slips().size
   claim never panics
 
   slip = @slips()[nth]
-  shift = if nth == 0 { 0 } else { @first.worked.size - @first.charted.size }
+  shift = @shift(nth)
   (from, to) = slip.marks()
   List.filled_by(to - from + 1, step => slip.at + shift + from + step).filter(place => place >= 0)
 }

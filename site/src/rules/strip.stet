@@ -31,8 +31,8 @@ pub fn strips(reading: Reading, nth: Int, row: [Stitch], fabric: [Stitch]) -> (S
 
   proof slip_is_at_its_start(reading, row, fabric, nth)
   slip = reading.slips()[nth]
-  chart = around(row, slip.at, slip.charted.size)
-  (chart, Strip { ..chart, changed: slip.worked })
+  at = slip.at + reading.shift(nth)
+  (around(row, slip.at, slip.charted.size), around(fabric, at, slip.worked.size))
 }
 
 fn around(row: [Stitch], at: Int, size: Size) -> Strip {
