@@ -103,3 +103,17 @@ test "where a pair's slips touch, Yours begins with the stitch that she really k
   expect strips(tab, 1) == ("yo, k5, yo, cdd, yo, k1", "cdd, k4, yo, cdd, yo, k2")
   expect strips(tab, 0).1 == "yo, yo, cdd, k1"
 }
+
+test "with a number to unknit, the advice sends her to the marked stitches" {
+  (seed, cause, count, left) = each(
+    (1, Cause.dropped_stitch, 12, 16),
+    (14, Cause.dropped_stitch, 8, 20),
+    (1, Cause.missed_yarn_over, 15, 13),
+  )
+  tab = open_row(:chevron, seed, cause, :off_needle)
+  tab.click("Show me")
+  expect tab.texts(css(".unknit"))
+    == ["Unknit {count} stitches, as marked, which leaves {left} on the needle."]
+  advice = tab.texts(css(".slip .muted"))[0]
+  expect advice.contains("the marked stitches") and not advice.contains("back to")
+}
