@@ -117,3 +117,32 @@ test "with a number to unknit, the advice sends her to the marked stitches" {
   advice = tab.texts(css(".slip .muted"))[0]
   expect advice.contains("the marked stitches") and not advice.contains("back to")
 }
+
+// Each clause that tells her to unknit, or how far to go back along the row.
+fn places_to_stop(advice: Str) -> List<Text> {
+  clauses = advice.lower_ascii().replace(":", ".").replace(", and", ".").split('.').list()
+  clauses
+    .map(clause => Text(clause.trim()))
+    .filter(clause => ["unknit", "back to", "as far as", "stop"].any(it => clause.contains(it)))
+}
+
+test "off the needle, she has one place to stop unknitting, and the guide gives it in words" {
+  set_time_limit(120s)
+  cause = Cause.all[each(0..Cause.all.size)]
+  tab = open_row(:chevron, 1, cause, :off_needle)
+  tab.click("Show me")
+  has_number = tab.count(css(".unknit")) > 0
+  beside_marks = places_to_stop(tab.texts(css(".slip .muted"))[0])
+
+  tab.click("Field guide")
+  in_guide = tab.texts(css(".slips article:nth-child({Int(cause) + 1}) .muted"))[1]
+  expect not in_guide.contains("mark") and has_number == (cause.count_change != 0)
+  if has_number {
+    expect beside_marks == ["unknit the marked stitches"]
+    expect in_guide.contains("Find where the earlier row first leaves the chart")
+    expect places_to_stop(in_guide)
+      == ["unknit just until no stitch on the needle uses a loop from there on"]
+  } else {
+    expect beside_marks == [] and places_to_stop(in_guide) == []
+  }
+}
