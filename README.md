@@ -52,6 +52,8 @@ It's written in Stet, whose pages are experimental, and it has only been tried i
 - **Where the count changed, she's told how many stitches to unknit,** and they're marked: the first
   on the needle that uses a loop beyond the earlier row's sound start, and all that follow. The
   sound start is the stitches before the first that differs from the chart.
+- **She's given just one place to stop unknitting.** Beside a number, the advice sends her to the
+  marked stitches. The Field guide has no marks, and gives the same place in words.
 - **Once it's solved,** the sum accounts for both rows, the advice is for a stitch two rows down,
   and Show it mended redraws both rows. The Field guide shows each slip both on the needle and off
   it.

@@ -27,17 +27,26 @@ pub table remedy(cause: Cause) -> Str {
   :miscount         => "Unknit to the start of the plain run, and count it again."
 }
 
+// Where to stop unknitting. Both give the place that `Puzzle.to_unknit` counts back to, which isn't
+// always just above the slip. The guide has no marks, and so says it in words.
+pub table Stop | advice: Str {
+  as_marked    | "Unknit the marked stitches."
+  in_words     | "Find where the earlier row first leaves the chart, and unknit just until no stitch on the needle uses a loop from there on."
+}
+
 // Off the needle, the slip has the purled row and the needle's row above it. Where it changed the
 // count, the needle's row is one loop off from there on, and has to come back first.
-pub table remedy_off_needle(cause: Cause) -> Str {
-  :extra_yarn_over  => "Unknit back to it. Drop the stitch above the hole, and let it run down two rows to free the yarn over. Ease the slack sideways, and knit on."
-  :missed_decrease  => "Unknit back to it. Ladder its two stitches down two rows, work the decrease, and hook one stitch back up. Then knit on."
-  :missed_yarn_over => "Unknit back to it. Lift the strand two rows down at the gap, and hook the strand above through it to make the missing stitch. Then knit on."
-  :extra_decrease   => "Unknit back to it. Ladder its stitch down two rows to free both loops, and hook each back up by itself. Then knit on."
-  :dropped_stitch   => "Pin the loose loop, and unknit back to the ladder. Hook the loop up through each rung in turn, and knit on."
-  :wrong_lean       => "Ladder down to it from the needle, two rows, and undo it. Restack its loops, and hook both rows back up as charted."
-  :swapped          => "Ladder the two stitches down two rows, and rework them in the chart’s order. Then rework both rows above with their own strands."
-  :miscount         => "Ladder the motif and the knit beside it down two rows, and rework them in the right place. Then rework both rows above with their own strands."
+pub fn remedy_off_needle(cause: Cause, stop: Stop) -> Text {
+  match cause {
+    :extra_yarn_over => "{stop.advice} Drop the stitch above the hole, and let it run down two rows to free the yarn over. Ease the slack sideways, and knit on."
+    :missed_decrease => "{stop.advice} Ladder the two unjoined stitches down two rows, work the decrease, and hook one stitch back up. Then knit on."
+    :missed_yarn_over => "{stop.advice} Lift the strand two rows down at the gap, and hook the strand above through it to make the missing stitch. Then knit on."
+    :extra_decrease => "{stop.advice} Ladder the stitch above the decrease down two rows to free both loops, and hook each back up by itself. Then knit on."
+    :dropped_stitch => "Pin the loose loop. {stop.advice} Hook the loose loop up through each rung in turn, and knit on."
+    :wrong_lean => "Ladder down to it from the needle, two rows, and undo it. Restack its loops, and hook both rows back up as charted."
+    :swapped => "Ladder the two stitches down two rows, and rework them in the chart’s order. Then rework both rows above with their own strands."
+    :miscount => "Ladder the motif and the knit beside it down two rows, and rework them in the right place. Then rework both rows above with their own strands."
+  }
 }
 
 // How to know a slip when you see it.

@@ -61,7 +61,9 @@ view SlipCard(cause: Cause, on.practice) {
       </figure>
       <p>{advice.sign_off_needle(cause)}</p>
     </div>
-    <p class="muted"><b>"To mend it two rows down: "</b> {advice.remedy_off_needle(cause)}</p>
+    <p class="muted">
+      <b>"To mend it two rows down: "</b> {advice.remedy_off_needle(cause, :in_words)}
+    </p>
     <button class="small" aria-label="Practice this: {cause.title}" on.click={on.practice()}>
       "Practice this"
     </button>

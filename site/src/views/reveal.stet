@@ -36,7 +36,7 @@ pub view Reveal(puzzle: Puzzle, attempt: Attempt, results: [Result], on.next) {
 view Comparison(puzzle: Puzzle, reading: Reading, nth: Int, graded: Result?) {
   live slip = reading.slips()[nth]
   live remedy = if puzzle.stage == :off_needle {
-    advice.remedy_off_needle(@slip.cause)
+    advice.remedy_off_needle(@slip.cause, :as_marked)
   } else {
     advice.remedy(@slip.cause)
   }
