@@ -1,9 +1,19 @@
 // On a phone, her own last answer ends on the explanation.
-import test_tabs { BoundingBox, BrowserTab, css, open_tab, wait }
+import test_tabs { BoundingBox, BrowserTab, css, open_blank_tab, open_tab, wait }
 import ./helpers { is_inside, longest_miscount, open_answered, open_row, show_all }
 import ./rules/stage { Stage }
 
 with test_tabs
+
+// The same drill on a touch screen, where the buttons and the text are larger.
+fn on_phone(saved_by: BrowserTab, width: Int, height: Int) -> BrowserTab {
+  saved_by.close()
+  tab = open_blank_tab()
+  tab.add_touch_screen()
+  tab.resize(width, height)
+  tab.visit("/")
+  tab
+}
 
 // Scrolls the page until the foot of this button is at `y`, or as near as the page allows.
 fn scroll_button_to(tab: BrowserTab, label: Str, y: F64) {
@@ -44,8 +54,7 @@ fn expect_explanation_in_sight(tab: BrowserTab, width: Int, height: Int) {
 test "a tap or a double tap on the right cause ends on what happened" {
   set_time_limit(120s)
   (width, height) = each((320, 568), (390, 640), (390, 664), (375, 667), (390, 700), (390, 800))
-  tab = open_row(:chevron, 8, :wrong_lean, :no_markers)
-  tab.resize(width, height)
+  tab = on_phone(open_row(:chevron, 8, :wrong_lean, :no_markers), width, height)
   tab.click(css("#place-20"))
   scroll_button_to(tab, "Wrong lean", F64(height))
   tap_in_place(tab, "Wrong lean", each(1, 2))
@@ -71,8 +80,7 @@ test "on any upright phone, and wherever she had scrolled to, she ends on what h
   (width, height) = each((320, 568), (320, 679), (320, 680), (360, 740), (430, 932))
   last = answers[answers.size - 1]
   for is_at_top in [false, true] {
-    tab = open_answered(order, answers[..answers.size - 1])
-    tab.resize(width, height)
+    tab = on_phone(open_answered(order, answers[..answers.size - 1]), width, height)
     tab.click(css("#place-{last.place}"))
     if is_at_top {
       scroll_button_to_top(tab, last.cause.title)
@@ -87,8 +95,7 @@ test "on any upright phone, and wherever she had scrolled to, she ends on what h
 }
 
 test "in Free practice too, she ends on what happened" {
-  tab = open_tab("/")
-  tab.resize(390, 664)
+  tab = on_phone(open_tab("/"), 390, 664)
   tab.click("Free practice")
   tab.type("Slip", "Dropped stitch")
   tab.click(css(`.place[aria-label$="dropped stitch"]`))
@@ -98,8 +105,7 @@ test "in Free practice too, she ends on what happened" {
 }
 
 test "where there's room for both, Show me ends on the knitting and on what happened" {
-  tab = open_row(:chevron, 8, :wrong_lean, :no_markers)
-  tab.resize(390, 800)
+  tab = on_phone(open_row(:chevron, 8, :wrong_lean, :no_markers), 390, 800)
   show_all(tab)
   wait(1s)
   expect_explanation_in_sight(tab, 390, 800)
