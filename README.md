@@ -226,6 +226,13 @@ slip, and the cue, the chart's labels and the outermost tags are measured at a r
 is the loop that's left over, in two patterns. The phone's screen is measured at each stage, with
 the longest row.
 
+**That the hints and the explanation can be read is only tested.** Each part of the explanation is
+measured at widths from 320 to 1280, for each kind of slip and for a long miscount in each pattern.
+Spell it out's symbols are measured for a close and a wide hint in each pattern's pairs, and for
+each kind of slip by itself. Her last answer is tapped and double tapped on phones from 320 by 568
+to 430 by 932. Each slip's advice off the needle, and the guide's, is read for its place to stop
+unknitting.
+
 ## The code
 
 - site/src/rules has the knitting and the drill, with no vars or views. Read stitch, chart, slip,
