@@ -1,5 +1,6 @@
 import test_tabs { BrowserTab, css, open_tab, wait }
-import ./helpers { open_pair, open_row }
+import ./helpers { open_pair, open_row, open_with }
+import ./rules/saved_text { SavedCard, card, saved_text }
 
 test "the needle holds a loop for each stitch that the row made" with test_tabs {
   // The chevron has 29 stitches, and there's an extra yarn over.
@@ -142,12 +143,12 @@ test "the field guide shows each slip off the needle, with its own advice" with 
 
   // As charted, each swatch has six stitches.
   for nth, change in [1, 1, -1, -1, -1, 0, 0, 0] {
-    card = ".slips article:nth-child({nth + 1})"
-    expect tab.texts(css("{card} figcaption")) == ["As charted", "With the slip", "Off the needle"]
-    expect tab.count(css("{card} .off-needle .live")) == 6 + min(change, 0)
-    expect tab.count(css("{card} .left-over")) == max(change, 0)
-    expect tab.count(css("{card} .rung")) == if nth == 4 { 2 } else { 0 }
-    expect tab.texts(css("{card} .muted"))[1].starts_with("To mend it two rows down: ")
+    entry = ".slips article:nth-child({nth + 1})"
+    expect tab.texts(css("{entry} figcaption")) == ["As charted", "With the slip", "Off the needle"]
+    expect tab.count(css("{entry} .off-needle .live")) == 6 + min(change, 0)
+    expect tab.count(css("{entry} .left-over")) == max(change, 0)
+    expect tab.count(css("{entry} .rung")) == if nth == 4 { 2 } else { 0 }
+    expect tab.texts(css("{entry} .muted"))[1].starts_with("To mend it two rows down: ")
   }
 }
 
@@ -217,11 +218,8 @@ test "two tabs share one drill, and a row counts once" with test_tabs {
 }
 
 test "saved text that makes no sense gives a fresh drill" with test_tabs {
-  cards = List.filled(8, `{"cause":"swapped"}`).join(",")
-  all_alike = `{"schedule":{"cards":[` + cards + "]}}"
-  tab = open_tab("/")
-  tab.store(:local, "lace-drill", each("nonsense", `{"schedule":{"cards":[]}}`, all_alike))
-  tab.reload()
+  all_alike = saved_text(List.filled(8, SavedCard { cause: :swapped }))
+  tab = open_with(each(Text("nonsense"), saved_text([]), all_alike))
   tab.click("Show me")
   expect tab.texts(css(".frame")) == ["Extra yarn over"]
 }
@@ -305,9 +303,9 @@ test "the fabric under the needle is knitted from the chart's earlier rows" with
 
 test "the drill says so once every slip is mastered, and takes it back after a late one"
     with test_tabs {
-  cards = Cause.all.map(cause => `{"cause":"` + cause.name + `","stage":"pair","was_on_time":true}`)
+  cards = Cause.all.map(cause => card(cause, :pair, was_on_time: true))
   tab = open_tab("/")
-  tab.store(:local, "lace-drill", `{"schedule":{"cards":[` + cards.join(",") + "]}}")
+  tab.store(:local, "lace-drill", saved_text(cards))
   expect tab.is_visible("8 of the eight are mastered.") and tab.count(css(".alert")) == 1
   tab.click("Show me")
   tab.click("Show me")
@@ -325,10 +323,10 @@ test "k3tog is in the key once the row that has it is solved, and in the field g
     == [charted[0], charted[1], "k3tog right-leaning double decrease", sk2p]
 
   tab.click("Field guide")
-  card = ".stitches article:has([data-stitch=k3tog])"
-  expect tab.texts(css("{card} small")) == ["uses 3, makes 1"]
-  expect tab.texts(css("{card} p")) == ["Three loops, and the front one points right."]
-  expect tab.attribute(css("{card} .cloth"), "aria-label") == "k2, k3tog, k2"
+  entry = ".stitches article:has([data-stitch=k3tog])"
+  expect tab.texts(css("{entry} small")) == ["uses 3, makes 1"]
+  expect tab.texts(css("{entry} p")) == ["Three loops, and the front one points right."]
+  expect tab.attribute(css("{entry} .cloth"), "aria-label") == "k2, k3tog, k2"
 }
 
 test "the key lists the dropped stitch only once the whole pair is solved" with test_tabs {

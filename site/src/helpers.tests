@@ -4,26 +4,26 @@ import ./rules/cause { Cause }
 import ./rules/deal { Order, deal }
 import ./rules/patterns { Pattern }
 import ./rules/puzzle { Answer, Puzzle }
+import ./rules/saved_text { SavedCard, card, queue, saved_text }
 import ./rules/stage { Stage }
 import ./rules/stitch { Stitch, written }
 
-pub fn card(cause: Cause, stage: Stage, was_on_time: Bool = false) -> Text {
-  `{"cause":"` + cause.name + `","stage":"` + stage.name + `","was_on_time":` + "{was_on_time}}"
+pub fn open_with(text: Str) -> BrowserTab {
+  tab = open_tab("/")
+  tab.store(:local, "lace-drill", text)
+  tab.reload()
+  tab
 }
 
 // `rest` has the drill's other fields.
-pub fn open_saved(cards: [Text], rest: Str) -> BrowserTab {
-  tab = open_tab("/")
-  tab.store(:local, "lace-drill", `{"schedule":{"cards":[` + cards.join(",") + "]}," + rest + "}")
-  tab.reload()
-  tab
+pub fn open_saved(cards: [SavedCard], rest: Str) -> BrowserTab {
+  open_with(saved_text(cards, rest: rest))
 }
 
 // The row has an extra yarn over at its 14th stitch, and a dropped stitch at its 25th.
 pub fn open_pair(partner_stage: Stage, was_on_time: Bool = false) -> BrowserTab {
   pair = [card(:extra_yarn_over, :pair), card(:dropped_stitch, partner_stage, was_on_time)]
-  others = Cause.all.filter(cause => cause is not :extra_yarn_over | :dropped_stitch)
-  open_saved(pair + others.map(cause => card(cause, :every_repeat)), `"seed":8`)
+  open_saved(queue(front: pair), `"seed":8`)
 }
 
 pub fn answer(tab: BrowserTab, place: Int, cause: Cause) {
@@ -48,8 +48,8 @@ pub fn show_all(tab: BrowserTab) {
 
 // It's this slip's turn, and every other is at All markers.
 pub fn open_row(pattern: Pattern, seed: Int, cause: Cause, stage: Stage) -> BrowserTab {
-  others = Cause.all.filter(other => other != cause).map(other => card(other, :every_repeat))
-  open_saved([card(cause, stage)] + others, `"pattern":"` + pattern.name + `","seed":` + "{seed}")
+  rest = `"pattern":"` + pattern.name + `","seed":` + "{seed}"
+  open_saved(queue(front: [card(cause, stage)]), rest)
 }
 
 // Off the needle, with this slip at the `nth` stitch of this chart row, counting from 1.

@@ -1,8 +1,9 @@
 // A slip that's one chart row under the needle's. Stitches are counted from the right, from 1.
 import test_tabs { BoundingBox, BrowserTab, css }
-import ./helpers { accepted_at, answer, card, open_off_needle, open_row, open_saved }
+import ./helpers { accepted_at, answer, open_off_needle, open_row, open_saved }
 import ./rules/cause { Cause }
 import ./rules/deal { Order, deal }
+import ./rules/saved_text { card, queue }
 
 with test_tabs
 
@@ -231,8 +232,8 @@ test "No markers leads off the needle, and that leads to the pairs" {
 
 // As the page saved it before there was this stage, with Wrong lean's turn at No markers.
 fn open_old_save(moves: Str, was_on_time: Bool = false) -> BrowserTab {
-  others = Cause.all.filter(it => it != :wrong_lean).map(it => card(it, :every_repeat))
-  open_saved([card(:wrong_lean, :no_markers, was_on_time)] + others, `"seed":8,"moves":` + moves)
+  cards = queue(front: [card(:wrong_lean, :no_markers, was_on_time)])
+  open_saved(cards, `"seed":8,"moves":` + moves)
 }
 
 fn old_answer(place: Int) -> Text { `[{"answer":{"cause":"wrong_lean","place":` + "{place}}}]" }

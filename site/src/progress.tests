@@ -1,7 +1,8 @@
 // Your slips mustn't tell her the cause of a row that she's still reading.
 import test_tabs { BrowserTab, css }
-import ./helpers { answer, card, open_row, open_saved }
+import ./helpers { answer, open_row, open_saved }
 import ./rules/cause { Cause }
+import ./rules/saved_text { card }
 import ./rules/stage { Stage }
 
 with test_tabs

@@ -1,7 +1,8 @@
 // These tests open a saved drill, and read back how the page grades each slip and when it returns.
 import test_tabs { BrowserTab, css }
-import ./helpers { answer, card, open_pair, open_saved, show_all }
+import ./helpers { answer, open_pair, open_saved, show_all }
 import ./rules/cause { Cause }
+import ./rules/saved_text { card, queue }
 
 with test_tabs
 
@@ -85,8 +86,7 @@ test "she's reminded to tap a stitch only from naming a cause without one, until
 
 // Every slip is at the pairs, and it's the extra yarn over's turn.
 fn open_all_pairs(rest: Str) -> BrowserTab {
-  others = Cause.all.filter(cause => cause != :extra_yarn_over)
-  open_saved([card(:extra_yarn_over, :pair)] + others.map(cause => card(cause, :pair)), rest)
+  open_saved(queue(front: [card(:extra_yarn_over, :pair)], others: :pair), rest)
 }
 
 fn graded_slips(tab: BrowserTab) -> List<Text> {
@@ -170,19 +170,16 @@ test "a drill that was saved with no waits opens as it was, and no slip is away 
 }
 
 test "a saved wait that couldn't be kept to gives a fresh drill" {
-  due_in = each(-1, 7, 17)
-  last = `{"cause":"miscount","stage":"pair","due_in":` + "{due_in}}"
-  others = Cause.all.filter(cause => cause != :miscount).map(cause => card(cause, :pair))
-  tab = open_saved(others + [last], `"seed":8`)
+  last = card(:miscount, :pair, due_in: each(-1, 7, 17))
+  tab = open_saved(queue(others: :pair, back: [last]), `"seed":8`)
   show_all(tab)
   expect stage_of(tab, :miscount) == "All markers"
 }
 
 test "a slip at the back with no rows to spare isn't passed, even across reloads" {
   set_time_limit(120s)
-  last = `{"cause":"miscount","stage":"one_marker","due_in":8}`
-  others = Cause.all.filter(cause => cause != :miscount).map(cause => card(cause, :every_repeat))
-  expect show_rows(open_saved(others + [last], `"seed":8`), 8)[7] == (1, ["Miscounted knits"])
+  tab = open_saved(queue(back: [card(:miscount, :one_marker, due_in: 8)]), `"seed":8`)
+  expect show_rows(tab, 8)[7] == (1, ["Miscounted knits"])
 }
 
 test "each slip of a pair has the line on when it returns with its own explanation" {

@@ -1,17 +1,10 @@
 // She's told when her saved drill can't be used, and at no other time.
-import test_tabs { BrowserTab, css, open_tab, wait }
-import ./helpers { open_row }
+import test_tabs { css, open_tab, wait }
+import ./helpers { open_row, open_with }
 
 with test_tabs
 
 const notice = "Your saved drill couldn't be read, so this is a new one."
-
-fn open_with(text: Str) -> BrowserTab {
-  tab = open_tab("/")
-  tab.store(:local, "lace-drill", text)
-  tab.reload()
-  tab
-}
 
 test "a save that was cut short brings a notice until the next row, and its text is kept" {
   text = `{"schedule":{"car`

@@ -1,7 +1,12 @@
 import json
 import random
 import ./cause { Cause }
+import ./saved_text { SavedCard, saved_text }
 import ./stage { Stage }
+
+fn read_saved(cards: [SavedCard], seed: u32) -> Drill {
+  json.decode<Drill>(saved_text(cards, rest: `"seed":` + "{seed}"))
+}
 
 fn finish_row(edit drill: Drill, is_late: Bool, seed: u32) {
   puzzle = deal(drill.order())
@@ -99,9 +104,7 @@ test "whatever she has done, choosing patterns changes no grade, and forgives no
   seed: u32,
 ) {
   set_time_limit(120s)
-  cards = Cause.all.map(cause => json.fill(`{"cause":?,"stage":?}`, cause, stage))
-  var drill =
-    json.decode<Drill>(`{"schedule":{"cards":[` + cards.join(",") + `]},"seed":` + "{seed}}")
+  var drill = read_saved(Cause.all.map(cause => SavedCard { cause, stage }), seed)
   for move in moves[..min(moves.size, 2)] { drill.play(move) }
 
   var unchosen = copy drill
@@ -213,11 +216,11 @@ test "from any saved drill, and whatever she answers, no slip is away for too lo
   var rng = random.new(Int(seed) + 1)
   var cards = Cause.all.map(cause => {
     (stage, was_on_time) = saved[Int(cause)]
-    json.fill(`{"cause":?,"stage":?,"was_on_time":?}`, cause, stage, was_on_time)
+    SavedCard { cause, stage, was_on_time }
   })
 
   rng.shuffle(edit cards)
-  start = json.decode<Drill>(`{"schedule":{"cards":[` + cards.join(",") + `]},"seed":` + "{seed}}")
+  start = read_saved(cards, seed)
 
   (_, turns) = play_rows(start, 36, (_, cause) => rng.below(4) < habits[Int(cause)].late_in_four)
   for cause in Cause.all {
