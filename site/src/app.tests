@@ -1,5 +1,5 @@
-import test_tabs { BrowserTab, css, open_tab, wait }
-import ./helpers { open_pair, open_row, open_with }
+import test_tabs { css, open_tab, wait }
+import ./helpers { open_pair, open_row, open_with, press_over, read_symbols, show_all }
 import ./rules/saved_text { SavedCard, card, saved_text }
 
 test "the needle holds a loop for each stitch that the row made" with test_tabs {
@@ -59,15 +59,7 @@ test "the hints narrow it down and spell it out, and Show me traces the count" w
 
 test "a tap on the slanting body of a decrease pins that decrease" with test_tabs {
   tab = open_tab("/")
-  cloth = tab.bounding_box(css(".cloth"))
-  body = tab.bounding_box(css(".last .leaning-loop:last-child"))
-  tab.point_at(
-    css(".cloth"),
-    body.x + body.width / 2.0 - cloth.x,
-    body.y + body.height * 0.7 - cloth.y,
-  )
-  tab.pointer_down()
-  tab.pointer_up()
+  press_over(tab, tab.bounding_box(css(".last .leaning-loop:last-child")), down: 0.7)
   expect tab.attribute(css("[aria-checked=true]"), "aria-label") == "25: right-leaning decrease"
 }
 
@@ -175,7 +167,7 @@ test "a slip that's found late comes back with fewer markers, off the needle, an
   while met.size < 5 {
     is_off_needle = tab.has_text(css("h2"), "Look in row")
     markers = tab.count(css(".marker"))
-    while tab.is_visible("Show me") { tab.click("Show me") }
+    show_all(tab)
     found = tab.texts(css(".frame"))
     is_partner = tab.texts(css(".outlook")).any(it => it.starts_with("Extra yarn over: here only"))
     if found.has("Extra yarn over") and not is_partner {
@@ -237,20 +229,14 @@ test "random clicks and reloads never break the page" with test_tabs {
   open_tab("/").run_random_steps(150)
 }
 
-fn stitches_in(tab: BrowserTab, parent: Str, child: Str) -> List<Text?> {
-  List.filled_by(tab.count(css("{parent} .square")), at => {
-    tab.attribute(css("{parent} > :nth-child({at + 1}){child}"), "data-stitch")
-  })
-}
-
 test "the spelled hint and the comparison show the right symbols" with test_tabs {
   tab = open_tab("/")
   tab.click("Narrow it down")
   tab.click("Spell it out")
-  expect stitches_in(tab, ".spelled", "") == ["k2tog", "yo", "yo", "k", "k", "k"]
+  expect read_symbols(tab, ".spelled") == "k2tog, yo, yo, k3"
   tab.click("Show me")
-  expect stitches_in(tab, "dl > :first-child .changed", " .square") == []
-  expect stitches_in(tab, "dl > :last-child .changed", " .square") == ["yo"]
+  expect tab.count(css(".changed .square")) == 1
+  expect read_symbols(tab, "dl > :last-child .changed") == "yo"
 }
 
 test "the markers and the frame are drawn at their stitches" with test_tabs {

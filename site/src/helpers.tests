@@ -46,6 +46,19 @@ pub fn show_all(tab: BrowserTab) {
   while tab.is_visible("Show me") { tab.click("Show me") }
 }
 
+// What Your slips shows for this one.
+pub fn stage_of(tab: BrowserTab, cause: Cause) -> Text { tab.texts(css(".stage"))[Int(cause)] }
+
+// Presses whatever is on top of this part of the drawing, halfway across it and `down` of the way
+// down.
+pub fn press_over(tab: BrowserTab, part: BoundingBox, down: F64 = 0.5) {
+  cloth = tab.bounding_box(css(".cloth"))
+  (x, y) = (part.x + part.width / 2.0, part.y + part.height * down)
+  tab.point_at(css(".cloth"), x - cloth.x, y - cloth.y)
+  tab.pointer_down()
+  tab.pointer_up()
+}
+
 // It's this slip's turn, and every other is at All markers.
 pub fn open_row(pattern: Pattern, seed: Int, cause: Cause, stage: Stage) -> BrowserTab {
   rest = `"pattern":"` + pattern.name + `","seed":` + "{seed}"

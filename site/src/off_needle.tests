@@ -1,6 +1,9 @@
 // A slip that's one chart row under the needle's. Stitches are counted from the right, from 1.
-import test_tabs { BoundingBox, BrowserTab, css }
-import ./helpers { accepted_at, answer, open_off_needle, open_row, open_saved }
+import test_tabs { BrowserTab, css }
+import ./helpers {
+  accepted_at, answer, open_off_needle, open_row, open_saved, press_over, read_symbols, show_all,
+  stage_of,
+}
 import ./rules/cause { Cause }
 import ./rules/deal { Order, deal }
 import ./rules/saved_text { card, queue }
@@ -122,23 +125,10 @@ test "the chart, the question, the keys and the hints are all about the earlier 
   tab.click("Narrow it down")
   tab.click("Spell it out")
   expect tab.texts(css(".hint")) == ["It’s in the lit stitches, 13 to 18 from the right."]
-  spelled = List.filled_by(6, at => {
-    tab.attribute(css(".spelled > :nth-child({at + 1})"), "data-stitch")
-  })
-
-  expect spelled == ["k", "cdd", "yo", "k", "k", "k"]
+  expect read_symbols(tab, ".spelled") == "k1, cdd, yo, k3"
 }
 
 const wrong_row = "Row 7 follows its chart. Look in row 5."
-
-// Presses whatever is on top at the middle of this part of the drawing.
-fn press_over(tab: BrowserTab, part: BoundingBox) {
-  cloth = tab.bounding_box(css(".cloth"))
-  (x, y) = (part.x + part.width / 2.0, part.y + part.height / 2.0)
-  tab.point_at(css(".cloth"), x - cloth.x, y - cloth.y)
-  tab.pointer_down()
-  tab.pointer_up()
-}
 
 test "a tap on the needle's row says where to look, leaves the pin, and isn't a wrong answer" {
   tab = open_off_needle(:chevron, 5, 19, :extra_yarn_over)
@@ -184,14 +174,12 @@ test "a reload keeps the row, and its wrong answer" {
   expect tab.is_visible("Found it")
 }
 
-fn stage_of(tab: BrowserTab, cause: Cause) -> Text { tab.texts(css(".stage"))[Int(cause)] }
-
 // Shows every other slip until it's Wrong lean's turn, which has to be within `rows`.
 fn go_to_wrong_lean(tab: BrowserTab, rows: Int) {
   for _ in 0..rows {
     tab.click("Next row")
     if front_card(tab) == "wrong_lean" { return }
-    while tab.is_visible("Show me") { tab.click("Show me") }
+    show_all(tab)
   }
 
   panic("it didn't come back in time")

@@ -1,13 +1,10 @@
 // These tests open a saved drill, and read back how the page grades each slip and when it returns.
 import test_tabs { BrowserTab, css }
-import ./helpers { answer, open_pair, open_saved, show_all }
+import ./helpers { answer, open_pair, open_saved, show_all, stage_of }
 import ./rules/cause { Cause }
 import ./rules/saved_text { card, queue }
 
 with test_tabs
-
-// What Your slips shows for this one.
-fn stage_of(tab: BrowserTab, cause: Cause) -> Text { tab.texts(css(".stage"))[Int(cause)] }
 
 test "a late partner that hasn't reached the pairs isn't graded, and comes as promised" {
   tab = open_pair(:one_marker)
