@@ -1,5 +1,5 @@
 import test_tabs { css, open_tab, wait }
-import ./helpers { open_pair, open_row, open_with, press_over, read_symbols, show_all }
+import ./helpers { open_pair, open_row, open_with, press_over, read_symbols, show_all, stitch_at }
 import ./rules/saved_text { SavedCard, card, saved_text }
 
 test "the needle holds a loop for each stitch that the row made" with test_tabs {
@@ -245,7 +245,7 @@ test "the markers and the frame are drawn at their stitches" with test_tabs {
   // The right edge has 3 stitches, and the repeats have 8, 8 and 9.
   for nth, after in [3, 11, 19, 28] {
     bead = tab.bounding_box(css(".section:nth-child({2 * nth + 3}) + .marker circle"))
-    gap = tab.bounding_box(css("#place-{after - 1}")).x
+    gap = tab.bounding_box(stitch_at(after)).x
     expect (bead.x + bead.width / 2.0 - gap).abs() < 16.0
   }
 

@@ -49,7 +49,7 @@ test "a long miscount's explanation is clear of its partner's" {
   tab = open_row(:horseshoe, 12, :miscount, :pair)
   tab.resize(1280, 900)
   tab.click("Show me")
-  answer(tab, 18, :miscount)
+  answer(tab, 19, :miscount)
   expect_readable(tab)
   expect strips(tab, 1) == ("yo, k7, yo, sk2p, yo, k2", "yo, k8, yo, sk2p, yo, k1")
   expect tab.texts(css(".sums"))[2..] == ["uses 11, makes 11", "uses 11, makes 11"]
@@ -58,7 +58,7 @@ test "a long miscount's explanation is clear of its partner's" {
 test "a long miscount's explanation fits a phone, whichever stitch she taps" {
   set_time_limit(120s)
   tab = open_row(:horseshoe, 1, :miscount, :every_repeat)
-  answer(tab, each(19..=27) - 1, :miscount)
+  answer(tab, each(19..=27), :miscount)
   expect tab.is_visible("Found at first try")
   for width in [320, 360, 390, 412] {
     tab.resize(width, 800)
@@ -99,7 +99,7 @@ test "at any width, each kind of slip's explanation is readable, off the needle 
 test "where a pair's slips touch, Yours begins with the stitch that she really knitted" {
   tab = open_row(:chevron, 2, :swapped, :pair)
   tab.click("Show me")
-  answer(tab, each(16, 17) - 1, :miscount)
+  answer(tab, each(16, 17), :miscount)
   expect strips(tab, 1) == ("yo, k5, yo, cdd, yo, k1", "cdd, k4, yo, cdd, yo, k2")
   expect strips(tab, 0).1 == "yo, yo, cdd, k1"
 }

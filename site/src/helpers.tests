@@ -1,4 +1,6 @@
-// What the page tests share, to open a saved drill and play it.
+// What the page tests share, to open a saved drill and play it. They count stitches as the page
+// does, from the right and from 1. The rules count from 0, so add 1 to a place that comes from
+// them.
 import test_tabs { BoundingBox, BrowserTab, css, open_tab }
 import ./rules/cause { Cause }
 import ./rules/deal { Order, deal }
@@ -26,8 +28,16 @@ pub fn open_pair(partner_stage: Stage, was_on_time: Bool = false) -> BrowserTab 
   open_saved(queue(front: pair), `"seed":8`)
 }
 
-pub fn answer(tab: BrowserTab, place: Int, cause: Cause) {
-  tab.click(css("#place-{place}"))
+pub fn stitch_at(nth: Int) -> Text { css("#place-{nth - 1}") }
+
+// Which stitch has the pin.
+pub fn pinned(tab: BrowserTab) -> Int {
+  label = tab.attribute(css("[aria-checked=true]"), "aria-label") else panic("a stitch has a label")
+  label.cut(':').0.to_int() else panic("its label starts with its number")
+}
+
+pub fn answer(tab: BrowserTab, nth: Int, cause: Cause) {
+  tab.click(stitch_at(nth))
   tab.click(cause.title)
 }
 
@@ -35,7 +45,7 @@ pub fn answer(tab: BrowserTab, place: Int, cause: Cause) {
 pub fn accepted_at(tab: BrowserTab, cause: Cause) -> List<Int> {
   unsolved = tab.stored(:local, "lace-drill")
   List.filled_by(tab.count(css(".place")), place => place + 1).filter(nth => {
-    answer(tab, nth - 1, cause)
+    answer(tab, nth, cause)
     is_accepted = tab.is_visible("Found at first try")
     tab.store(:local, "lace-drill", unsolved)
     is_accepted
@@ -65,7 +75,7 @@ pub fn open_row(pattern: Pattern, seed: Int, cause: Cause, stage: Stage) -> Brow
   open_saved(queue(front: [card(cause, stage)]), rest)
 }
 
-// Off the needle, with this slip at the `nth` stitch of this chart row, counting from 1.
+// Off the needle, with this slip at the `nth` stitch of this chart row.
 pub fn open_off_needle(pattern: Pattern, row: Int, nth: Int, cause: Cause) -> BrowserTab {
   for seed in 0..2000 {
     puzzle = deal(Order { pattern, cause, stage: :off_needle, seed })
@@ -107,7 +117,7 @@ pub fn longest_miscount(pattern: Pattern, stage: Stage) -> (Order, List<Answer>)
 
 pub fn open_answered(order: Order, answers: [Answer]) -> BrowserTab {
   tab = open_row(order.pattern, order.seed, order.cause, order.stage)
-  for given in answers { answer(tab, given.place, given.cause) }
+  for given in answers { answer(tab, given.place + 1, given.cause) }
   tab
 }
 

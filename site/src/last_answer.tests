@@ -1,6 +1,6 @@
 // On a phone, her own last answer ends on the explanation.
 import test_tabs { BoundingBox, BrowserTab, css, open_blank_tab, open_tab, wait }
-import ./helpers { is_inside, longest_miscount, open_answered, open_row, show_all }
+import ./helpers { is_inside, longest_miscount, open_answered, open_row, show_all, stitch_at }
 import ./rules/stage { Stage }
 
 with test_tabs
@@ -55,7 +55,7 @@ test "a tap or a double tap on the right cause ends on what happened" {
   set_time_limit(120s)
   (width, height) = each((320, 568), (390, 640), (390, 664), (375, 667), (390, 700), (390, 800))
   tab = on_phone(open_row(:chevron, 8, :wrong_lean, :no_markers), width, height)
-  tab.click(css("#place-20"))
+  tab.click(stitch_at(21))
   scroll_button_to(tab, "Wrong lean", F64(height))
   tap_in_place(tab, "Wrong lean", each(1, 2))
   expect tab.is_visible("Found at first try")
@@ -81,7 +81,7 @@ test "on any upright phone, and wherever she had scrolled to, she ends on what h
   last = answers[answers.size - 1]
   for is_at_top in [false, true] {
     tab = on_phone(open_answered(order, answers[..answers.size - 1]), width, height)
-    tab.click(css("#place-{last.place}"))
+    tab.click(stitch_at(last.place + 1))
     if is_at_top {
       scroll_button_to_top(tab, last.cause.title)
     } else {

@@ -1,6 +1,6 @@
 // These tests measure the page in Chromium, to check that what she needs is in sight.
 import test_tabs { BoundingBox, BrowserTab, css, wait }
-import ./helpers { answer, open_off_needle, open_pair, open_row, show_all }
+import ./helpers { answer, open_off_needle, open_pair, open_row, show_all, stitch_at }
 import ./rules/cause { Cause }
 import ./rules/deal { Order, deal }
 import ./rules/patterns { Pattern }
@@ -102,7 +102,7 @@ fn expect_tags_in_sight(rows: [(Order, List<Int>)], width: Int, is_shown: Bool) 
   for (order, places) in rows {
     tab = open_row(order.pattern, order.seed, order.cause, order.stage)
     tab.resize(width, 800)
-    if is_shown { tab.click("Show me") } else { answer(tab, places[0], order.cause) }
+    if is_shown { tab.click("Show me") } else { answer(tab, places[0] + 1, order.cause) }
     wait(1s)
     expect is_in_sight(tab, ".tag, .frame text")
     tab.close()
@@ -113,13 +113,13 @@ test "each tag of a pair is brought into sight in its turn, even if she has swip
   is_shown = each(true, false)
   tab = open_pair(:pair)
   tab.resize(390, 800)
-  for (place, cause) in [(13, Cause.extra_yarn_over), (24, Cause.dropped_stitch)] {
-    tab.click(css("#place-{place}"))
+  for (nth, cause) in [(14, Cause.extra_yarn_over), (25, Cause.dropped_stitch)] {
+    tab.click(stitch_at(nth))
     tab.scroll_by(css(".fabric"), 2000.0, 0.0)
     wait(1s)
     tab.click(if is_shown { "Show me" } else { cause.title })
     wait(1s)
-    expect is_in_sight(tab, if place == 13 { ".tag" } else { ".frame ~ .frame .tag" })
+    expect is_in_sight(tab, if nth == 14 { ".tag" } else { ".frame ~ .frame .tag" })
   }
 }
 
@@ -226,7 +226,7 @@ test "on a phone, at every stage, the row is in sight with the knitting and all 
   tab.hover("Show me")
   expect_all_on_screen(tab)
 
-  answer(tab, deal(order).solution([]).place, :swapped)
+  answer(tab, deal(order).solution([]).place + 1, :swapped)
   tab.click("Narrow it down")
   tab.click("Spell it out")
   wait(1s)

@@ -1,11 +1,10 @@
-// A slip that's one chart row under the needle's. Stitches are counted from the right, from 1.
+// A slip that's one chart row under the needle's.
 import test_tabs { BrowserTab, css }
 import ./helpers {
-  accepted_at, answer, open_off_needle, open_row, open_saved, press_over, read_symbols, show_all,
-  stage_of,
+  accepted_at, answer, open_off_needle, open_row, open_saved, pinned, press_over, read_symbols,
+  show_all, stage_of,
 }
 import ./rules/cause { Cause }
-import ./rules/deal { Order, deal }
 import ./rules/saved_text { card, queue }
 
 with test_tabs
@@ -147,12 +146,12 @@ test "a tap on the needle's row says where to look, leaves the pin, and isn't a 
 test "a tap on the body of one of the earlier row's decreases pins that decrease" {
   set_time_limit(120s)
   tab = open_off_needle(:chevron, 7, 13, :wrong_lean)
-  pinned = tab.bounding_boxes(css(".lit .leaning-loop")).map(body => {
+  pins = tab.bounding_boxes(css(".lit .leaning-loop")).map(body => {
     press_over(tab, body)
-    tab.attribute(css("[aria-checked=true]"), "id")
+    pinned(tab)
   })
 
-  expect pinned == [4, 8, 12, 16, 20, 24].map(place => some("place-{place}"))
+  expect pins == [5, 9, 13, 17, 21, 25]
 }
 
 test "the marks are on the last stitches of the needle, and skip a ladder's rung" {
@@ -166,11 +165,11 @@ test "the marks are on the last stitches of the needle, and skip a ladder's rung
 
 test "a reload keeps the row, and its wrong answer" {
   tab = open_off_needle(:chevron, 5, 14, :missed_yarn_over)
-  answer(tab, 13, :extra_decrease)
+  answer(tab, 14, :extra_decrease)
   tab.reload()
   expect tab.is_visible("You ran out one stitch before the end of row 7. Look in row 5.")
   expect tab.texts(css(".tried")) == ["Extra decrease"]
-  answer(tab, 13, :missed_yarn_over)
+  answer(tab, 14, :missed_yarn_over)
   expect tab.is_visible("Found it")
 }
 
@@ -191,7 +190,7 @@ fn front_card(tab: BrowserTab) -> Text {
 }
 
 fn find_on_time(tab: BrowserTab, cause: Cause) {
-  answer(tab, accepted_at(tab, cause)[0] - 1, cause)
+  answer(tab, accepted_at(tab, cause)[0], cause)
   expect tab.is_visible("Found at first try")
 }
 
@@ -224,16 +223,12 @@ fn open_old_save(moves: Str, was_on_time: Bool = false) -> BrowserTab {
   open_saved(cards, `"seed":8,"moves":` + moves)
 }
 
-fn old_answer(place: Int) -> Text { `[{"answer":{"cause":"wrong_lean","place":` + "{place}}}]" }
-
-fn wrong_lean_place() -> Int {
-  deal(Order { pattern: :chevron, cause: :wrong_lean, stage: :no_markers, seed: 8 })
-    .solution([]).place
-}
+// The slip is at the 21st stitch. A save counts its places from 0.
+fn old_answer(nth: Int) -> Text { `[{"answer":{"cause":"wrong_lean","place":` + "{nth - 1}}}]" }
 
 test "a slip that an old save's solved row had just sent to the pairs stays there" {
   is_late = each(true, false)
-  moves: Text = if is_late { `["give_up"]` } else { old_answer(wrong_lean_place()) }
+  moves: Text = if is_late { `["give_up"]` } else { old_answer(21) }
   tab = open_old_save(moves, was_on_time: not is_late)
   expect stage_of(tab, :wrong_lean) == "Canceling pair"
   tab.click("Next row")
@@ -250,7 +245,7 @@ test "choosing a pattern doesn't take that slip back from the pairs" {
 }
 
 test "an old save's row that isn't solved yet leads off the needle, even after a reload" {
-  tab = open_old_save(each(Text("[]"), Text(`["hint"]`), old_answer(0)))
+  tab = open_old_save(each(Text("[]"), Text(`["hint"]`), old_answer(1)))
   tab.click("Show me")
   tab.reload()
   expect stage_of(tab, :wrong_lean) == "Off the needle"
@@ -258,7 +253,7 @@ test "an old save's row that isn't solved yet leads off the needle, even after a
 
 test "a slip that an old save's solved row left at No markers still has this stage to come" {
   set_time_limit(120s)
-  tab = open_old_save(old_answer(wrong_lean_place()))
+  tab = open_old_save(old_answer(21))
   expect stage_of(tab, :wrong_lean) == "No markers"
   go_to_wrong_lean(tab, 16)
   tab.click("Show me")

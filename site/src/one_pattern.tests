@@ -1,6 +1,6 @@
-// Drill's Pattern menu. Stitches are counted from the right, from 1.
+// Drill's Pattern menu.
 import test_tabs { BrowserTab, css, open_tab }
-import ./helpers { accepted_at, answer, open_pair, open_row, show_all }
+import ./helpers { accepted_at, answer, open_pair, open_row, show_all, stitch_at }
 import ./rules/patterns { Pattern }
 
 with test_tabs
@@ -46,14 +46,14 @@ test "choosing a pattern deals the same slip in it at once" {
   expect tab.is_visible("Row 7 · No markers") and row_in_words(tab) == horseshoe_row
   expect tab.is_focused("Pattern") and tab.count(css(".tally")) == 0 and beside_menu(tab) == ""
 
-  answer(tab, 6, :wrong_lean)
+  answer(tab, 7, :wrong_lean)
   expect tab.is_visible("Found at first try") and tab.is_visible("1 row read, 1 at first try")
 }
 
 test "choosing a pattern takes the pin out, and choosing the first again brings its row back" {
   set_time_limit(120s)
   tab = open_wrong_lean()
-  tab.click(css("#place-2"))
+  tab.click(stitch_at(3))
   expect pins(tab) == 1
   tab.type("Pattern", "Horseshoe")
   expect pins(tab) == 0
@@ -71,7 +71,7 @@ test "a reload keeps the choice, and its row off the needle" {
   expect tab.value("Pattern") == "shawl_wing"
   expect row_in_words(tab) == "Row 5: k2, yo, k3, [yo, ssk, k1, k2tog, yo, k1] 3 times, k2, yo, k2"
   expect accepted_at(tab, :missed_yarn_over) == [16, 17]
-  answer(tab, 15, :missed_yarn_over)
+  answer(tab, 16, :missed_yarn_over)
   expect tab.texts(css(".count")) == ["Unknit 13"]
 }
 
@@ -85,8 +85,8 @@ test "a pair that's dealt again may have another partner" {
   fresh = open_row(:chevron, 8, :extra_yarn_over, :pair)
   fresh.type("Pattern", "Horseshoe")
   expect fresh.is_visible("All 33 stitches are there, but two slips are hiding.")
-  answer(fresh, each(5, 6) - 1, :missed_yarn_over)
-  answer(fresh, 8, :extra_yarn_over)
+  answer(fresh, each(5, 6), :missed_yarn_over)
+  answer(fresh, 9, :extra_yarn_over)
   expect fresh.is_visible("Both found at first try")
 }
 
@@ -133,7 +133,7 @@ test "Start over keeps the choice, and Free practice has its own" {
 test "choosing the row's own pattern, or Any pattern, leaves even its pin and its hint" {
   tab = open_wrong_lean()
   tab.click("Narrow it down")
-  tab.click(css("#place-2"))
+  tab.click(stitch_at(3))
   row = workbench(tab)
   for choice in ["Chevron", "Any pattern"] {
     tab.type("Pattern", choice)
@@ -143,7 +143,7 @@ test "choosing the row's own pattern, or Any pattern, leaves even its pin and it
 
 test "a wrong answer or a hint still makes the slip late, in another pattern or back in the first" {
   tab = open_wrong_lean()
-  if each(true, false) { tab.click("Narrow it down") } else { answer(tab, 20, :swapped) }
+  if each(true, false) { tab.click("Narrow it down") } else { answer(tab, 21, :swapped) }
   tab.type("Pattern", "Horseshoe")
   tab.reload()
   expect row_in_words(tab) == horseshoe_row and tab.count(css(".shade, .tried")) == 0
@@ -151,7 +151,7 @@ test "a wrong answer or a hint still makes the slip late, in another pattern or 
 
   goes_back = each(true, false)
   if goes_back { tab.type("Pattern", "Chevron") }
-  answer(tab, if goes_back { 20 } else { 6 }, :wrong_lean)
+  answer(tab, if goes_back { 21 } else { 7 }, :wrong_lean)
   expect tab.is_visible("Found it") and tab.is_visible("1 row read, 0 at first try")
   expect tab.texts(css(".outlook"))
     == ["Wrong lean: found late, so it returns soon, off the needle."]
@@ -159,7 +159,7 @@ test "a wrong answer or a hint still makes the slip late, in another pattern or 
 
 test "an answer that was wrong doesn't solve the row in a pattern where it would be right" {
   tab = open_wrong_lean()
-  answer(tab, 6, :wrong_lean)
+  answer(tab, 7, :wrong_lean)
   tab.type("Pattern", "Horseshoe")
   expect row_in_words(tab) == horseshoe_row
   expect tab.is_visible("Show me") and tab.count(css(".tally")) == 0
@@ -168,7 +168,7 @@ test "an answer that was wrong doesn't solve the row in a pattern where it would
 test "a solved row stays, with its grade, and she's told that the pattern starts with the next" {
   tab = open_wrong_lean()
   is_late = each(true, false)
-  if is_late { tab.click("Show me") } else { answer(tab, 20, :wrong_lean) }
+  if is_late { tab.click("Show me") } else { answer(tab, 21, :wrong_lean) }
   solved = tab.texts(css(".workbench, .progress"))
   tab.type("Pattern", "Horseshoe")
   tab.reload()
@@ -182,14 +182,14 @@ test "a solved row stays, with its grade, and she's told that the pattern starts
 
 test "a pair that she has begun stays, so both of its slips are graded as she found them" {
   tab = open_pair(:pair, was_on_time: true)
-  answer(tab, 13, :extra_yarn_over)
+  answer(tab, 14, :extra_yarn_over)
   tab.click("Narrow it down")
   row = workbench(tab)
   tab.type("Pattern", "Horseshoe")
   expect workbench(tab) == row
   expect beside_menu(tab) == "This row stays. Horseshoe starts with the next one."
 
-  answer(tab, 24, :dropped_stitch)
+  answer(tab, 25, :dropped_stitch)
   expect tab.texts(css(".outlook")) == [
     "Extra yarn over: mastered. It will still turn up now and then.",
     "Dropped stitch: found late, so it returns soon, in a pair whose counts cancel.",

@@ -1,6 +1,6 @@
 // A double click or a double tap on one of the question's buttons is one press.
 import test_tabs { BrowserTab, css, wait }
-import ./helpers { answer, open_pair }
+import ./helpers { answer, open_pair, stitch_at }
 import ./rules/cause { Cause }
 
 with test_tabs
@@ -15,7 +15,7 @@ test "a double click on Show me gives up one slip of a pair, and she can still m
   tab = open_pair(:pair)
   tab.double_click("Show me")
   expect_only_first_found(tab)
-  answer(tab, 24, :dropped_stitch)
+  answer(tab, 25, :dropped_stitch)
   expect tab.texts(css(".outlook")) == [
     "Extra yarn over: found late, so it returns soon, in a pair whose counts cancel.",
     "Dropped stitch: mastered. It will still turn up now and then.",
@@ -53,7 +53,7 @@ fn open_pinned(screen: Str) -> BrowserTab {
   tab = open_pair(:pair)
   tab.click(screen)
   if screen == "Free practice" { tab.type("Stage", "Canceling pair") }
-  tab.click(css("#place-13"))
+  tab.click(stitch_at(14))
   tab
 }
 
@@ -82,8 +82,8 @@ test "on any of the question's buttons, a double click does just what a click do
   states = [false, true].map(is_double => {
     tab = open_pair(:pair)
     tab.resize(width, 800)
-    if is_last_slip { answer(tab, 13, :extra_yarn_over) }
-    tab.click(css(if is_last_slip { "#place-24" } else { "#place-13" }))
+    if is_last_slip { answer(tab, 14, :extra_yarn_over) }
+    tab.click(stitch_at(if is_last_slip { 25 } else { 14 }))
     if is_double { tab.double_click(label) } else { tab.click(label) }
     pressed = state(tab)
     tab.close()

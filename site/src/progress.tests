@@ -35,7 +35,7 @@ fn said_before_solving(stage: Stage, turn: Size) -> List<Text> {
   waiting = List.filled_by(7, at => card(others[(at + turn) % 7], Stage.all[at % 5], at < 5))
   tab = open_saved([card(:wrong_lean, stage)] + waiting, `"seed":8`)
   var said: List<Text> = [tab.screen()]
-  answer(tab, 0, :swapped)
+  answer(tab, 1, :swapped)
   said.push(tab.screen())
   tab.click("Narrow it down")
   said.push(tab.screen())

@@ -1,6 +1,6 @@
 // These tests open a saved drill, and read back how the page grades each slip and when it returns.
 import test_tabs { BrowserTab, css }
-import ./helpers { answer, open_pair, open_saved, show_all, stage_of }
+import ./helpers { answer, open_pair, open_saved, show_all, stage_of, stitch_at }
 import ./rules/cause { Cause }
 import ./rules/saved_text { card, queue }
 
@@ -23,8 +23,8 @@ test "a late partner that hasn't reached the pairs isn't graded, and comes as pr
 
 test "a partner that's on time keeps its stage and its run, and the row counts as first try" {
   tab = open_pair(:one_marker, was_on_time: true)
-  answer(tab, 13, :extra_yarn_over)
-  answer(tab, 24, :dropped_stitch)
+  answer(tab, 14, :extra_yarn_over)
+  answer(tab, 25, :dropped_stitch)
   expect stage_of(tab, :extra_yarn_over) == "Mastered"
   expect stage_of(tab, :dropped_stitch) == "One marker"
   expect tab.texts(css(".tally")) == ["1 row read, 1 at first try"]
@@ -37,7 +37,7 @@ test "a partner that's on time keeps its stage and its run, and the row counts a
 
 test "a late partner costs the row its first try, even if it isn't graded" {
   tab = open_pair(:every_repeat)
-  answer(tab, 13, :extra_yarn_over)
+  answer(tab, 14, :extra_yarn_over)
   tab.click("Show me")
   expect tab.texts(css(".tally")) == ["1 row read, 0 at first try"]
   expect stage_of(tab, :extra_yarn_over) == "Mastered"
@@ -61,7 +61,7 @@ test "she's reminded to tap a stitch only from naming a cause without one, until
   for _ in 0..3 {
     match Press.all[each(0..Press.all.size)] {
       :stitch => {
-        tab.click(css("#place-0"))
+        tab.click(stitch_at(1))
         (has_pin, is_reminded) = (true, false)
       }
       :cause => {
@@ -94,8 +94,8 @@ fn graded_slips(tab: BrowserTab) -> List<Text> {
 // k2tog, yo" into "yo, k2tog, yo, k2tog" from the 5th stitch. Two swaps would do the same.
 test "she's graded on the slips that she named or was shown" {
   tab = open_all_pairs(`"pattern":"zigzag","seed":823`)
-  answer(tab, 4, :swapped)
-  answer(tab, 6, :swapped)
+  answer(tab, 5, :swapped)
+  answer(tab, 7, :swapped)
   show_all(tab)
   expect graded_slips(tab) == tab.texts(css(".frame"))
   expect graded_slips(tab).has("Extra yarn over")
@@ -104,8 +104,8 @@ test "she's graded on the slips that she named or was shown" {
 // The first pair that this seed tries could also be two miscounts, from the 7th stitch.
 test "a cause that's struck out isn't then shown as the answer" {
   tab = open_all_pairs(`"pattern":"horseshoe","seed":866`)
-  for place in 0..tab.count(css(".place")) {
-    answer(tab, place, :extra_yarn_over)
+  for nth in 1..=tab.count(css(".place")) {
+    answer(tab, nth, :extra_yarn_over)
     if tab.count(css(".tried")) + tab.count(css(".frame")) > 0 { break }
   }
 
@@ -130,9 +130,9 @@ fn show_rows(tab: BrowserTab, rows: Int) -> List<(Int, List<Text>)> {
 test "a partner that has reached the pairs is graded by itself, and is back within 10 rows" {
   set_time_limit(120s)
   tab = open_pair(:pair)
-  answer(tab, 13, :extra_yarn_over)
+  answer(tab, 14, :extra_yarn_over)
   tab.click("Narrow it down")
-  answer(tab, 24, :dropped_stitch)
+  answer(tab, 25, :dropped_stitch)
   expect stage_of(tab, :extra_yarn_over) == "Mastered"
   expect stage_of(tab, :dropped_stitch) == "Canceling pair"
 
@@ -182,7 +182,7 @@ test "a slip at the back with no rows to spare isn't passed, even across reloads
 test "each slip of a pair has the line on when it returns with its own explanation" {
   tab = open_pair(:pair)
   tab.click("Show me")
-  answer(tab, 24, :dropped_stitch)
+  answer(tab, 25, :dropped_stitch)
   expect tab.texts(css(".slip h4, .slip .outlook")) == [
     "Extra yarn over",
     "Extra yarn over: found late, so it returns soon, in a pair whose counts cancel.",
