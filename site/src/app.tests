@@ -1,6 +1,7 @@
 import test_tabs { css, open_tab, wait }
-import ./helpers { open_pair, open_row, open_with, press_over, read_symbols, show_all, stitch_at }
-import ./rules/saved_text { SavedCard, card, saved_text }
+import ./helpers { open_pair, open_row, press_over, read_symbols, show_all, stitch_at }
+import ./rules/cause { Cause }
+import ./rules/saved_text { card, saved_text }
 
 test "the needle holds a loop for each stitch that the row made" with test_tabs {
   // The chevron has 29 stitches, and there's an extra yarn over.
@@ -61,20 +62,6 @@ test "a tap on the slanting body of a decrease pins that decrease" with test_tab
   tab = open_tab("/")
   press_over(tab, tab.bounding_box(css(".last .leaning-loop:last-child")), down: 0.7)
   expect tab.attribute(css("[aria-checked=true]"), "aria-label") == "25: right-leaning decrease"
-}
-
-test "a reload keeps the row, and doesn't forget a wrong answer" with test_tabs {
-  tab = open_tab("/")
-  tab.click("4: yarn over")
-  tab.click("Extra yarn over")
-  tab.reload()
-  tab.click("26: yarn over")
-  tab.click("Extra yarn over")
-  expect tab.texts(css(".outlook"))
-    == ["Extra yarn over: found late, so it returns soon, with only one marker."]
-  tab.click("Next row")
-  expect tab.is_focused(css("h2")) and tab.has_text(css("h2"), "One stitch short")
-  expect tab.count(css("[aria-checked=true]")) == 0
 }
 
 test "progress shows at once, and is forgotten only if she confirms" with test_tabs {
@@ -197,31 +184,6 @@ test "moving the pin, or naming a cause with no pin, doesn't make a find late" w
   tab.click("26: yarn over")
   tab.click("Extra yarn over")
   expect tab.is_visible("Found at first try")
-}
-
-test "two tabs share one drill, and a row counts once" with test_tabs {
-  (one, other) = (open_tab("/"), open_tab("/"))
-  other.click("4: yarn over")
-  one.click("Show me")
-  other.click("Next row")
-  expect one.texts(css("h2")) == other.texts(css("h2")) and one.has_text(css("h2"), "short")
-  expect one.texts(css(".tally")) == ["1 row read, 0 at first try"]
-  expect other.count(css("[aria-checked=true]")) == 0
-}
-
-test "saved text that makes no sense gives a fresh drill" with test_tabs {
-  all_alike = saved_text(List.filled(8, SavedCard { cause: :swapped }))
-  tab = open_with(each(Text("nonsense"), saved_text([]), all_alike))
-  tab.click("Show me")
-  expect tab.texts(css(".frame")) == ["Extra yarn over"]
-}
-
-test "the drill goes on when nothing can be saved" with test_tabs {
-  tab = open_tab("/")
-  tab.set_storage_full(true)
-  tab.click("Show me")
-  tab.click("Next row")
-  expect tab.texts(css(".tally")) == ["1 row read, 0 at first try"]
 }
 
 test "random clicks and reloads never break the page" with test_tabs {

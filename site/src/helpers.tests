@@ -87,6 +87,22 @@ pub fn open_off_needle(pattern: Pattern, row: Int, nth: Int, cause: Cause) -> Br
   panic("that slip is never dealt")
 }
 
+// Shows every other slip until it's Wrong lean's turn, which has to be within `rows`.
+pub fn go_to_wrong_lean(tab: BrowserTab, rows: Int) {
+  for _ in 0..rows {
+    tab.click("Next row")
+    if front_card(tab) == "wrong_lean" { return }
+    show_all(tab)
+  }
+
+  panic("it didn't come back in time")
+}
+
+fn front_card(tab: BrowserTab) -> Text {
+  saved = tab.stored(:local, "lace-drill") else panic("the drill is saved")
+  saved.split_text(`"cause":"`).list()[1].cut('"').0
+}
+
 // Every list of answers that solves the row.
 pub fn solutions(puzzle: Puzzle) -> List<List<Answer>> {
   var all: List<List<Answer>> = [[]]

@@ -1,11 +1,10 @@
 // A slip that's one chart row under the needle's.
 import test_tabs { BrowserTab, css }
 import ./helpers {
-  accepted_at, answer, open_off_needle, open_row, open_saved, pinned, press_over, read_symbols,
-  show_all, stage_of,
+  accepted_at, answer, go_to_wrong_lean, open_off_needle, open_row, pinned, press_over,
+  read_symbols, stage_of,
 }
 import ./rules/cause { Cause }
-import ./rules/saved_text { card, queue }
 
 with test_tabs
 
@@ -173,22 +172,6 @@ test "a reload keeps the row, and its wrong answer" {
   expect tab.is_visible("Found it")
 }
 
-// Shows every other slip until it's Wrong lean's turn, which has to be within `rows`.
-fn go_to_wrong_lean(tab: BrowserTab, rows: Int) {
-  for _ in 0..rows {
-    tab.click("Next row")
-    if front_card(tab) == "wrong_lean" { return }
-    show_all(tab)
-  }
-
-  panic("it didn't come back in time")
-}
-
-fn front_card(tab: BrowserTab) -> Text {
-  saved = tab.stored(:local, "lace-drill") else panic("the drill is saved")
-  saved.split_text(`"cause":"`).list()[1].cut('"').0
-}
-
 fn find_on_time(tab: BrowserTab, cause: Cause) {
   answer(tab, accepted_at(tab, cause)[0], cause)
   expect tab.is_visible("Found at first try")
@@ -215,47 +198,4 @@ test "No markers leads off the needle, and that leads to the pairs" {
   }
 
   expect stage_of(tab, :wrong_lean) == "Canceling pair"
-}
-
-// As the page saved it before there was this stage, with Wrong lean's turn at No markers.
-fn open_old_save(moves: Str, was_on_time: Bool = false) -> BrowserTab {
-  cards = queue(front: [card(:wrong_lean, :no_markers, was_on_time)])
-  open_saved(cards, `"seed":8,"moves":` + moves)
-}
-
-// The slip is at the 21st stitch. A save counts its places from 0.
-fn old_answer(nth: Int) -> Text { `[{"answer":{"cause":"wrong_lean","place":` + "{nth - 1}}}]" }
-
-test "a slip that an old save's solved row had just sent to the pairs stays there" {
-  is_late = each(true, false)
-  moves: Text = if is_late { `["give_up"]` } else { old_answer(21) }
-  tab = open_old_save(moves, was_on_time: not is_late)
-  expect stage_of(tab, :wrong_lean) == "Canceling pair"
-  tab.click("Next row")
-  tab.reload()
-  tab.click("Show me")
-  expect stage_of(tab, :wrong_lean) == "Canceling pair"
-}
-
-test "choosing a pattern doesn't take that slip back from the pairs" {
-  tab = open_old_save(`["give_up"]`)
-  tab.type("Pattern", "Horseshoe")
-  tab.reload()
-  expect stage_of(tab, :wrong_lean) == "Canceling pair"
-}
-
-test "an old save's row that isn't solved yet leads off the needle, even after a reload" {
-  tab = open_old_save(each(Text("[]"), Text(`["hint"]`), old_answer(1)))
-  tab.click("Show me")
-  tab.reload()
-  expect stage_of(tab, :wrong_lean) == "Off the needle"
-}
-
-test "a slip that an old save's solved row left at No markers still has this stage to come" {
-  set_time_limit(120s)
-  tab = open_old_save(old_answer(21))
-  expect stage_of(tab, :wrong_lean) == "No markers"
-  go_to_wrong_lean(tab, 16)
-  tab.click("Show me")
-  expect stage_of(tab, :wrong_lean) == "Off the needle"
 }

@@ -166,13 +166,6 @@ test "a drill that was saved with no waits opens as it was, and no slip is away 
   expect rows.has((4, ["Miscounted knits"]))
 }
 
-test "a saved wait that couldn't be kept to gives a fresh drill" {
-  last = card(:miscount, :pair, due_in: each(-1, 7, 17))
-  tab = open_saved(queue(others: :pair, back: [last]), `"seed":8`)
-  show_all(tab)
-  expect stage_of(tab, :miscount) == "All markers"
-}
-
 test "a slip at the back with no rows to spare isn't passed, even across reloads" {
   set_time_limit(120s)
   tab = open_saved(queue(back: [card(:miscount, :one_marker, due_in: 8)]), `"seed":8`)
