@@ -1,5 +1,5 @@
-// What Spell it out gives has to be readable.
-import test_tabs { BrowserTab, css, wait }
+// What the two hints give has to be right and readable.
+import test_tabs { BrowserTab, css, open_tab, wait }
 import ./helpers { is_inside, open_row, read_symbols }
 import ./rules/cause { Cause }
 import ./rules/deal { Order, deal }
@@ -83,4 +83,30 @@ test "for any slip by itself, each symbol is uncovered and in sight on the small
     expect_uncovered(tab)
     tab.close()
   }
+}
+
+test "the hints narrow it down and spell it out, and Show me traces the count" {
+  tab = open_tab("/")
+  tab.click("Narrow it down")
+  expect tab.count(css(".shade")) == 1 and tab.count(css(".spelled .square")) == 0
+  expect tab.texts(css(".hint")) == ["It’s in the lit stitches, 25 to 30 from the right."]
+  tab.click("Spell it out")
+  expect tab.count(css(".spelled .square")) == 6 and tab.is_disabled("Spell it out")
+  tab.click("Show me")
+  expect tab.is_focused(css("h3", text: "Here’s what happened"))
+  expect tab.texts(css(".sums")) == ["uses 0, makes 0", "uses 0, makes 1"]
+  expect tab.texts(css(".ledger"))
+    == ["The row used 29 of the 29 stitches below, and made 29 + 1 = 30."]
+  tab.click("Show it mended")
+  expect tab.count(css(".live")) == 29
+}
+
+test "the spelled hint and the comparison show the right symbols" {
+  tab = open_tab("/")
+  tab.click("Narrow it down")
+  tab.click("Spell it out")
+  expect read_symbols(tab, ".spelled") == "k2tog, yo, yo, k3"
+  tab.click("Show me")
+  expect tab.count(css(".changed .square")) == 1
+  expect read_symbols(tab, "dl > :last-child .changed") == "yo"
 }

@@ -1,5 +1,5 @@
 // These tests measure the page in Chromium, to check that what she needs is in sight.
-import test_tabs { BoundingBox, BrowserTab, css, wait }
+import test_tabs { BoundingBox, BrowserTab, css, open_tab, wait }
 import ./helpers { answer, open_off_needle, open_pair, open_row, show_all, stitch_at }
 import ./rules/cause { Cause }
 import ./rules/deal { Order, deal }
@@ -236,4 +236,19 @@ test "on a phone, at every stage, the row is in sight with the knitting and all 
   show_all(tab)
   wait(1s)
   expect not tab.bounding_box(css(".cloth")).overlaps(tab.bounding_box(css("#outcome")))
+}
+
+test "on a phone nothing overflows, and the slip that's shown is brought into view" {
+  tab = open_tab("/")
+  tab.resize(360, 740)
+  expect tab.bounding_box("26: yarn over").x < 0.0
+  tab.click("Show me")
+  wait(1s)
+  frame = tab.bounding_box(css(".frame > path"))
+  expect 0.0 < frame.x < 360.0 - frame.width and 0.0 < frame.y < 740.0 - frame.height
+
+  for screen in ["Drill", "Free practice", "Field guide"] {
+    tab.click(screen)
+    expect not tab.overflows_horizontally(css("html"))
+  }
 }

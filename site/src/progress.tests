@@ -1,8 +1,9 @@
-// Your slips mustn't tell her the cause of a row that she's still reading.
-import test_tabs { BrowserTab, css }
+// Your slips shows how far she has come, but mustn't tell her the cause of a row that she's still
+// reading.
+import test_tabs { BrowserTab, css, open_tab }
 import ./helpers { answer, open_row, open_saved }
 import ./rules/cause { Cause }
-import ./rules/saved_text { card }
+import ./rules/saved_text { card, saved_text }
 import ./rules/stage { Stage }
 
 with test_tabs
@@ -75,4 +76,32 @@ test "she's told how many are mastered, and a slip counts only once it's on time
       "{mastered} of the eight are mastered."
     }
   )
+}
+
+test "progress shows at once, and is forgotten only if she confirms" {
+  tab = open_tab("/")
+  tab.click("Show me")
+  expect tab.texts(css(".stage"))[..2] == ["One marker", "All markers"]
+  tab.click("Start over")
+  tab.click("Cancel")
+  expect tab.texts(css(".tally")) == ["1 row read, 0 at first try"]
+  tab.click("Show it mended")
+  tab.click("Start over")
+  tab.click("Forget my progress")
+  expect tab.count(css(".tally")) == 0
+  expect tab.count(css(".live")) == 30 and tab.count(css(".place")) == 30
+
+  // Every slip is back on its first rung, and this takes just one of them up to its second.
+  tab.click("Show me")
+  expect tab.count(css(".reached")) == 8 + 1
+}
+
+test "the drill says so once every slip is mastered, and takes it back after a late one" {
+  cards = Cause.all.map(cause => card(cause, :pair, was_on_time: true))
+  tab = open_tab("/")
+  tab.store(:local, "lace-drill", saved_text(cards))
+  expect tab.is_visible("8 of the eight are mastered.") and tab.count(css(".alert")) == 1
+  tab.click("Show me")
+  tab.click("Show me")
+  expect tab.count(css(".mastered")) == 6 and tab.count(css(".alert")) == 0
 }

@@ -1,5 +1,5 @@
 // These tests open a saved drill, and read back how the page grades each slip and when it returns.
-import test_tabs { BrowserTab, css }
+import test_tabs { BrowserTab, css, open_tab }
 import ./helpers { answer, open_pair, open_saved, show_all, stage_of, stitch_at }
 import ./rules/cause { Cause }
 import ./rules/saved_text { card, queue }
@@ -182,4 +182,24 @@ test "each slip of a pair has the line on when it returns with its own explanati
     "Dropped stitch",
     "Dropped stitch: mastered. It will still turn up now and then.",
   ]
+}
+
+test "a slip that's found late comes back with fewer markers, off the needle, and at last in a pair" {
+  set_time_limit(120s)
+  tab = open_tab("/")
+  var met = List<(Int, Bool, Int)>()
+  while met.size < 5 {
+    is_off_needle = tab.has_text(css("h2"), "Look in row")
+    markers = tab.count(css(".marker"))
+    show_all(tab)
+    found = tab.texts(css(".frame"))
+    is_partner = tab.texts(css(".outlook")).any(it => it.starts_with("Extra yarn over: here only"))
+    if found.has("Extra yarn over") and not is_partner {
+      met.push((markers, is_off_needle, found.size))
+    }
+
+    tab.click("Next row")
+  }
+
+  expect met == [(4, false, 1), (1, false, 1), (0, false, 1), (0, true, 1), (0, false, 2)]
 }
