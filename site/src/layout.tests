@@ -1,6 +1,6 @@
 // These tests measure the page in Chromium, to check that what she needs is in sight.
 import test_tabs { BoundingBox, BrowserTab, css, open_tab, wait }
-import ./helpers { answer, open_off_needle, open_pair, open_row, show_all, stitch_at }
+import ./helpers { answer, is_inside, open_off_needle, open_pair, open_row, show_all, stitch_at }
 import ./rules/cause { Cause }
 import ./rules/deal { Order, deal }
 import ./rules/patterns { Pattern }
@@ -251,4 +251,21 @@ test "on a phone nothing overflows, and the slip that's shown is brought into vi
     tab.click(screen)
     expect not tab.overflows_horizontally(css("html"))
   }
+}
+
+test "on a short phone, a hint ends on its lit stitches, and Next row on the new knitting" {
+  screen = BoundingBox { x: 0.0, y: 0.0, width: 390.0, height: 664.0 }
+  tab = open_row(:chevron, 8, :wrong_lean, :no_markers)
+  tab.resize(390, 664)
+  tab.click("Narrow it down")
+  wait(1s)
+  expect tab.is_visible("It’s in the lit stitches, 21 to 26 from the right.")
+  for nth in 21..=26 { expect is_inside(tab.bounding_box(stitch_at(nth)), screen) }
+
+  answer(tab, 21, :wrong_lean)
+  wait(1s)
+  tab.click("Next row")
+  wait(1s)
+  expect tab.is_focused(css("h2")) and tab.has_text(css("h2"), "One stitch too many")
+  expect is_inside(tab.bounding_box(css(".cloth")), screen)
 }

@@ -102,6 +102,28 @@ test "in a shawl, the needle holds what its own row makes" {
   expect needles(tab) == (35, 0)
 }
 
+test "in a shawl, the one count is the needle's, against what its own row makes" {
+  tab = open_row(:shawl_wing, 8, :missed_yarn_over, :off_needle)
+  expect tab.texts(css(".count")) == ["30, not 31"] and tab.count(css(".section.off")) == 1
+  tab.click("Show me")
+  expect ledger(tab)
+    == "Row 5 used 27 of the 27 stitches below, and made 29 − 1 = 28. "
+      + "Row 7 needs 29. It used all 28, and the needle holds 30."
+}
+
+test "a loop that's left over doesn't put the needle's count off" {
+  tab = open_row(:shawl_wing, 8, :missed_decrease, :off_needle)
+  expect tab.texts(css(".count")) == ["31"] and tab.count(css(".section.off")) == 0
+}
+
+test "the one count's bracket takes in the last stitch, even beyond a ladder's rung" {
+  tab = open_off_needle(:chevron, 7, 15, :dropped_stitch)
+  bracket = tab.bounding_box(css(".section path"))
+  for box in tab.bounding_boxes(css(".live")) {
+    expect bracket.x < box.x + box.width / 2.0 < bracket.x + bracket.width
+  }
+}
+
 test "the chart, the question, the keys and the hints are all about the earlier row" {
   tab = open_off_needle(:chevron, 5, 14, :missed_yarn_over)
   expect tab.texts(css(".chart-row text")) == ["1", "3", "5", "7"]

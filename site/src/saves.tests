@@ -1,7 +1,8 @@
 // What a reload keeps, and how a save opens if it's old or can't be read.
 import test_tabs { BrowserTab, css, open_tab, wait }
-import ./helpers { go_to_wrong_lean, open_row, open_saved, open_with, show_all, stage_of }
+import ./helpers { answer, go_to_wrong_lean, open_row, open_saved, open_with, show_all, stage_of }
 import ./rules/saved_text { SavedCard, card, queue, saved_text }
+import ./rules/stage { Stage }
 
 with test_tabs
 
@@ -35,6 +36,52 @@ test "the drill goes on when nothing can be saved" {
   tab.click("Show me")
   tab.click("Next row")
   expect tab.texts(css(".tally")) == ["1 row read, 0 at first try"]
+}
+
+const tried_in_chevron =
+  `"pattern":"horseshoe","chosen":"horseshoe","seed":8,"moves":["tried_before"],"is_old":false`
+
+const still_late = "This slip has already taken a wrong answer or a hint, so it’s still late."
+
+test "a hint that was taken in another pattern is saved as tried_before" {
+  tab = open_row(:chevron, 8, :wrong_lean, :no_markers)
+  tab.click("Narrow it down")
+  tab.type("Pattern", "Horseshoe")
+  expect (tab.stored(:local, "lace-drill") else "").ends_with(tried_in_chevron + "}")
+}
+
+test "a save with tried_before opens with its slip still late" {
+  tab = open_saved(queue(front: [card(:wrong_lean, :no_markers)]), tried_in_chevron)
+  expect tab.value("Pattern") == "horseshoe" and tab.texts(css(".missed")) == [still_late]
+  answer(tab, 7, :wrong_lean)
+  expect tab.is_visible("Found it")
+}
+
+// The page only ever saves it first, but a save may be written by hand.
+test "wherever a save has tried_before, she's told that it's still late until her next answer" {
+  (tried, wrong) = (`"tried_before"`, `{"answer":{"cause":"swapped","place":20}}`)
+  (moves, told) = each(
+    ([tried, `"hint"`], still_late),
+    ([wrong, tried], still_late),
+    ([tried, wrong], "That’s the place. That cause fits the count, but not these stitches."),
+  )
+  cards = queue(front: [card(:wrong_lean, :no_markers)])
+  tab = open_saved(cards, `"seed":8,"moves":[` + moves.join(",") + "]")
+  expect tab.texts(css(".missed")) == [told]
+    and tab.count(css(".tried")) == moves.count(it => it == wrong)
+}
+
+test "a solved row skips a stage only if its save is old, and it was at No markers" {
+  (stage, is_old, phrase) = each(
+    (Stage.no_markers, `,"is_old":false`, "off the needle"),
+    (Stage.no_markers, `,"is_old":true`, "in a pair whose counts cancel"),
+    (Stage.one_marker, "", "with no markers"),
+  )
+  tab = open_saved(
+    queue(front: [card(:wrong_lean, stage)]),
+    `"seed":8,"moves":["give_up"]` + is_old,
+  )
+  expect tab.texts(css(".outlook")) == ["Wrong lean: found late, so it returns soon, {phrase}."]
 }
 
 // As the page saved it before there was a stage off the needle, with Wrong lean's turn at No
