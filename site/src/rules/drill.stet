@@ -7,6 +7,7 @@ import ./deal { Order, deal }
 import ./patterns { Pattern }
 import ./puzzle { Puzzle, right_answers_name_the_planted }
 import ./schedule { Card, Outcome, Schedule, cards_are_found, is_graded }
+import ./stage { Stage }
 
 pub data Tally { rows: Size = 0, on_time: Size = 0 }
 
@@ -18,9 +19,8 @@ pub type Drill {
   pub readonly chosen: Pattern? = none,
   seed: u32 = 1,
   pub readonly moves: List<Move> = [],
-  // Whether her last move, if she has made one, came before there was a stage off the needle. A
-  // solved row is graded again whenever it's opened, and has to come out as she was told.
-  is_old: Bool = true,
+  // Only `next_stage` reads this. The default is for a save that's too old to have the field.
+  predates_off_needle: Bool = true,
 }
   // Nothing changes the queue or the row on the needle, except going on from a solved row, or
   // dealing an unsolved row's slip again in the pattern that she has chosen.
@@ -31,12 +31,12 @@ pub type Drill {
   }
 
 Tally is Json
-pub Drill is Json
+pub Drill is Json { predates_off_needle as "is_old" }
 
 pub fn Drill.new(seed: u32 = 1, chosen: Pattern? = none) -> Drill {
   claim result.chosen == chosen and if chosen is some(pattern) { result.order().pattern == pattern }
 
-  Drill { pattern: chosen else :chevron, chosen, seed, is_old: false }
+  Drill { pattern: chosen else :chevron, chosen, seed, predates_off_needle: false }
 }
 
 pub fn Drill.order(self) -> Order {
@@ -46,12 +46,26 @@ pub fn Drill.order(self) -> Order {
   Order { pattern: @pattern, cause: card.cause, stage: card.stage, seed: @seed }
 }
 
+// Where a slip goes if it moves on from this row.
+//
+// This has the one exception for old saves. No markers once led straight to the pairs, and a solved
+// row is graded again whenever it's opened, so one from then has to come out as she was told. Any
+// move that she makes now ends the exception.
+fn Drill.next_stage(self) -> Stage {
+  spec stage = @order().stage
+  claim if result != stage.next() { @predates_off_needle and stage == :no_markers }
+  claim if @predates_off_needle and stage == :no_markers { result == :pair }
+
+  if @predates_off_needle and @order().stage == :no_markers { return :pair }
+  @order().stage.next()
+}
+
 pub fn Drill.play(edit self, move: Move) {
-  claim identical(self, Drill { ..old self, moves: @moves, is_old: false })
+  claim identical(self, Drill { ..old self, moves: @moves, predates_off_needle: false })
   claim @moves == old @moves + [move]
 
   @moves.push(move)
-  @is_old = false
+  @predates_off_needle = false
 }
 
 // Deals the row again in the pattern that she chose, unless it has to stay.
@@ -117,7 +131,7 @@ pub fn Drill.standing(self) -> Standing {
     if card.stage == @order().stage {
       now.stage == card.stage
         or now.stage == card.stage.next()
-        or @is_old and card.stage == :no_markers and now.stage == :pair
+        or @predates_off_needle and card.stage == :no_markers and now.stage == :pair
     } else {
       now.stage == card.stage and now.was_on_time == card.was_on_time
     }
@@ -128,7 +142,7 @@ pub fn Drill.standing(self) -> Standing {
     every card in @schedule.cards {
       now = result.schedule.card(card.cause)
       now == Card { ..card, due_in: card.due_in - 1 } or any it in result.results {
-        it.is_turn and it.card == now and is_graded(card, it.is_late, now, @is_old)
+        it.is_turn and it.card == now and is_graded(card, it.is_late, @next_stage(), now)
       }
     }
   }
@@ -140,7 +154,7 @@ pub fn Drill.standing(self) -> Standing {
   claim if result.results.is_empty() {
     result.schedule == @schedule and result.tally == @tally
   } else {
-    is_row_graded(@schedule, dealt, finds, result.schedule, @is_old)
+    is_row_graded(self, dealt, finds, result.schedule)
   }
 
   // She's told how each slip went, and the row counts as first try only if none was late.
@@ -180,8 +194,8 @@ pub fn Drill.standing(self) -> Standing {
   ordered = @order().cause
   own = outcomes.first_where(it => it.cause == ordered)
     else panic("a row has the slip that was ordered")
-  standing.schedule.record(own.is_late, outcomes.first_where(it => it.cause != ordered), @seed)
-  if @is_old and puzzle.stage == :no_markers { standing.schedule.skip_off_needle(ordered) }
+  partner = outcomes.first_where(it => it.cause != ordered)
+  standing.schedule.record(own.is_late, partner, @next_stage(), @seed)
   standing.results = outcomes.map(it => Result {
     card: standing.schedule.card(it.cause),
     is_late: it.is_late,
@@ -201,18 +215,12 @@ pub spec fn has_turn(card: Card, puzzle: Puzzle) -> Bool {
 
 // The first find grades the slip that was knitted first, and the second grades the other. Every
 // slip whose turn it isn't is one row nearer to being due.
-pub spec fn is_row_graded(
-  before: Schedule,
-  puzzle: Puzzle,
-  finds: [Find],
-  after: Schedule,
-  is_old: Bool,
-) -> Bool {
-  finds.size == puzzle.slip_count() and every card in before.cards {
+pub spec fn is_row_graded(before: Drill, puzzle: Puzzle, finds: [Find], after: Schedule) -> Bool {
+  finds.size == puzzle.slip_count() and every card in before.schedule.cards {
     now = after.card(card.cause)
     if has_turn(card, puzzle) {
       find = if puzzle.planted.first.cause == card.cause { finds[0] } else { finds[finds.size - 1] }
-      is_graded(card, find.is_late, now, is_old)
+      is_graded(card, find.is_late, before.next_stage(), now)
     } else {
       now == Card { ..card, due_in: card.due_in - 1 }
     }
@@ -241,12 +249,10 @@ pub fn Drill.advance(edit self, seed: u32) {
   // The schedule uses the seed's remainders by 2 and 3, so the pattern uses the rest of it.
   others = Pattern.all.filter(pattern => pattern != @pattern)
   self = Drill {
+    ..Drill(seed: seed, chosen: @chosen),
     schedule: standing.schedule,
     tally: standing.tally,
     pattern: @chosen else others[Int(seed / 6) % others.size],
-    chosen: @chosen,
-    seed,
-    is_old: false,
   }
 }
 
@@ -256,13 +262,7 @@ pub spec fn is_next_row(before: Drill, after: Drill) -> Bool {
   if not (deal(before.order()) returns _) { return false }
   puzzle = deal(before.order())
   Attempt(puzzle, before.moves) returns _
-    and is_row_graded(
-      before.schedule,
-      puzzle,
-      Attempt(puzzle, before.moves).finds,
-      after.schedule,
-      before.is_old,
-    )
+    and is_row_graded(before, puzzle, Attempt(puzzle, before.moves).finds, after.schedule)
 }
 
 pub spec fn is_dealt(card: Card, drill: Drill) -> Bool {

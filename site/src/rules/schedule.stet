@@ -21,10 +21,10 @@ Card is Json
 pub fn Card.is_mastered(self) -> Bool { @stage == :pair and @was_on_time }
 
 // A slip that's never found late still moves on, once it's been on time twice running.
-fn Card.after(self, is_late: Bool) -> Card {
+fn Card.after(self, is_late: Bool, next: Stage) -> Card {
   due_in = if is_late { longest_wait_if_late } else { longest_wait }
   if is_late or (@was_on_time and @stage != :pair) {
-    Card { cause: @cause, stage: @stage.next(), due_in }
+    Card { cause: @cause, stage: next, due_in }
   } else {
     Card { ..self, was_on_time: true, due_in }
   }
@@ -87,18 +87,19 @@ pub fn Schedule.is_turn(self, cause: Cause) -> Bool { @card(cause).stage == @car
 // How she found one slip of a row.
 pub data Outcome { cause: Cause, is_late: Bool }
 
-// Ends a row, which held the slip at the front and perhaps a partner. `luck` varies the waits a
-// little, so that she can't tell the cause from its turn.
-pub fn Schedule.record(edit self, is_late: Bool, partner: Outcome?, luck: Size) {
+// Ends a row, which held the slip at the front and perhaps a partner. A slip that moves on goes to
+// the stage `next`. `luck` varies the waits a little, so that she can't tell the cause from its
+// turn.
+pub fn Schedule.record(edit self, is_late: Bool, partner: Outcome?, next: Stage, luck: Size) {
   require partner?.cause != @cards[0].cause
 
   // A slip that had its turn is graded, and any other is just one row nearer to being due.
   claim every card in old @cards {
     now = @card(card.cause)
     if card.cause == old @cards[0].cause {
-      is_graded(card, is_late, now, false)
+      is_graded(card, is_late, next, now)
     } else if partner is some(other) and other.cause == card.cause and old @is_turn(card.cause) {
-      is_graded(card, other.is_late, now, false)
+      is_graded(card, other.is_late, next, now)
     } else {
       now == Card { ..card, due_in: card.due_in - 1 }
     }
@@ -106,28 +107,15 @@ pub fn Schedule.record(edit self, is_late: Bool, partner: Outcome?, luck: Size) 
 
   proof cards_are_found(self)
   is_partners_turn = partner is some(other) and @is_turn(other.cause)
-  @grade_front(is_late, luck)
+  @grade_front(is_late, next, luck)
   proof cards_are_found(self)
-  if partner is some(other) and is_partners_turn { @grade_partner(other, luck) }
-  proof cards_are_found(self)
-}
-
-// Takes a slip that has just left No markers on to the pairs, where it used to go.
-pub fn Schedule.skip_off_needle(edit self, cause: Cause) {
-  claim every card in old @cards {
-    is_moved = card.cause == cause and card.stage == :off_needle
-    @card(card.cause) == if is_moved { Card { ..card, stage: :pair } } else { card }
-  }
-
-  proof cards_are_found(self)
-  at = @position(cause)
-  if @cards[at].stage == :off_needle { @cards[at].stage = :pair }
+  if partner is some(other) and is_partners_turn { @grade_partner(other, next, luck) }
   proof cards_are_found(self)
 }
 
 // The row passes for all the others too.
-fn Schedule.grade_front(edit self, is_late: Bool, luck: Size) {
-  claim @cards.has((old @cards[0]).after(is_late))
+fn Schedule.grade_front(edit self, is_late: Bool, next: Stage, luck: Size) {
+  claim @cards.has((old @cards[0]).after(is_late, next))
   claim every card in old @cards[1..] { @cards.has(Card { ..card, due_in: card.due_in - 1 }) }
 
   card = @cards.remove(0)
@@ -137,23 +125,21 @@ fn Schedule.grade_front(edit self, is_late: Bool, luck: Size) {
     waiting.due_in -= 1
   }
 
-  put_back(edit @cards, card, is_late, luck)
+  put_back(edit @cards, card, is_late, next, luck)
 }
 
-fn Schedule.grade_partner(edit self, partner: Outcome, luck: Size) {
-  claim @cards.has((old @card(partner.cause)).after(partner.is_late))
+fn Schedule.grade_partner(edit self, partner: Outcome, next: Stage, luck: Size) {
+  claim @cards.has((old @card(partner.cause)).after(partner.is_late, next))
   claim every card in old @cards { card.cause == partner.cause or @cards.has(card) }
 
   card = @cards.remove(@position(partner.cause))
-  put_back(edit @cards, card, partner.is_late, luck)
+  put_back(edit @cards, card, partner.is_late, next, luck)
 }
 
-// A late slip is at its next stage, and due within 10 rows. One that's on time is due within 16,
+// A late slip is at the next stage, and due within 10 rows. One that's on time is due within 16,
 // and moves on only if it was on time at this stage before. At the pairs, being on time masters it.
-// `is_old` is for a row that was solved back when No markers led straight to the pairs.
-pub spec fn is_graded(before: Card, is_late: Bool, after: Card, is_old: Bool) -> Bool {
+pub spec fn is_graded(before: Card, is_late: Bool, next: Stage, after: Card) -> Bool {
   moves_on = is_late or before.was_on_time and before.stage != :pair
-  next = if is_old and before.stage == :no_markers { Stage.pair } else { before.stage.next() }
   after.cause == before.cause
     and after.stage == (if moves_on { next } else { before.stage })
     and after.was_on_time == not moves_on
@@ -163,9 +149,9 @@ pub spec fn is_graded(before: Card, is_late: Bool, after: Card, is_old: Bool) ->
 // A card never goes ahead of one that has no rows to spare, and the back is always soon enough,
 // since there are only eight. The margin varies, or a slip that's often passed would always come on
 // its last possible row.
-fn put_back(edit queue: List<Card>, card: Card, is_late: Bool, luck: Size) {
+fn put_back(edit queue: List<Card>, card: Card, is_late: Bool, next: Stage, luck: Size) {
   require queue.size == 7
-  claim queue.has(card.after(is_late)) and every other in old queue { queue.has(other) }
+  claim queue.has(card.after(is_late, next)) and every other in old queue { queue.has(other) }
 
   // Unless another is nearly due, a late slip goes in sooner than one on time ever does.
   claim if is_late and every at in 0..7 { old queue[at].due_in > at + 4 } {
@@ -179,7 +165,7 @@ fn put_back(edit queue: List<Card>, card: Card, is_late: Bool, luck: Size) {
   margin = luck % 2 + luck % 3
   var at = queue.size
   while at > wait(card, is_late, luck) and queue[at - 1].due_in > at + margin { at -= 1 }
-  queue.insert(at, card.after(is_late))
+  queue.insert(at, card.after(is_late, next))
 }
 
 // How many other slips come first, unless more are nearly due. One that's late even in a pair waits

@@ -1,7 +1,10 @@
 // Plays up to the next turn of Swapped order, and then that turn.
 fn play_swapped(edit schedule: Schedule, is_late: Bool) {
-  while schedule.cards[0].cause != :swapped { schedule.record(false, none, 0) }
-  schedule.record(is_late, none, 0)
+  loop {
+    front = schedule.cards[0]
+    schedule.record(is_late and front.cause == :swapped, none, front.stage.next(), 0)
+    if front.cause == :swapped { return }
+  }
 }
 
 fn stages_after(lateness: [Bool]) -> List<Stage> {
@@ -47,6 +50,6 @@ test "every slip comes back in time, whatever happens meanwhile" (
     }
 
     expect due_on.all(due => due > row)
-    schedule.record(is_late, partner, luck)
+    schedule.record(is_late, partner, front.stage.next(), luck)
   }
 }
