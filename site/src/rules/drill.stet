@@ -124,77 +124,47 @@ pub data Result { card: Card, is_late: Bool, is_turn: Bool }
 pub data Standing { schedule: Schedule, tally: Tally, results: List<Result> = [] }
 
 pub fn Drill.standing(self) -> Standing {
-  // A slip is graded only in a row that's dealt at its own stage, and never skips a stage,
-  // unless the row was solved before that stage was added.
-  claim every card in @schedule.cards {
-    now = result.schedule.card(card.cause)
-    if card.stage == @order().stage {
-      now.stage == card.stage
-        or now.stage == card.stage.next()
-        or @predates_off_needle and card.stage == :no_markers and now.stage == :pair
-    } else {
-      now.stage == card.stage and now.was_on_time == card.was_on_time
-    }
-  }
-
-  // A solved row brings every slip one row nearer to being due, unless she's told of its turn.
-  claim if not result.results.is_empty() {
-    every card in @schedule.cards {
-      now = result.schedule.card(card.cause)
-      now == Card { ..card, due_in: card.due_in - 1 } or any it in result.results {
-        it.is_turn and it.card == now and is_graded(card, it.is_late, @next_stage(), now)
-      }
-    }
-  }
-
-  // The row counts just when it's solved, and each slip is graded by its own find.
   spec dealt = deal(@order())
   spec finds = Attempt(dealt, @moves).finds
+
+  // The row counts just when it's solved.
   claim result.results.is_empty() == (@moves.is_empty() or finds.size < dealt.slip_count())
   claim if result.results.is_empty() {
     result.schedule == @schedule and result.tally == @tally
   } else {
     is_row_graded(self, dealt, finds, result.schedule)
-  }
-
-  // She's told how each slip went, and the row counts as first try only if none was late.
-  claim if not result.results.is_empty() {
-    result.results.size == finds.size and every nth, it in result.results {
-      cause = dealt.planted.slips()[nth].cause
-      it.card == result.schedule.card(cause)
-        and it.is_late == finds[nth].is_late
-        and it.is_turn == (@schedule.card(cause).stage == dealt.stage)
-    }
-  }
-
-  claim if not result.results.is_empty() {
-    is_first_try = every find in finds { not find.is_late }
-    result.tally.rows == @tally.rows + 1
-      and result.tally.on_time == @tally.on_time + if is_first_try { 1 } else { 0 }
+      and is_row_told(@schedule, dealt, finds, result)
+      and is_row_tallied(@tally, finds, result.tally)
   }
 
   // She's never graded on a slip other than the one that she named, or was shown.
   claim every nth, it in result.results { it.card.cause == finds[nth].answer.cause }
 
-  proof cards_are_found(@schedule)
-  var standing = Standing { schedule: @schedule, tally: @tally }
-  if @moves.is_empty() { return standing }
+  if not @moves.is_empty() {
+    puzzle = deal(@order())
+    attempt = Attempt(puzzle, @moves)
+    proof right_answers_name_the_planted(puzzle, attempt.finds.map(find => find.answer))
+    if attempt.is_solved(puzzle) { return @grade(puzzle, attempt.finds) }
+  }
 
-  puzzle = deal(@order())
-  attempt = Attempt(puzzle, @moves)
-  if not attempt.is_solved(puzzle) { return standing }
+  Standing { schedule: @schedule, tally: @tally }
+}
 
-  proof right_answers_name_the_planted(puzzle, attempt.finds.map(find => find.answer))
+// Where a solved row leaves her.
+fn Drill.grade(self, puzzle: Puzzle, finds: [Find]) -> Standing {
   slips = puzzle.planted.slips()
   outcomes = List.filled_by(slips.size, nth => Outcome {
     cause: slips[nth].cause,
-    is_late: attempt.finds[nth].is_late,
+    is_late: finds[nth].is_late,
   })
 
   ordered = @order().cause
   own = outcomes.first_where(it => it.cause == ordered)
     else panic("a row has the slip that was ordered")
   partner = outcomes.first_where(it => it.cause != ordered)
+
+  proof cards_are_found(@schedule)
+  var standing = Standing { schedule: @schedule, tally: @tally }
   standing.schedule.record(own.is_late, partner, @next_stage(), @seed)
   standing.results = outcomes.map(it => Result {
     card: standing.schedule.card(it.cause),
@@ -203,7 +173,7 @@ pub fn Drill.standing(self) -> Standing {
   })
 
   standing.tally.rows += 1
-  if attempt.finds.all(find => not find.is_late) { standing.tally.on_time += 1 }
+  if finds.all(find => not find.is_late) { standing.tally.on_time += 1 }
   standing
 }
 
@@ -225,6 +195,23 @@ pub spec fn is_row_graded(before: Drill, puzzle: Puzzle, finds: [Find], after: S
       now == Card { ..card, due_in: card.due_in - 1 }
     }
   }
+}
+
+// She's told how each slip went, in the order that they were knitted.
+spec fn is_row_told(before: Schedule, puzzle: Puzzle, finds: [Find], after: Standing) -> Bool {
+  after.results.size == finds.size and every nth, it in after.results {
+    cause = puzzle.planted.slips()[nth].cause
+    it.card == after.schedule.card(cause)
+      and it.is_late == finds[nth].is_late
+      and it.is_turn == (before.card(cause).stage == puzzle.stage)
+  }
+}
+
+// The row counts as first try only if none of its slips was late.
+spec fn is_row_tallied(before: Tally, finds: [Find], after: Tally) -> Bool {
+  is_first_try = every find in finds { not find.is_late }
+  after.rows == before.rows + 1
+    and after.on_time == before.on_time + if is_first_try { 1 } else { 0 }
 }
 
 // Moves on to a row of the chosen pattern, or else of another than this one's. Nothing happens
