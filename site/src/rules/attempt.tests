@@ -2,14 +2,14 @@ import ./deal { Order, deal }
 import ./puzzle { sample }
 
 // The only slip is a wrong lean, at position 11.
-fn single(moves: [Move]) -> Attempt {
-  Attempt(sample(`. .\o... ./o... .\o... .`, :no_markers), moves)
+fn single(events: [Event]) -> Attempt {
+  Attempt(sample(`. .\o... ./o... .\o... .`, :no_markers), events)
 }
 
 // A yarn over is missed before position 4, and a decrease at 16 and 17.
-fn pair(moves: [Move]) -> Attempt { Attempt(sample(`. ...o... .\o... .\... .`, :pair), moves) }
+fn pair(events: [Event]) -> Attempt { Attempt(sample(`. ...o... .\o... .\... .`, :pair), events) }
 
-fn say(place: Int, cause: Cause) -> Move { :answer(Answer { place, cause }) }
+fn say(place: Int, cause: Cause) -> Event { :answer(Answer { place, cause }) }
 
 fn lateness(attempt: Attempt) -> List<Bool> { attempt.finds.map(find => find.is_late) }
 
@@ -51,11 +51,11 @@ test "an answer that's before the row's first stitch is never accepted" {
 
 test "whatever she has tried, being shown ends with accepted answers" (
   order: Order,
-  moves: List<Move>,
+  events: List<Event>,
 ) {
   set_time_limit(120s)
   puzzle = deal(order)
-  attempt = Attempt(puzzle, moves + [:give_up, :give_up])
+  attempt = Attempt(puzzle, events + [:give_up, :give_up])
   expect attempt.finds.size == puzzle.slip_count() and puzzle.accepts(attempt.answers())
   expect attempt.answers().all(answer => 0 <= answer.place < puzzle.fabric.size)
 }

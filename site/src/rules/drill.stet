@@ -1,7 +1,7 @@
-// All that's kept between visits. The row on the needle is dealt again from its seed, and her moves
-// are played again, so that a reload neither changes the row nor forgets a wrong answer.
+// All that's kept between visits. The row on the needle is dealt again from its seed, and its
+// events are played again, so that a reload neither changes the row nor forgets a wrong answer.
 import json { Json }
-import ./attempt { Attempt, Find, Move }
+import ./attempt { Attempt, Event, Find, Move }
 import ./cause { Cause }
 import ./deal { Order, deal }
 import ./patterns { Pattern }
@@ -18,7 +18,7 @@ pub type Drill {
   // The pattern that she wants her rows in. The row on the needle may still be in another.
   pub readonly chosen: Pattern? = none,
   seed: u32 = 1,
-  pub readonly moves: List<Move> = [],
+  pub readonly events: List<Event> = [],
   // Only `next_stage` reads this. The default is for a save that's too old to have the field.
   predates_off_needle: Bool = true,
 }
@@ -31,7 +31,11 @@ pub type Drill {
   }
 
 Tally is Json
-pub Drill is Json { predates_off_needle as "is_old" }
+
+pub Drill is Json {
+  events as "moves"
+  predates_off_needle as "is_old"
+}
 
 pub fn Drill.new(seed: u32 = 1, chosen: Pattern? = none) -> Drill {
   claim result.chosen == chosen and if chosen is some(pattern) { result.order().pattern == pattern }
@@ -61,10 +65,10 @@ fn Drill.next_stage(self) -> Stage {
 }
 
 pub fn Drill.play(edit self, move: Move) {
-  claim identical(self, Drill { ..old self, moves: @moves, predates_off_needle: false })
-  claim @moves == old @moves + [move]
+  claim identical(self, Drill { ..old self, events: @events, predates_off_needle: false })
+  claim @events == old @events + [move]
 
-  @moves.push(move)
+  @events.push(move)
   @predates_off_needle = false
 }
 
@@ -82,7 +86,7 @@ pub fn Drill.choose(edit self, chosen: Pattern?) {
 
   if chosen is some(pattern) and pattern != @pattern and not @must_stay() {
     @pattern = pattern
-    if not @moves.is_empty() { @moves = [:tried_before] }
+    if not @events.is_empty() { @events = [:tried_before] }
   }
 
   @chosen = chosen
@@ -91,9 +95,9 @@ pub fn Drill.choose(edit self, chosen: Pattern?) {
 // A solved row has been graded and counted. In a pair that she has begun, the slip that she was
 // slow on may be the partner, which another pattern's pair might not have.
 fn Drill.must_stay(self) -> Bool {
-  claim result == (not @standing().results.is_empty() or @order().stage == :pair and @moves != [])
+  claim result == (not @standing().results.is_empty() or @order().stage == :pair and @events != [])
 
-  if @order().stage == :pair { not @moves.is_empty() } else { not @standing().results.is_empty() }
+  if @order().stage == :pair { not @events.is_empty() } else { not @standing().results.is_empty() }
 }
 
 // The row is now in her pattern, from the same seed, and for the same slip at the same stage. Any
@@ -103,16 +107,16 @@ spec fn is_dealt_again(before: Drill, after: Drill) -> Bool {
     and after.order() == Order { ..before.order(), pattern: after.pattern }
     and after.schedule == before.schedule
     and after.tally == before.tally
-    and if before.moves.is_empty() { after.moves == [] } else { after.moves == [:tried_before] }
+    and if before.events.is_empty() { after.events == [] } else { after.events == [:tried_before] }
 }
 
 // If a row had taken a wrong answer or a hint when it was dealt again, she can't find its slip on
 // time, whatever moves she goes on to make.
-pub proof fn choosing_forgives_nothing(before: Drill, after: Drill, moves: [Move]) {
-  require is_dealt_again(before, after) and not before.moves.is_empty()
-  require moves.size >= after.moves.size and moves[..after.moves.size] == after.moves
+pub proof fn choosing_forgives_nothing(before: Drill, after: Drill, events: [Event]) {
+  require is_dealt_again(before, after) and not before.events.is_empty()
+  require events.size >= after.events.size and events[..after.events.size] == after.events
 
-  claim if Attempt(deal(after.order()), moves) returns attempt and attempt.finds.size > 0 {
+  claim if Attempt(deal(after.order()), events) returns attempt and attempt.finds.size > 0 {
     attempt.finds[0].is_late
   }
 }
@@ -125,10 +129,10 @@ pub data Standing { schedule: Schedule, tally: Tally, results: List<Result> = []
 
 pub fn Drill.standing(self) -> Standing {
   spec dealt = deal(@order())
-  spec finds = Attempt(dealt, @moves).finds
+  spec finds = Attempt(dealt, @events).finds
 
   // The row counts just when it's solved.
-  claim result.results.is_empty() == (@moves.is_empty() or finds.size < dealt.slip_count())
+  claim result.results.is_empty() == (@events.is_empty() or finds.size < dealt.slip_count())
   claim if result.results.is_empty() {
     result.schedule == @schedule and result.tally == @tally
   } else {
@@ -140,9 +144,9 @@ pub fn Drill.standing(self) -> Standing {
   // She's never graded on a slip other than the one that she named, or was shown.
   claim every nth, it in result.results { it.card.cause == finds[nth].answer.cause }
 
-  if not @moves.is_empty() {
+  if not @events.is_empty() {
     puzzle = deal(@order())
-    attempt = Attempt(puzzle, @moves)
+    attempt = Attempt(puzzle, @events)
     proof right_answers_name_the_planted(puzzle, attempt.finds.map(find => find.answer))
     if attempt.is_solved(puzzle) { return @grade(puzzle, attempt.finds) }
   }
@@ -221,7 +225,7 @@ pub fn Drill.advance(edit self, seed: u32) {
   claim if was.results.is_empty() {
     identical(self, old self)
   } else {
-    is_next_row(old self, self) and @moves.is_empty() and @tally == was.tally
+    is_next_row(old self, self) and @events.is_empty() and @tally == was.tally
   }
 
   claim @chosen == old @chosen
@@ -248,8 +252,8 @@ pub spec fn is_next_row(before: Drill, after: Drill) -> Bool {
   opaque
   if not (deal(before.order()) returns _) { return false }
   puzzle = deal(before.order())
-  Attempt(puzzle, before.moves) returns _
-    and is_row_graded(before, puzzle, Attempt(puzzle, before.moves).finds, after.schedule)
+  Attempt(puzzle, before.events) returns _
+    and is_row_graded(before, puzzle, Attempt(puzzle, before.events).finds, after.schedule)
 }
 
 pub spec fn is_dealt(card: Card, drill: Drill) -> Bool {

@@ -10,9 +10,9 @@ fn read_saved(cards: [SavedCard], seed: u32) -> Drill {
 
 fn finish_row(edit drill: Drill, is_late: Bool, seed: u32) {
   puzzle = deal(drill.order())
-  for _ in Attempt(puzzle, drill.moves).finds.size..puzzle.slip_count() {
+  for _ in Attempt(puzzle, drill.events).finds.size..puzzle.slip_count() {
     if is_late { drill.play(:hint) }
-    drill.play(:answer(puzzle.solution(Attempt(puzzle, drill.moves).answers())))
+    drill.play(:answer(puzzle.solution(Attempt(puzzle, drill.events).answers())))
   }
 
   drill.advance(seed)
@@ -54,7 +54,7 @@ test "an unsolved row can't be skipped, and a solved one counts once" {
   var drill = Drill()
   drill.play(:hint)
   drill.advance(5)
-  expect drill.order() == Drill().order() and drill.moves == [:hint]
+  expect drill.order() == Drill().order() and drill.events == [:hint]
   drill.play(:give_up)
   drill.advance(5)
   drill.advance(6)
@@ -99,13 +99,16 @@ test "a solved row stays when she chooses a pattern, and counts once" {
 
 test "whatever she has done, choosing patterns changes no grade, and forgives no late slip" (
   stage: Stage,
-  moves: List<Move>,
+  events: List<Event>,
   choices: [Pattern?; 3],
   seed: u32,
 ) {
   set_time_limit(120s)
-  var drill = read_saved(Cause.all.map(cause => SavedCard { cause, stage }), seed)
-  for move in moves[..min(moves.size, 2)] { drill.play(move) }
+  cards = Cause.all.map(cause => SavedCard { cause, stage })
+  var drill = read_saved(cards, seed)
+  for event in events[..min(events.size, 2)] {
+    if Move.of(event) is some(move) { drill.play(move) } else { drill.events.push(event) }
+  }
 
   var unchosen = copy drill
   for choice in choices {
@@ -132,7 +135,7 @@ fn play_rows(start: Drill, rows: Int, is_late: fn(Int, Cause) -> Bool) -> (Drill
     for slip in puzzle.planted.slips() {
       turn = Turn { row, cause: slip.cause, stage: puzzle.stage, is_late: is_late(row, slip.cause) }
       if turn.is_late { drill.play(:hint) }
-      drill.play(:answer(puzzle.solution(Attempt(puzzle, drill.moves).answers())))
+      drill.play(:answer(puzzle.solution(Attempt(puzzle, drill.events).answers())))
       if turn.stage == promised[Int(turn.cause)] { turns.push(turn) }
     }
 

@@ -64,6 +64,10 @@ pub fn wrong_row(puzzle: Puzzle) -> Text {
 
 // What her last answer tells her, or where to begin if she hasn't given one.
 pub fn feedback(puzzle: Puzzle, attempt: Attempt) -> Text {
+  if attempt.tried_before {
+    return "This slip has already taken a wrong answer or a hint, so it’s still late."
+  }
+
   miss = attempt.misses.last() else return opening(puzzle, attempt)
   match miss {
     :too_early if attempt.finds.is_empty() =>
@@ -72,7 +76,6 @@ pub fn feedback(puzzle: Puzzle, attempt: Attempt) -> Text {
     :too_far => "There’s a slip before that stitch. Go back, to the right."
     :second_first => "That’s the second slip. The row leaves the chart earlier, to the right."
     :wrong_cause(cause) => "That’s the place. {why_not(puzzle, cause)}"
-    :in_other_pattern => "This slip has already taken a wrong answer or a hint, so it’s still late."
   }
 }
 

@@ -1,9 +1,9 @@
-import ./attempt { Move }
+import ./attempt { Event }
 import ./puzzle { Answer, sample }
 
 fn after(puzzle: Puzzle, answers: [(Int, Cause)]) -> Text {
-  moves = answers.map(((place, cause)) => Move.answer(Answer { place, cause }))
-  feedback(puzzle, Attempt(puzzle, moves))
+  events = answers.map(((place, cause)) => Event.answer(Answer { place, cause }))
+  feedback(puzzle, Attempt(puzzle, events))
 }
 
 test "a wrong cause is ruled out by the count where it can be" {

@@ -51,7 +51,7 @@ pub view DrillScreen() {
   <Workbench
     key={@order}
     order={@order}
-    moves={@saved.value.moves}
+    events={@saved.value.events}
     results={@standing.results}
     on.move={play(value)}
     on.next={advance()}

@@ -1,5 +1,5 @@
 // Rows of her own choosing, which don't count toward the drill.
-import ../rules/attempt { Move }
+import ../rules/attempt { Event }
 import ../rules/cause { Cause }
 import ../rules/deal { Order }
 import ../rules/patterns { Pattern }
@@ -13,7 +13,7 @@ var cause: Cause? = none
 var stage = Stage.every_repeat
 
 var order = new_order(none, none, :every_repeat)
-var moves: List<Move> = []
+var events: List<Event> = []
 
 fn new_order(chosen_pattern: Pattern?, chosen_cause: Cause?, chosen_stage: Stage) -> Order {
   Order {
@@ -26,7 +26,7 @@ fn new_order(chosen_pattern: Pattern?, chosen_cause: Cause?, chosen_stage: Stage
 
 fn deal_again() {
   @order = new_order(@pattern, @cause, @stage)
-  @moves = []
+  @events = []
 }
 
 fn choose_pattern(chosen: Pattern?) {
@@ -60,8 +60,8 @@ pub view PracticeScreen() {
   <Workbench
     key={@order}
     order={@order}
-    moves={@moves}
-    on.move={@moves.push(value)}
+    events={@events}
+    on.move={@events.push(value)}
     on.next={deal_again()}
   />
 }

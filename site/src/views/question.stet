@@ -31,7 +31,7 @@ pub view Question(puzzle: Puzzle, attempt: Attempt, has_pin: Bool, on.name: Caus
         </div>
       }
     </div>
-    <p role="status" class.missed={not attempt.misses.is_empty()}>
+    <p role="status" class.missed={attempt.tried_before or not attempt.misses.is_empty()}>
       if @reminded_at == some(attempt.finds.size) and not has_pin {
         {wording.reminder(puzzle)}
       } else {

@@ -1,5 +1,5 @@
 // One row to read back: the knitting, the chart that it should have followed, and the question.
-import ../rules/attempt { Attempt, Move, most_hints }
+import ../rules/attempt { Attempt, Event, Move, most_hints }
 import ../rules/cause { Cause }
 import ../rules/deal { Order, deal }
 import ../rules/drill { Result }
@@ -17,7 +17,7 @@ data Pin { nth_slip: Size, place: Size }
 // foot of the cloth, where they stay in sight with the knitting as the page scrolls.
 pub view Workbench(
   order: Order,
-  moves: [Move],
+  events: [Event],
   results: [Result] = [],
   on.move: Move,
   on.next,
@@ -28,13 +28,13 @@ pub view Workbench(
   var has_tapped_needle = false
 
   live puzzle = deal(order)
-  live attempt = Attempt(@puzzle, moves)
+  live attempt = Attempt(@puzzle, events)
   live is_solved = @attempt.is_solved(@puzzle)
   live place = if @pin?.nth_slip == some(@attempt.finds.size) { @pin?.place } else { none }
 
   // The pressed button may go, and on a narrow screen what changed may be out of sight.
   fn play(move: Move) {
-    after = Attempt(@puzzle, moves + [move])
+    after = Attempt(@puzzle, events + [move])
     is_right = move is :answer(_) and after.finds.size > @attempt.finds.size
     @has_tapped_needle = false
     on.move(move)
