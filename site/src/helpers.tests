@@ -79,7 +79,7 @@ pub fn open_row(pattern: Pattern, seed: Int, cause: Cause, stage: Stage) -> Brow
 pub fn open_off_needle(pattern: Pattern, row: Int, nth: Int, cause: Cause) -> BrowserTab {
   for seed in 0..2000 {
     puzzle = deal(Order { pattern, cause, stage: :off_needle, seed })
-    if puzzle.row().number == row and puzzle.planted.first.at == nth - 1 {
+    if puzzle.slip_row().number == row and puzzle.planted.first.at == nth - 1 {
       return open_row(pattern, seed, cause, :off_needle)
     }
   }

@@ -61,8 +61,8 @@ pub fn Mesh.foot_edge(self, position: Int) -> F64 {
 }
 
 // Each charted row has a plain one under it, which was purled on the way back. The row that's being
-// read is `rows_down` charted rows under the needle's.
-pub fn Mesh.new(charted: [List<Stitch>], rows_down: Size = 0) -> Mesh {
+// read is the last of them, or the one before if it's off the needle.
+pub fn Mesh.new(charted: [List<Stitch>], is_off_needle: Bool = false) -> Mesh {
   var rows: List<List<Stitch>> = [List.filled(used(charted[0]), Stitch.knit), charted[0]]
   for at in 1..charted.size {
     purled = charted[at - 1].map(stitch => if stitch == :dropped { stitch } else { Stitch.knit })
@@ -70,7 +70,7 @@ pub fn Mesh.new(charted: [List<Stitch>], rows_down: Size = 0) -> Mesh {
   }
 
   top = rows.size - 1
-  read_level = top - 2 * rows_down
+  read_level = if is_off_needle { top - 2 } else { top }
   var points = List.filled_by(rows.size, level => {
     stretches = Set.of([top, read_level]).count(stretched => level < stretched)
     spread(rows[level].size, F64(top - level) * row_height + F64(stretches) * stretch)

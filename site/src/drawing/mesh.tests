@@ -72,7 +72,10 @@ test "with any slip off the needle, both rows can be read, and every loop is acc
     below = rows[at - rows_below..at - 1].map(row => row.stitches())
     for first in fair_slips(rows[at - 1]) {
       spoiled = Reading { first }.knit(rows[at - 1].stitches())
-      mesh = Mesh(below + [spoiled, worked_into(rows[at].stitches(), made(spoiled))], rows_down: 1)
+      mesh = Mesh(
+        below + [spoiled, worked_into(rows[at].stitches(), made(spoiled))],
+        is_off_needle: true,
+      )
       expect mesh.being_read().map(knot => knot.stitch) == spoiled
       expect (mesh.left_over is not none) == (first.cause.count_change == 1)
       expect_readable(mesh)

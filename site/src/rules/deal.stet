@@ -18,7 +18,7 @@ pub data Order { pattern: Pattern, cause: Cause, stage: Stage, seed: Int }
 
 pub fn deal(order: Order) -> Puzzle {
   claim never panics
-  claim result.chart == order.pattern.chart() and result.at + order.stage.rows_down >= rows_below
+  claim result.chart == order.pattern.chart() and order.stage.needle_at(result.at) >= rows_below
   claim result.stage == order.stage and has_ordered_slip(result.planted, order)
   claim is_plantable(result.chart.rows[result.at], result.planted)
 
@@ -26,7 +26,7 @@ pub fn deal(order: Order) -> Puzzle {
   spec sure = sure_row(order)
   var rng = random.new(order.seed)
   chart = order.pattern.chart()
-  lowest = rows_below - order.stage.rows_down
+  lowest = if order.stage == :off_needle { rows_below - 1 } else { rows_below }
   var rows = List.filled_by(chart.rows.size - rows_below, step => lowest + step)
   prove rows[sure - lowest] == sure
   rng.shuffle(edit rows)

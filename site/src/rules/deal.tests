@@ -27,7 +27,7 @@ pub fn expect_fair(puzzle: Puzzle) {
   }
 
   // Whatever the slip, the markers stay over the loops that they were put between.
-  for nth, marker in puzzle.stage.markers(puzzle.row()) {
+  for nth, marker in puzzle.stage.markers(puzzle.slip_row()) {
     section = puzzle.marked_sections()[nth]
     expect used(puzzle.fabric[..section.to]) == used(puzzle.charted[..marker])
   }

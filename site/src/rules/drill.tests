@@ -24,7 +24,7 @@ test "a slip that's always late returns with 4 markers, 1, none, off the needle,
     is_late = drill.order().cause == :extra_yarn_over
     puzzle = deal(drill.order())
     if is_late {
-      rows_down = puzzle.needle_row().number - puzzle.row().number
+      rows_down = puzzle.needle_row().number - puzzle.slip_row().number
       met.push((puzzle.marked_sections().size - 1, rows_down, puzzle.slip_count()))
     }
 

@@ -26,7 +26,7 @@ pub type Puzzle {
   readings: List<Reading>,
 }
   claim 1 <= @at < @chart.rows.size and @charted == @chart.rows[@at].stitches()
-  claim @at + @stage.rows_down < @chart.rows.size and has_plain_edge(@chart)
+  claim @stage.needle_at(@at) < @chart.rows.size and has_plain_edge(@chart)
   claim @below == @chart.rows[@at - 1].stitches()
   claim @planted.explains(@charted, @fabric) and @planted.is_possible(@charted, @fabric)
 
@@ -60,7 +60,7 @@ pub spec fn is_between_markers(planted: Reading, markers: [Int]) -> Bool {
 
 pub fn Puzzle.new(chart: Chart, at: Size, stage: Stage, planted: Reading) -> Puzzle {
   require 1 <= at < chart.rows.size and planted.fits(chart.rows[at].stitches())
-  require at + stage.rows_down < chart.rows.size and has_plain_edge(chart)
+  require stage.needle_at(at) < chart.rows.size and has_plain_edge(chart)
   require (planted.second is not none) == (stage == :pair)
   require if stage == :pair { planted.count_change() == 0 }
   proved require planted.can_happen(chart.rows[at].stitches())
@@ -83,20 +83,22 @@ fn readings_of(charted: [Stitch], fabric: [Stitch], stage: Stage) -> List<Readin
   if stage == :pair { paired_readings(charted, fabric) } else { single_readings(charted, fabric) }
 }
 
-pub fn Puzzle.row(self) -> read ChartRow { @chart.rows[@at] }
+// The row that has the slip, and that she reads. It's the needle's row too, unless the slip is off
+// the needle.
+pub fn Puzzle.slip_row(self) -> read ChartRow { @chart.rows[@at] }
 
-pub fn Puzzle.needle_row(self) -> read ChartRow { @chart.rows[@at + @stage.rows_down] }
+pub fn Puzzle.needle_row(self) -> read ChartRow { @chart.rows[@stage.needle_at(@at)] }
 
 // The rows that are drawn, from the bottom up to the one on the needle.
 pub fn Puzzle.shown_rows(self) -> [ChartRow] {
-  top = @at + @stage.rows_down
+  top = @stage.needle_at(@at)
   @chart.rows[max(top - rows_below, 0)..top + 1]
 }
 
 // Those same rows as they were knitted.
 pub fn Puzzle.knitted_rows(self) -> List<List<Stitch>> {
   var rows = @shown_rows().map(row => row.stitches())
-  rows[rows.size - 1 - @stage.rows_down] = @fabric
+  if @stage == :off_needle { rows[rows.size - 2] = @fabric }
   rows[rows.size - 1] = @on_needle()
   rows
 }
@@ -259,7 +261,7 @@ pub data Section { from: Int, to: Int, count: Int, chart_count: Int }
 
 // The stretches between the markers, in the row that has the slip.
 pub fn Puzzle.marked_sections(self) -> List<Section> {
-  spec ends = [0] + @stage.markers(@row()) + [@charted.size]
+  spec ends = [0] + @stage.markers(@slip_row()) + [@charted.size]
 
   // They cover the row, and no stitch is in two.
   claim result.size == ends.size - 1
@@ -267,7 +269,7 @@ pub fn Puzzle.marked_sections(self) -> List<Section> {
   claim every nth in 1..result.size { result[nth].from == result[nth - 1].to }
   claim every nth, section in result { @is_counted(section, ends[nth], ends[nth + 1]) }
 
-  cuts = [0] + @stage.markers(@row()) + [@charted.size]
+  cuts = [0] + @stage.markers(@slip_row()) + [@charted.size]
   List.filled_by(cuts.size - 1, nth => @section(cuts[nth], cuts[nth + 1]))
 }
 

@@ -2,13 +2,12 @@
 import json { Json }
 import ./chart { ChartRow }
 
-// The slip is `rows_down` chart rows under the one on the needle.
-pub table Stage | title: Str       | rows_down: Size | phrase: Str {
-  every_repeat  | "All markers"    | 0               | "with every repeat marked"
-  one_marker    | "One marker"     | 0               | "with only one marker"
-  no_markers    | "No markers"     | 0               | "with no markers"
-  off_needle    | "Off the needle" | 1               | "off the needle"
-  pair          | "Canceling pair" | 0               | "in a pair whose counts cancel"
+pub table Stage | title: Str       | phrase: Str {
+  every_repeat  | "All markers"    | "with every repeat marked"
+  one_marker    | "One marker"     | "with only one marker"
+  no_markers    | "No markers"     | "with no markers"
+  off_needle    | "Off the needle" | "off the needle"
+  pair          | "Canceling pair" | "in a pair whose counts cancel"
 }
 
 pub Stage is Json
@@ -23,6 +22,11 @@ pub table Stage.next(self) -> Stage {
 // No stage is skipped.
 pub proof fn stages_come_in_order(stage: Stage) {
   claim Int(stage.next()) == min(Int(stage) + 1, Int(Stage.pair))
+}
+
+// Which of a chart's rows is on the needle, if the slip is in row `at`.
+pub fn Stage.needle_at(self, at: Size) -> Int {
+  if self == :off_needle { at + 1 } else { at }
 }
 
 // The positions in the chart's row that have a stitch marker just before them.

@@ -29,7 +29,7 @@ pub fn headline(puzzle: Puzzle, is_mended: Bool) -> Text {
 }
 
 fn off_needle_headline(puzzle: Puzzle) -> Text {
-  (needle, spoiled) = (puzzle.needle_row().number, puzzle.row().number)
+  (needle, spoiled) = (puzzle.needle_row().number, puzzle.slip_row().number)
   match puzzle.planted.count_change() {
     1 => "Row {needle} is done, and one stitch is left over. Look in row {spoiled}."
     -1 => "You ran out one stitch before the end of row {needle}. Look in row {spoiled}."
@@ -47,19 +47,24 @@ pub table count_effect(change: Int) -> Str {
 pub fn task(puzzle: Puzzle, attempt: Attempt, has_pin: Bool) -> Text {
   if has_pin { return "What went wrong there?" }
   if not attempt.finds.is_empty() { return "Now tap the second slip" }
-  row = if puzzle.stage == :off_needle { "row {puzzle.row().number}" } else { "the row" }
+  row = if puzzle.stage == :off_needle { "row {puzzle.slip_row().number}" } else { "the row" }
   "Tap the stitch where {row} first leaves the chart"
 }
 
 // She named a cause with no pin.
 pub fn reminder(puzzle: Puzzle) -> Text {
-  row = if puzzle.stage == :off_needle { "in row {puzzle.row().number}" } else { "on the needle" }
+  row = if puzzle.stage == :off_needle {
+    "in row {puzzle.slip_row().number}"
+  } else {
+    "on the needle"
+  }
+
   "First tap a stitch {row}, to show where it happened."
 }
 
 // She tapped the needle's row, when the slip is off the needle.
 pub fn wrong_row(puzzle: Puzzle) -> Text {
-  "Row {puzzle.needle_row().number} follows its chart. Look in row {puzzle.row().number}."
+  "Row {puzzle.needle_row().number} follows its chart. Look in row {puzzle.slip_row().number}."
 }
 
 // What her last answer tells her, or where to begin if she hasn't given one.
@@ -139,7 +144,7 @@ pub fn ledger(puzzle: Puzzle, reading: Reading) -> Text {
   sum = "{made(puzzle.charted)} {changes} = {made(puzzle.fabric)}"
   account = "used {used(puzzle.fabric)} of the {made(puzzle.below)} stitches below, and made {sum}"
   if puzzle.stage != :off_needle { return "The row {account}." }
-  "Row {puzzle.row().number} {account}. {next_row_ledger(puzzle)}"
+  "Row {puzzle.slip_row().number} {account}. {next_row_ledger(puzzle)}"
 }
 
 fn next_row_ledger(puzzle: Puzzle) -> Text {

@@ -25,9 +25,9 @@ pub view Fabric(
   on.tap_needle,
   children: view(),
 ) {
-  live mended = puzzle.shown_rows().map(row => row.stitches())
-  live spoiled = Mesh(puzzle.knitted_rows(), rows_down: puzzle.stage.rows_down)
   live is_off_needle = puzzle.stage == :off_needle
+  live mended = puzzle.shown_rows().map(row => row.stitches())
+  live spoiled = Mesh(puzzle.knitted_rows(), is_off_needle: @is_off_needle)
 
   // The picture keeps its size when the row is mended, so that only the stitches move.
   live left = min(@spoiled.edge(puzzle.fabric.size), @spoiled.needle_end()) - 84.0
@@ -43,7 +43,7 @@ pub view Fabric(
       aria-label="Your knitting"
     >
       if is_mended {
-        <Knitting mesh={Mesh(@mended, rows_down: puzzle.stage.rows_down)}/>
+        <Knitting mesh={Mesh(@mended, is_off_needle: @is_off_needle)}/>
       } else {
         <Knitting mesh={@spoiled}/>
         if attempt.is_solved(puzzle) and puzzle.to_unknit() is some(count) {
@@ -54,7 +54,7 @@ pub view Fabric(
         <Findings mesh={@spoiled} puzzle={puzzle} attempt={attempt}/>
         if not attempt.is_solved(puzzle) {
           stitches = if @is_off_needle {
-            "Row {puzzle.row().number}’s stitches"
+            "Row {puzzle.slip_row().number}’s stitches"
           } else {
             "The stitches"
           }
@@ -66,7 +66,7 @@ pub view Fabric(
       }
       if @is_off_needle {
         <text class="row-number" x={@right + 28.0} y={@spoiled.depth() + 14.0} aria-hidden="true">
-          "{puzzle.row().number}"
+          "{puzzle.slip_row().number}"
         </text>
       }
     </svg>

@@ -82,6 +82,8 @@ view LaterSwatch(charted: [Stitch], worked: [Stitch]) {
   live label = "{written(worked)}, two rows under the needle"
 
   <svg class="cloth" viewBox="-180 -62 340 214" role="img" aria-label={@label}>
-    <Knitting mesh={Mesh([List.filled(used(worked), Stitch.knit), worked, @next], rows_down: 1)}/>
+    <Knitting
+      mesh={Mesh([List.filled(used(worked), Stitch.knit), worked, @next], is_off_needle: true)}
+    />
   </svg>
 }

@@ -97,14 +97,14 @@ pub view Workbench(
         </div>
       </Fabric>
       <p class="row-in-words">
-        <b>"Row {@puzzle.row().number}: "</b> {@puzzle.row().instructions()}
+        <b>"Row {@puzzle.slip_row().number}: "</b> {@puzzle.slip_row().instructions()}
       </p>
       children()
     </section>
     <ChartCard
       title={order.pattern.title}
       rows={@puzzle.shown_rows()}
-      current={@puzzle.row()}
+      current={@puzzle.slip_row()}
       explained={if @is_solved { @puzzle.fabric } else { [] }}
     />
     if @is_solved {
