@@ -259,6 +259,17 @@ pub fn Puzzle.hint_span(self, answers: [Answer]) -> (Size, Size) {
 // A stretch of the fabric, from position `from` up to `to`, and how many stitches it has.
 pub data Section { from: Int, to: Int, count: Int, chart_count: Int }
 
+// All that's on the needle, against what the chart has for that row.
+pub fn Puzzle.whole_needle(self) -> Section {
+  needle = @on_needle()
+  Section { from: 0, to: needle.size, count: made(needle), chart_count: made(@needle_row().stitches()) }
+}
+
+// The counts that she's shown. They're always of the needle's row, even if the slip is in another.
+pub fn Puzzle.needle_sections(self) -> List<Section> {
+  if @stage == :off_needle { [@whole_needle()] } else { @marked_sections() }
+}
+
 // The stretches between the markers, in the row that has the slip.
 pub fn Puzzle.marked_sections(self) -> List<Section> {
   spec ends = [0] + @stage.markers(@slip_row()) + [@charted.size]

@@ -7,7 +7,8 @@ import ./reading { Reading }
 import ./stitch { made, used }
 
 pub fn headline(puzzle: Puzzle, is_mended: Bool) -> Text {
-  (count, wanted) = (made(puzzle.on_needle()), made(puzzle.needle_row().stitches()))
+  needle = puzzle.whole_needle()
+  (count, wanted) = (needle.count, needle.chart_count)
   if is_mended {
     return "Mended: {wanted} stitches, just as the chart has them."
   }
@@ -49,6 +50,12 @@ pub fn task(puzzle: Puzzle, attempt: Attempt, has_pin: Bool) -> Text {
   if not attempt.finds.is_empty() { return "Now tap the second slip" }
   row = if puzzle.stage == :off_needle { "row {puzzle.slip_row().number}" } else { "the row" }
   "Tap the stitch where {row} first leaves the chart"
+}
+
+// What a screen reader calls the stitches that she can tap.
+pub fn stitches_label(puzzle: Puzzle) -> Text {
+  if puzzle.stage != :off_needle { return "The stitches" }
+  "Row {puzzle.slip_row().number}’s stitches"
 }
 
 // She named a cause with no pin.

@@ -1,8 +1,8 @@
 // The knitting that's being read, on a dark cloth that shows its holes.
 import ../drawing/mesh { Mesh }
 import ../rules/attempt { Attempt, most_hints }
-import ../rules/puzzle { Puzzle, Section }
-import ../rules/stitch { made }
+import ../rules/puzzle { Puzzle }
+import ../rules/wording
 import ./knitting { Knitting }
 import ./markers { Markers, Unknit }
 import ./places { Frame, NeedleRow, Places, tag_middle, tag_width }
@@ -28,6 +28,7 @@ pub view Fabric(
   live is_off_needle = puzzle.stage == :off_needle
   live mended = puzzle.shown_rows().map(row => row.stitches())
   live spoiled = Mesh(puzzle.knitted_rows(), is_off_needle: @is_off_needle)
+  live can_tap = not is_mended and not attempt.is_solved(puzzle)
 
   // The picture keeps its size when the row is mended, so that only the stitches move.
   live left = min(@spoiled.edge(puzzle.fabric.size), @spoiled.needle_end()) - 84.0
@@ -49,25 +50,20 @@ pub view Fabric(
         if attempt.is_solved(puzzle) and puzzle.to_unknit() is some(count) {
           <Unknit mesh={@spoiled} count={count}/>
         } else {
-          <Markers mesh={@spoiled} sections={needle_sections(puzzle, @spoiled)}/>
+          <Markers mesh={@spoiled} sections={puzzle.needle_sections()}/>
         }
         <Findings mesh={@spoiled} puzzle={puzzle} attempt={attempt}/>
-        if not attempt.is_solved(puzzle) {
-          stitches = if @is_off_needle {
-            "Row {puzzle.slip_row().number}’s stitches"
-          } else {
-            "The stitches"
-          }
-          if @is_off_needle {
-            <NeedleRow mesh={@spoiled} left={@left} width={@width} on.tap={on.tap_needle()}/>
-          }
-          <Places mesh={@spoiled} label={stitches} pin={pin} on.pin={on.pin(value)}/>
-        }
       }
       if @is_off_needle {
         <text class="row-number" x={@right + 28.0} y={@spoiled.depth() + 14.0} aria-hidden="true">
           "{puzzle.slip_row().number}"
         </text>
+        if @can_tap {
+          <NeedleRow mesh={@spoiled} left={@left} width={@width} on.tap={on.tap_needle()}/>
+        }
+      }
+      if @can_tap {
+        <Places mesh={@spoiled} label={wording.stitches_label(puzzle)} pin={pin} on.pin={on.pin(value)}/>
       }
     </svg>
   </div>
@@ -81,13 +77,6 @@ pub view Fabric(
       }
     </p>
   </div>
-}
-
-// Off the needle, the count is that of the whole needle, and not of the row with the slip.
-fn needle_sections(puzzle: Puzzle, mesh: Mesh) -> List<Section> {
-  if puzzle.stage != :off_needle { return puzzle.marked_sections() }
-  (count, chart_count) = (made(puzzle.on_needle()), made(puzzle.needle_row().stitches()))
-  [Section { from: 0, to: mesh.on_needle().size, count, chart_count }]
 }
 
 // The slips that she has found, and any hint about the next. The newest can be scrolled to.

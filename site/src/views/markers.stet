@@ -7,7 +7,10 @@ const bracket_y = -68.0
 
 pub view Markers(mesh: Mesh, sections: [Section]) {
   for at, section in sections key at {
-    (right, left) = (mesh.needle_edge(section.from), mesh.needle_edge(section.to))
+    right = mesh.needle_edge(section.from)
+
+    // The last runs to the needle's end, since a ladder's rung takes up room without being a stitch.
+    left = if at == sections.size - 1 { mesh.needle_end() } else { mesh.needle_edge(section.to) }
     <g class="section" class.off={section.count != section.chart_count}>
       <path d={bracket(left, right)}/>
       <text class="count" x={(left + right) / 2.0} y={bracket_y - 10.0}>
