@@ -4,6 +4,7 @@ import ./rules/cause { Cause }
 import ./views/drill_screen { DrillScreen }
 import ./views/guide_screen { GuideScreen }
 import ./views/practice_screen { PracticeScreen }
+import ./views/scrolling
 
 table Screen | title: Str {
   drill      | "Drill"
@@ -16,7 +17,7 @@ var screen = Screen.drill
 fn practice(cause: Cause) {
   practice_screen.choose(cause)
   @screen = :practice
-  Window.focus("headline")
+  scrolling.focus_headline()
 }
 
 view Page() {

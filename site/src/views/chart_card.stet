@@ -1,6 +1,7 @@
 // The chart as it would be printed, with its repeat in a box, and the same row in words.
 import ../rules/chart { ChartRow }
 import ../rules/stitch { Stitch, written }
+import ./scrolling { Landmark }
 import ./symbol { Square, Symbol }
 
 const square = 24.0
@@ -12,7 +13,7 @@ pub view ChartCard(title: Str, rows: [ChartRow], current: ChartRow, explained: [
     explained.has(stitch) or rows.any(row => row.stitches().has(stitch))
   })
 
-  <section id="chart" class="chart card" aria-label="The chart">
+  <section id={Landmark.chart.id} class="chart card" aria-label="The chart">
     <h3>{title} <small>"Read from right to left. The rows between are purled."</small></h3>
     <Grid rows={rows} current={current.number}/>
     <p class="instructions"><b>"Row {current.number}: "</b> {current.instructions()}</p>

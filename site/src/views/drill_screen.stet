@@ -6,6 +6,7 @@ import ../rules/drill { Drill }
 import ../rules/patterns { Pattern }
 import ./pattern_menu { PatternMenu }
 import ./progress { Progress }
+import ./scrolling
 import ./workbench { Workbench }
 
 live saved = storage.slot("lace-drill", Drill())
@@ -32,7 +33,7 @@ action start_over() {
     is_destructive: true,
   ) {
     @saved.set(Drill(seed: new_seed(), chosen: @saved.value.chosen))
-    Window.focus("headline")
+    scrolling.focus_headline()
   }
 }
 

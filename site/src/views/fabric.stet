@@ -6,6 +6,7 @@ import ../rules/wording
 import ./knitting { Knitting }
 import ./markers { Markers, Unknit }
 import ./places { Frame, NeedleRow, Places, tag_middle, tag_width }
+import ./scrolling { Landmark }
 import ./spotlight { Spotlight }
 
 // The picture's top and height, in the units of the mesh.
@@ -110,5 +111,5 @@ view ScrollTarget(mesh: Mesh, from: Int, to: Int) {
   live left = min(mesh.edge(to) - 70.0, @tag - tag_width / 2.0 - 12.0)
   live right = max(mesh.edge(from) + 70.0, @tag + tag_width / 2.0 + 12.0)
 
-  <rect id="latest-mark" x={@left} y={top} width={@right - @left} height={height} fill="none"/>
+  <rect id={Landmark.latest_mark.id} x={@left} y={top} width={@right - @left} height={height} fill="none"/>
 }

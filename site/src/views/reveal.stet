@@ -8,6 +8,7 @@ import ../rules/reading { Reading }
 import ../rules/stitch { made, used }
 import ../rules/strip { Strip, strips }
 import ../rules/wording
+import ./scrolling { Landmark }
 import ./symbol { Symbol }
 
 pub view Reveal(puzzle: Puzzle, attempt: Attempt, results: [Result], on.next) {
@@ -15,7 +16,7 @@ pub view Reveal(puzzle: Puzzle, attempt: Attempt, results: [Result], on.next) {
 
   <section class="reveal card" aria-label="What happened">
     <header>
-      <h3 id="outcome" tabindex="-1">{wording.outcome(attempt)}</h3>
+      <h3 id={Landmark.outcome.id} tabindex="-1">{wording.outcome(attempt)}</h3>
       <button class="primary" on.click={on.next()}>
         "Next row" <Icon name={icons.arrow_right}/>
       </button>
@@ -48,7 +49,7 @@ view Comparison(puzzle: Puzzle, reading: Reading, nth: Int, graded: Result?) {
       <StripRow label="Chart" shown={chart}/>
       <StripRow label="Yours" shown={yours}/>
     </dl>
-    <p id="account-{nth}" class="account">{advice.account(@slip)}</p>
+    <p id={if nth == 0 { some(Landmark.account.id) } else { none }} class="account">{advice.account(@slip)}</p>
     if puzzle.to_unknit() is some(count) {
       <p class="unknit">{wording.unknitting(puzzle, count)}</p>
     }

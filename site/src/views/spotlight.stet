@@ -1,6 +1,7 @@
 // The hints, which light up a few stitches around the slip and then spell them out.
 import ../drawing/mesh { Mesh }
 import ./places { first_tag_bottom }
+import ./scrolling { Landmark }
 import ./symbol { Square }
 
 // Any larger, and the symbols of the closest stitches would overlap.
@@ -15,7 +16,7 @@ pub view Spotlight(mesh: Mesh, from: Size, to: Size, spells_out: Bool, has_tag: 
   // The shade is far wider than any picture, with a hole in it from `left` to `right`.
   <path class="shade" d="M-3000 -58H{@left}V300H-3000ZM{@right} -58H3000V300H{@right}Z"/>
   if spells_out {
-    <g id="spelled" class="spelled" aria-hidden="true" transform="scale({scale})">
+    <g id={Landmark.symbols.id} class="spelled" aria-hidden="true" transform="scale({scale})">
       for place in from..to {
         knot = mesh.being_read()[place]
         <Square stitch={knot.stitch} x={knot.at.x / scale - 12.0} y={@symbols_top / scale}/>

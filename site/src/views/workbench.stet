@@ -1,5 +1,5 @@
 // One row to read back: the knitting, the chart that it should have followed, and the question.
-import ../rules/attempt { Attempt, Event, Move, most_hints }
+import ../rules/attempt { Attempt, Event, Move }
 import ../rules/cause { Cause }
 import ../rules/deal { Order, deal }
 import ../rules/drill { Result }
@@ -9,6 +9,7 @@ import ./chart_card { ChartCard }
 import ./fabric { Fabric }
 import ./question { Question }
 import ./reveal { Reveal }
+import ./scrolling { Landmark }
 
 // A pin belongs to the slip that she was looking for, so it goes once that one has been found.
 data Pin { nth_slip: Size, place: Size }
@@ -32,27 +33,11 @@ pub view Workbench(
   live is_solved = @attempt.is_solved(@puzzle)
   live place = if @pin?.nth_slip == some(@attempt.finds.size) { @pin?.place } else { none }
 
-  // The pressed button may go, and on a narrow screen what changed may be out of sight.
   fn play(move: Move) {
-    after = Attempt(@puzzle, events + [move])
-    is_right = move is :answer(_) and after.finds.size > @attempt.finds.size
+    (before, after) = (@attempt, Attempt(@puzzle, events + [move]))
     @has_tapped_needle = false
     on.move(move)
-    if move == :hint or is_right { Window.scroll_into_view("latest-mark") }
-
-    // A long hint's symbols may fit on the screen only without their neighbors.
-    if move == :hint and after.hints == most_hints { Window.scroll_into_view("spelled") }
-    if after.is_solved(@puzzle) { show_explanation() }
-
-    // Where there isn't room for both, what she asked to be shown comes before the explanation.
-    if move == :give_up { Window.scroll_into_view("latest-mark") }
-  }
-
-  // From the outcome down to the top explanation's sentence, wherever she had scrolled to.
-  fn show_explanation() {
-    Window.focus("outcome")
-    Window.scroll_into_view("outcome")
-    Window.scroll_into_view("account-0")
+    scrolling.after_move(move, before, after, after.is_solved(@puzzle))
   }
 
   fn move_pin(place: Size) {
@@ -65,15 +50,14 @@ pub view Workbench(
   }
 
   fn next() {
-    Window.scroll_into_view("chart")
-    Window.focus("headline")
+    scrolling.after_next_row()
     on.next()
   }
 
   <div class="workbench">
     <section class="cloth yarn-{order.pattern.name}">
       <header>
-        <h2 id="headline" tabindex="-1">{wording.headline(@puzzle, @shows_mended)}</h2>
+        <h2 id={Landmark.headline.id} tabindex="-1">{wording.headline(@puzzle, @shows_mended)}</h2>
         if @is_solved {
           <label class="setting">
             <input type="checkbox" role="switch" checked={edit @shows_mended}/>
