@@ -9,6 +9,9 @@ const tag_height = 34.0
 // How far under its frame the middle of the first tag hangs.
 const tag_drop = 24.0
 
+// The room between the two tags of a pair, if one is under the other.
+const tag_gap = 4.0
+
 // The most that a tag sticks out past an end of the row, which is less than the picture's margin.
 const tag_overhang = 44.0
 
@@ -17,7 +20,8 @@ fn top(mesh: Mesh) -> F64 {
   if mesh.depth() == 0.0 { needle_top } else { mesh.depth() - row_height }
 }
 
-fn bottom(mesh: Mesh) -> F64 { mesh.depth() + 46.0 }
+// Just under the feet of the stitches.
+pub fn bottom(mesh: Mesh) -> F64 { mesh.depth() + 46.0 }
 
 // The stitches from `from` up to `to`. It's square over their loops and then follows their lean, so
 // that a tap on a decrease doesn't land on the hole beside it.
@@ -83,7 +87,7 @@ pub fn first_tag_bottom(mesh: Mesh) -> F64 { bottom(mesh) + tag_drop + tag_heigh
 // A frame round the stitches from `from` up to `to`, with a tag beneath it. The second tag of a
 // pair hangs lower, in case the two are close.
 pub view Frame(mesh: Mesh, from: Int, to: Int, caption: Str, nth: Int) {
-  live drop = tag_drop + 38.0 * F64(nth)
+  live drop = tag_drop + (tag_height + tag_gap) * F64(nth)
   live middle = tag_middle(mesh, from, to)
 
   <g class="frame">

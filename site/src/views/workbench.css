@@ -44,7 +44,11 @@ h2 { margin: 0; font: 500 1.5rem var(--font-heading); color: inherit; outline: n
 /* In one column the causes are a long way down, so the knitting stays in sight if there's room.
    It then covers the chart, so it has the row that she's checking with it. */
 @media (max-width: 860px) and (min-height: 680px) {
+  /* The outcome scrolls no higher than this, so that the cloth can't cover it. A solved row's cloth
+     was measured at up to 24rem, on a narrow phone where its words wrap, and 1rem is left under it.
+     If the cloth grows, so must this. */
   .workbench { --stuck-height: 25rem }
+
   .row-in-words { display: block }
   .cloth { position: sticky; top: 0; z-index: 1 }
 }
