@@ -23,17 +23,19 @@ pub fn Pattern.chart(self) -> read Chart {
   charts[Int(self)].chart
 }
 
-type Edged { chart: Chart }
+// The prover doesn't work out what's in `charts`, but it does know the claims of its type. So this
+// is how the check that's made at build time reaches `Pattern.chart`.
+type CheckedChart { chart: Chart }
   claim has_plain_edge(@chart)
 
 // This is worked out at build time, so a chart with a row that doesn't fit stops the build.
-const charts: List<Edged> = Pattern.all.map(chart_of)
+const charts: List<CheckedChart> = Pattern.all.map(chart_of)
 
-fn chart_of(pattern: Pattern) -> Edged {
+fn chart_of(pattern: Pattern) -> CheckedChart {
   chart =
     from_drawing(drawing(pattern), pattern.times) else panic("a row doesn't fit the row below it")
   if not has_plain_edge(chart) { panic("a row doesn't end with a knit") }
-  Edged { chart }
+  CheckedChart { chart }
 }
 
 fn drawing(pattern: Pattern) -> List<Str> {
