@@ -67,6 +67,6 @@ h3 { font-family: var(--font-heading) }
 @media (max-width: 600px) {
   .page { padding-inline: 0.6rem; gap: 0.75rem }
   .masthead h1 { font-size: 1.5rem }
-  .choices label { display: grid; grid-template-columns: 4rem 1fr; width: 100% }
+  .choices label { flex-direction: column; align-items: stretch; width: 100% }
   .choices p { margin: 0 }
 }
