@@ -6,6 +6,17 @@ with test_tabs
 
 fn feedback(tab: BrowserTab) -> Text { tab.texts(css(".question [role=status]"))[0] }
 
+test "the row of a first visit reads as README.md's example has it" {
+  tab = open_tab("/")
+  expect tab.texts(css(".instructions")) == ["Row 7: k3, [yo, ssk, k3, k2tog, yo, k1] 3 times, k2"]
+  expect tab.is_visible("One stitch too many: you have 30, and the chart makes 29.")
+  expect tab.texts(css(".count")) == ["3", "8", "8", "9, not 8", "2"]
+  expect tab.is_visible("26: yarn over") and tab.is_visible("27: yarn over")
+  answer(tab, each(26, 27), :extra_yarn_over)
+  expect tab.is_visible("Found at first try") and tab.texts(css("dt")) == ["Chart", "Yours"]
+  expect tab.is_visible("The row used 29 of the 29 stitches below, and made 29 + 1 = 30.")
+}
+
 // From the right, the third repeat of a first visit's row reads yo, ssk, k3, k2tog, yo, yo, k1.
 test "wrong answers steer her to the slip, and the right one frames it" {
   tab = open_tab("/")
