@@ -142,6 +142,7 @@ test "a saved wait that couldn't be kept to gives a fresh drill" {
   expect stage_of(tab, :miscount) == "All markers"
 }
 
+// She's told when her saved drill can't be used, and at no other time.
 const notice = "Your saved drill couldn't be read, so this is a new one."
 
 test "a save that was cut short brings a notice until the next row, and its text is kept" {

@@ -262,7 +262,8 @@ pub data Section { from: Int, to: Int, count: Int, chart_count: Int }
 // All that's on the needle, against what the chart has for that row.
 pub fn Puzzle.whole_needle(self) -> Section {
   needle = @on_needle()
-  Section { from: 0, to: needle.size, count: made(needle), chart_count: made(@needle_row().stitches()) }
+  chart_count = made(@needle_row().stitches())
+  Section { from: 0, to: needle.size, count: made(needle), chart_count }
 }
 
 // The counts that she's shown. They're always of the needle's row, even if the slip is in another.

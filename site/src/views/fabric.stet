@@ -64,7 +64,8 @@ pub view Fabric(
         }
       }
       if @can_tap {
-        <Places mesh={@spoiled} label={wording.stitches_label(puzzle)} pin={pin} on.pin={on.pin(value)}/>
+        label = wording.stitches_label(puzzle)
+        <Places mesh={@spoiled} label={label} pin={pin} on.pin={on.pin(value)}/>
       }
     </svg>
   </div>
@@ -111,5 +112,12 @@ view ScrollTarget(mesh: Mesh, from: Int, to: Int) {
   live left = min(mesh.edge(to) - 70.0, @tag - tag_width / 2.0 - 12.0)
   live right = max(mesh.edge(from) + 70.0, @tag + tag_width / 2.0 + 12.0)
 
-  <rect id={Landmark.latest_mark.id} x={@left} y={top} width={@right - @left} height={height} fill="none"/>
+  <rect
+    id={Landmark.latest_mark.id}
+    x={@left}
+    y={top}
+    width={@right - @left}
+    height={height}
+    fill="none"
+  />
 }

@@ -9,7 +9,7 @@ pub view Markers(mesh: Mesh, sections: [Section]) {
   for at, section in sections key at {
     right = mesh.needle_edge(section.from)
 
-    // The last runs to the needle's end, since a ladder's rung takes up room without being a stitch.
+    // The last runs to the needle's end, since a ladder's rung takes up room but isn't a stitch.
     left = if at == sections.size - 1 { mesh.needle_end() } else { mesh.needle_edge(section.to) }
     <g class="section" class.off={section.count != section.chart_count}>
       <path d={bracket(left, right)}/>

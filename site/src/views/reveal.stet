@@ -49,7 +49,9 @@ view Comparison(puzzle: Puzzle, reading: Reading, nth: Int, graded: Result?) {
       <StripRow label="Chart" shown={chart}/>
       <StripRow label="Yours" shown={yours}/>
     </dl>
-    <p id={if nth == 0 { some(Landmark.account.id) } else { none }} class="account">{advice.account(@slip)}</p>
+    <p id={if nth == 0 { some(Landmark.account.id) } else { none }} class="account">
+      {advice.account(@slip)}
+    </p>
     if puzzle.to_unknit() is some(count) {
       <p class="unknit">{wording.unknitting(puzzle, count)}</p>
     }

@@ -4,12 +4,12 @@ import ../rules/attempt { Attempt, Move, most_hints }
 
 // The view that draws each of these takes its id from here.
 pub table Landmark | id: Literal {
-  headline    | "headline"
-  latest_mark | "latest-mark"  // The newest hint or found slip, on the knitting.
-  symbols     | "spelled"  // What Spell it out gives.
-  chart       | "chart"
-  outcome     | "outcome"  // The heading beside Next row.
-  account     | "account"  // The top explanation's sentence on what happened.
+  headline         | "headline"
+  latest_mark      | "latest-mark"  // The newest hint or found slip, on the knitting.
+  symbols          | "spelled"      // What Spell it out gives.
+  chart            | "chart"
+  outcome          | "outcome"  // The heading beside Next row.
+  account          | "account"  // The top explanation's sentence on what happened.
 }
 
 // Each stop scrolls only as far as it must. So the move ends on the last, and the earlier ones stay

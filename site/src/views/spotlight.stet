@@ -15,7 +15,11 @@ const gap_under_tag = 6.0
 pub view Spotlight(mesh: Mesh, from: Size, to: Size, spells_out: Bool, has_tag: Bool) {
   live left = mesh.edge(to)
   live right = mesh.edge(from)
-  live symbols_top = if has_tag { first_tag_bottom(mesh) + gap_under_tag } else { bottom(mesh) + gap_under_stitches }
+  live symbols_top = if has_tag {
+    first_tag_bottom(mesh) + gap_under_tag
+  } else {
+    bottom(mesh) + gap_under_stitches
+  }
 
   // The shade is far wider than any picture, with a hole in it from `left` to `right`.
   <path class="shade" d="M-3000 -58H{@left}V300H-3000ZM{@right} -58H3000V300H{@right}Z"/>
